@@ -1,0 +1,3 @@
+# Ringing the Changes
+
+A bell tower puzzle for the terminal. SPEC.md describes it.

@@ -1,0 +1,18 @@
+fn toggled(gaps: [Gap]) -> Change {
+  var change = Change.empty()
+  for gap in gaps { change.toggle(gap) }
+  change
+}
+
+expect Row.rounds(3).digits() == "123"
+expect Row.rounds(8).after(toggled([0, 3, 6])).digits() == "21354687"
+
+test "a second toggle takes a swap back" { expect toggled([2, 2]).is_empty() }
+
+test "a new swap replaces those that share its bells" { expect toggled([0, 2, 1]) == toggled([1]) }
+
+test "a change doesn't fit if it moves a bell that isn't there" {
+  expect toggled([2]).fits(4) and not toggled([2]).fits(3)
+}
+
+expect Row.rounds(4).after(toggled([0])).place_of(1) == 1
