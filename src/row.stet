@@ -19,6 +19,20 @@ pub type Change { pub readonly swaps: [Bool; max_bells - 1] }
 
 pub fn Change.empty() -> Change { Change { swaps: [false; max_bells - 1] } }
 
+// Returns every change that fits the stage, including the empty one.
+pub fn Change.all(stage: Stage) -> List<Change> {
+  var changes: List<Change> = [Change.empty()]
+  for gap in 0..stage - 1 {
+    for index in 0..changes.size {
+      var change = changes[index]
+      change.toggle(gap)
+      changes.push_unique(change)
+    }
+  }
+
+  changes
+}
+
 pub fn Change.is_empty(self) -> Bool { not @swaps.has(true) }
 
 // Turns a swap on or off. Turning it on drops any swap that shares a bell with it.

@@ -1,8 +1,4 @@
-fn toggled(gaps: [Gap]) -> Change {
-  var change = Change.empty()
-  for gap in gaps { change.toggle(gap) }
-  change
-}
+import ./helpers { toggled }
 
 expect Row.rounds(3).digits() == "123"
 expect Row.rounds(8).after(toggled([0, 3, 6])).digits() == "21354687"
@@ -16,3 +12,7 @@ test "a change doesn't fit if it moves a bell that isn't there" {
 }
 
 expect Row.rounds(4).after(toggled([0])).place_of(1) == 1
+
+test "the number of changes on each stage is a Fibonacci number" {
+  expect [3, 4, 5, 6, 7, 8].map(stage => Change.all(stage).size) == [3, 5, 8, 13, 21, 34]
+}

@@ -1,0 +1,97 @@
+// A touch is all the rows that have been rung, from the opening one on. This module is the only way
+// to add a row, whether it's made by hand, repeated by a fold or read from a file.
+import ./row { Change, Row, Stage, no_bell_jumps }
+
+// `changes[n]` leads from `rows[n]` to the next row. `numbers` finds a row in `rows` without a
+// search, and leaves out the opening row, which may be rung again.
+pub type Touch {
+  pub readonly stage: Stage,
+  pub readonly rows: List<Row>,
+  pub readonly changes: List<Change>,
+  numbers: Map<Row, Size>,
+}
+  claim @rows.size == @changes.size + 1
+  claim @rows[0] == Row.rounds(@stage)
+  claim every row in @rows { row.bells.size == @stage }
+  claim every change in @changes { change.fits(@stage) }
+  claim every n in 0..@changes.size { @rows[n + 1] == @rows[n].after(@changes[n]) }
+  // **One place.** No bell moves further than that between rows.
+  claim every n in 0..@changes.size { no_bell_jumps(@rows[n], @rows[n + 1]) }
+  // **Truth.** No row is rung twice, except the opening one at the very end.
+  claim every later in 0..@rows.size {
+    every earlier in 0..later {
+      if @rows[earlier] == @rows[later] { earlier == 0 and later == @rows.size - 1 }
+    }
+  }
+  claim every n in 1..@rows.size { @numbers.get(@rows[n]) == some(n) }
+  claim every row, n in @numbers { 1 <= n < @rows.size and @rows[n] == row }
+
+// Row `number` would be the same as row `earlier`.
+pub data Repeat { number: Size, earlier: Size, row: Row }
+
+pub type Refusal = already_home | nothing_swapped | no_such_bell | repeat(Repeat)
+
+pub fn Touch.new(stage: Stage) -> Touch {
+  claim result.stage == stage and result.changes.is_empty()
+
+  Touch { stage, rows: [Row.rounds(stage)], changes: [], numbers: Map() }
+}
+
+// Ringers count changes, so the opening row isn't part of the length.
+pub fn Touch.length(self) -> Size { @changes.size }
+
+pub fn Touch.last_row(self) -> read Row { @rows[@rows.size - 1] }
+
+// Returns whether the bells have left the opening row and come back to it.
+pub fn Touch.is_home(self) -> Bool { @length() > 0 and @last_row() == @rows[0] }
+
+// Returns why this change can't be rung next, or none if it can.
+pub fn Touch.refusal(self, change: Change) -> Refusal? {
+  claim (result is none) == @allows(change)
+
+  if @is_home() { return :already_home }
+  if change.is_empty() { return :nothing_swapped }
+  if not change.fits(@stage) { return :no_such_bell }
+
+  next = @last_row().after(change)
+  earlier = try @numbers.get(next)
+  :repeat(Repeat { number: @rows.size, earlier, row: next })
+}
+
+pub spec fn Touch.allows(self, change: Change) -> Bool {
+  not @is_home()
+    and not change.is_empty()
+    and change.fits(@stage)
+    and every n in 1..@rows.size { @rows[n] != @last_row().after(change) }
+}
+
+pub fn Touch.ring(edit self, change: Change) fails Refusal {
+  claim succeeds == (old self).allows(change)
+  claim @stage == old @stage
+  claim if succeeds { @changes == old @changes + [change] }
+  claim if fails { identical(self, old self) }
+
+  if @refusal(change) is some(reason) { fail reason }
+
+  next = @last_row().after(change)
+  @numbers[next] = @rows.size
+  @rows.push(next)
+  @changes.push(change)
+}
+
+// Takes back the last change.
+pub fn Touch.take_back(edit self) {
+  require @length() > 0
+
+  claim @stage == old @stage
+  claim @changes == (old @changes)[..(old @changes).size - 1]
+
+  _ = @numbers.swap_remove(@rows[@rows.size - 1])
+  @rows.truncate(@rows.size - 1)
+  @changes.truncate(@changes.size - 1)
+}
+
+// Returns whether the touch isn't home, and every possible next row has been rung.
+pub fn Touch.is_stuck(self) -> Bool {
+  not @is_home() and Change.all(@stage).all(change => @refusal(change) is not none)
+}
