@@ -79,16 +79,16 @@ pub fn Touch.ring(edit self, change: Change) fails Refusal {
   @changes.push(change)
 }
 
-// Takes back the last change.
-pub fn Touch.take_back(edit self) {
-  require @length() > 0
+// Takes back every row after this one.
+pub fn Touch.shorten_to(edit self, length: Size) {
+  require length <= @length()
 
   claim @stage == old @stage
-  claim @changes == (old @changes)[..(old @changes).size - 1]
+  claim @changes == (old @changes)[..length]
 
-  _ = @numbers.swap_remove(@rows[@rows.size - 1])
-  @rows.truncate(@rows.size - 1)
-  @changes.truncate(@changes.size - 1)
+  @numbers.retain((_, number) => number <= length)
+  @rows.truncate(length + 1)
+  @changes.truncate(length)
 }
 
 // Returns whether the touch isn't home, and every possible next row has been rung.

@@ -27,7 +27,7 @@ test "a change has to swap bells that are there" {
 
 test "a row that's taken back can be rung again" {
   var touch = rung(4, "1 3")
-  touch.take_back()
+  touch.shorten_to(1)
   touch.ring(swapping("3"))
   expect touch.last_row().digits() == "2143"
 }

@@ -1,0 +1,123 @@
+// A composition is a touch, together with the passages in it that were folded into blocks.
+import ./row { Change, Stage }
+import ./touch { Refusal, Touch }
+
+// How often a passage is rung in all, counting the first time.
+pub type Times = Int where it >= 2
+
+// The passage from row `start` to row `passage_end` is rung again and again until row `end`.
+pub data Block { start: Size, passage_end: Size, end: Size } where start < passage_end < end
+
+pub fn Block.length(self) -> Size { @passage_end - @start }
+
+pub fn Block.times(self) -> Size { (@end - @start) / @length() }
+
+// Blocks are in the order that they were folded, so one that's inside another comes before it.
+pub type Composition { pub readonly touch: Touch, pub readonly blocks: List<Block> }
+  claim every block in @blocks { block.end <= @touch.changes.size }
+  claim every later in 0..@blocks.size {
+    every earlier in 0..later { @blocks[earlier].end <= @blocks[later].passage_end }
+  }
+  // **Honest blocks.** What's shown as a repeat is the same changes as the time before.
+  claim every block in @blocks {
+    every n in block.passage_end..block.end {
+      @touch.changes[n] == @touch.changes[n - (block.passage_end - block.start)]
+    }
+  }
+
+pub type FoldRefusal =
+  | no_passage
+  | starts_inside_block
+  // The passage breaks a rule when it's rung for this time.
+  | broken(time: Int, reason: Refusal)
+
+pub fn Composition.new(stage: Stage) -> Composition {
+  Composition { touch: Touch.new(stage), blocks: [] }
+}
+
+pub fn Composition.ring(edit self, change: Change) fails Refusal {
+  claim succeeds == (old @touch).allows(change)
+  claim if succeeds {
+    @touch.changes == old @touch.changes + [change] and @blocks == old @blocks
+  }
+
+  claim if fails { identical(self, old self) }
+
+  @touch.ring(change)
+}
+
+// A passage can hold whole blocks, but not part of one.
+pub fn Composition.is_inside_block(self, number: Size) -> Bool {
+  @blocks.any(block => block.start < number < block.end)
+}
+
+// Folds the passage from row `start` to the last row into a block.
+pub fn Composition.fold(edit self, start: Size, times: Times) fails FoldRefusal {
+  spec passage_end = (old @touch).changes.size
+
+  claim if succeeds {
+    @touch.changes.size == start + (passage_end - start) * times
+      and @touch.changes[..passage_end] == old @touch.changes
+      and @blocks == old @blocks + [Block { start, passage_end, end: @touch.changes.size }]
+  }
+
+  claim if fails { identical(self, old self) }
+
+  if start >= @touch.length() { fail FoldRefusal.no_passage }
+  if @is_inside_block(start) { fail FoldRefusal.starts_inside_block }
+
+  longer = repeated(@touch, start, times)
+  @blocks.push(Block { start, passage_end: @touch.length(), end: longer.length() })
+  @touch = longer
+}
+
+// Every repeat is rung a change at a time, so it meets the same checks as a row made by hand.
+fn repeated(touch: Touch, start: Size, times: Times) -> Touch fails FoldRefusal {
+  require start < touch.changes.size
+
+  spec passage_end = touch.changes.size
+  claim if succeeds { result.changes.size == start + (passage_end - start) * times }
+  claim if succeeds { repeats_passage(result.changes, touch.changes, start) }
+
+  length = touch.length() - start
+  var longer = copy touch
+  for done in 1..times {
+    invariant longer.changes.size == start + length * done
+    invariant repeats_passage(longer.changes, touch.changes, start)
+
+    for offset in 0..length {
+      invariant longer.changes.size == start + length * done + offset
+      invariant repeats_passage(longer.changes, touch.changes, start)
+
+      longer.ring(longer.changes[longer.length() - length]) catch reason {
+        fail FoldRefusal.broken(done + 1, reason)
+      }
+    }
+  }
+
+  longer
+}
+
+spec fn repeats_passage(longer: [Change], original: [Change], start: Int) -> Bool {
+  0 <= start < original.size <= longer.size
+    and longer[..original.size] == original
+    and every n in original.size..longer.size { longer[n] == longer[n - (original.size - start)] }
+}
+
+// Takes back the last change or fold. Undoing a fold leaves its passage, rung once.
+pub fn Composition.undo(edit self) {
+  if @touch.length() == 0 { return }
+
+  var length = @touch.length() - 1
+  if @blocks.last() is some(block) and block.end == @touch.length() {
+    length = block.passage_end
+    _ = @blocks.pop()
+  }
+
+  @touch.shorten_to(length)
+}
+
+// Counts the changes that the player made one at a time, and not by a fold.
+pub fn Composition.changes_by_hand(self) -> Int {
+  @touch.length() - @blocks.sum(block => block.end - block.passage_end)
+}
