@@ -1,6 +1,4 @@
-// The state of the interface, and what the player can do to it.
-import ./row { Change, Row }
+// The state of the interface.
+import ./board { Board }
 
-pub data App { row: Row = Row.rounds(6), draft: Change = Change.empty() }
-
-pub fn App.ring(edit self) { @row = @row.after(replace(edit @draft, Change.empty())) }
+pub data App { board: Board = Board.new(6) }

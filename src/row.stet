@@ -19,6 +19,13 @@ pub type Change { pub readonly swaps: [Bool; max_bells - 1] }
 
 pub fn Change.empty() -> Change { Change { swaps: [false; max_bells - 1] } }
 
+// Returns the change that swaps as many pairs as it can, from this gap on.
+pub fn Change.every_pair(stage: Stage, first: Gap) -> Change {
+  var change = Change.empty()
+  for gap in first..stage - 1 by 2 { change.toggle(gap) }
+  change
+}
+
 // Returns every change that fits the stage, including the empty one.
 pub fn Change.all(stage: Stage) -> List<Change> {
   var changes: List<Change> = [Change.empty()]
