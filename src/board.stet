@@ -1,5 +1,6 @@
 // The composition that the player is working on, and what they can do to it.
-import ./composition { Composition }
+import ./composition { Composition, FoldRefusal }
+import ./folding { Folding }
 import ./row { Bell, Change, Gap, Stage }
 import ./touch { Refusal }
 
@@ -9,6 +10,11 @@ pub data Board {
   // The swaps that have been chosen for the next row.
   draft: Change = Change.empty(),
   cursor: Gap = 0,
+  folding: Folding? = none,
+  // Whether blocks are drawn with all of their rows, or with only the first time through.
+  shows_repeats: Bool = false,
+  // How many rows the chart has been scrolled up from its end.
+  scrolled_back: Size = 0,
   // This bell's trail stands out from the others.
   followed: Bell? = none,
   // Says why the last key did nothing.
@@ -21,14 +27,30 @@ pub fn Board.stage(self) -> Stage { @composition.touch.stage }
 
 pub fn Board.is_home(self) -> Bool { @composition.touch.is_home() }
 
-pub fn Board.move_cursor(edit self, by: Int) { @cursor = (@cursor + by).floor_mod(@stage() - 1) }
+// While a fold is being chosen, the screen shows what it would make.
+pub fn Board.shown(self) -> Frozen<Composition> {
+  if @folding?.outcome is some(:folded(folded)) { folded } else { @composition }
+}
+
+pub fn Board.move_cursor(edit self, step: Int) {
+  @scrolled_back = 0
+  @cursor = (@cursor + step).floor_mod(@stage() - 1)
+}
+
+// This also scrolls to the end, so that nothing is edited out of sight.
+fn Board.set_draft(edit self, draft: Change) {
+  @draft = draft
+  @scrolled_back = 0
+}
 
 pub fn Board.toggle(edit self, gap: Gap) {
   if @is_home() { return @complain(explain(:already_home)) }
   if gap >= @stage() - 1 { return @complain(explain(:no_such_bell)) }
 
+  var draft = copy @draft
+  draft.toggle(gap)
+  @set_draft(draft)
   @cursor = gap
-  @draft.toggle(gap)
 }
 
 // Chooses every pair from the front, or if that's chosen already, every pair after the first bell.
@@ -36,7 +58,7 @@ pub fn Board.swap_all(edit self) {
   if @is_home() { return @complain(explain(:already_home)) }
 
   from_front = Change.every_pair(@stage(), 0)
-  @draft = if @draft == from_front { Change.every_pair(@stage(), 1) } else { from_front }
+  @set_draft(if @draft == from_front { Change.every_pair(@stage(), 1) } else { from_front })
 }
 
 pub fn Board.ring(edit self) {
@@ -45,13 +67,29 @@ pub fn Board.ring(edit self) {
     return @complain(explain(reason))
   }
 
-  @draft = Change.empty()
+  @set_draft(Change.empty())
 }
 
 // Clears the chosen swaps if there are any, and otherwise takes back a row or a fold.
 pub fn Board.undo(edit self) {
   if @draft.is_empty() { @composition.edit_value(composition => composition.undo()) }
-  @draft = Change.empty()
+  @set_draft(Change.empty())
+}
+
+pub fn Board.begin_fold(edit self) {
+  if @is_home() { return @complain(explain(:already_home)) }
+  if @composition.touch.length() == 0 { return @complain(explain_fold(:no_passage)) }
+
+  @set_draft(Change.empty())
+  @folding = Folding.new(@composition.value)
+}
+
+// A fold that's refused stays on the screen, to be corrected.
+pub fn Board.finish_fold(edit self) {
+  if @folding?.outcome is some(:folded(folded)) {
+    @composition = folded
+    @folding = none
+  }
 }
 
 // Goes through the bells in turn, and then back to following none.
@@ -68,5 +106,17 @@ pub fn explain(reason: Refusal) -> Text {
     :nothing_swapped => "Swap at least one pair, or the row would repeat."
     :no_such_bell => "There's no pair of bells there."
     :repeat(repeat) => "{repeat.row.digits()} has been rung already, at row {repeat.earlier}."
+  }
+}
+
+pub fn explain_fold(reason: FoldRefusal) -> Text {
+  match reason {
+    :no_passage => "Ring a passage first, and then fold it."
+    :starts_inside_block => "A passage can't start inside a block."
+    :broken(time, :repeat(repeat)) => {
+      "On time {time}, row {repeat.number} would repeat {repeat.row.digits()} from row {repeat.earlier}."
+    }
+    :broken(time, :already_home) => "The bells would be home before time {time} is over."
+    :broken(_, other) => explain(other)
   }
 }

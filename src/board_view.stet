@@ -1,48 +1,98 @@
 // The screen on which rows are rung, and its keys.
 import extra/term_ui as ui
 import extra/tui { Key, Style }
-import ./board { Board }
+import ./board { Board, explain_fold }
 import ./chart
 import ./row { max_bells }
 
+const good = Style { color: :green, bold: true }
+const bad = Style { color: :red, bold: true }
+
 pub fn show(edit board: Board) {
-  ui.panel("Ringing the Changes", height: :fill, () => {
-    ui.canvas((edit frame) => chart.draw(edit frame, board))
-  })
-
-  status_line(board)
-  ui.label("1-{board.stage() - 1} swap  x all  Enter ring  Bksp undo  q quit", style: Style {
-    dim: true,
-  })
-
-  ringing_keys(edit board)
-}
-
-fn status_line(board: Board) {
-  touch = board.composition.touch
-  if not board.complaint.is_empty() {
-    ui.label(board.complaint, style: Style { color: :red, bold: true })
-  } else if touch.is_home() {
-    ui.label("That's all! Home in {touch.length()} changes.", style: Style {
-      color: :green,
-      bold: true,
-    })
-  } else if touch.is_stuck() {
-    ui.label("Every row from here has been rung. Backspace undoes.", style: Style {
-      color: :yellow,
-    })
-  } else {
-    ui.label("")
-  }
-}
-
-fn ringing_keys(edit board: Board) {
   // A complaint is about one key, so it lasts until the next.
   ui.intercept_keys(_ => {
     board.complaint.clear()
     false
   })
 
+  ui.panel("Ringing the Changes", height: :fill, () => ui.with_size((_, lines) => {
+    ui.canvas((edit frame) => chart.draw(edit frame, board))
+    if board.folding is none { scrolling_keys(edit board, lines) }
+  }))
+
+  (message, style) = status(board)
+  ui.label(message, style: style)
+  ui.label(key_hints(board), style: Style { dim: true })
+
+  if ui.is_pressed(:char('v')) { board.shows_repeats = not board.shows_repeats }
+  if ui.is_pressed(:char('b')) { board.follow_next_bell() }
+  if board.folding is none { ringing_keys(edit board) } else { folding_keys(edit board) }
+}
+
+fn status(board: Board) -> (Text, Style) {
+  if not board.complaint.is_empty() { return (board.complaint, bad) }
+
+  touch = board.composition.touch
+  if board.folding is some(folding) {
+    passage = "Rows {folding.start}-{touch.length()} ×{folding.times}:"
+    return match folding.outcome {
+      :folded(folded) => {
+        ending = if folded.touch.is_home() { "and home" } else { "but not home" }
+        ("{passage} no row repeats, {ending} at row {folded.touch.length()}.", good)
+      }
+      :refused(reason) => ("{passage} {explain_fold(reason)}", bad)
+    }
+  }
+
+  if touch.is_home() {
+    return ("That's all! Home in {touch.length()} changes.", good)
+  }
+
+  if touch.is_stuck() {
+    return ("Every row from here has been rung. Backspace undoes.", bad)
+  }
+
+  ("", Style {})
+}
+
+fn key_hints(board: Board) -> Text {
+  if board.folding is not none { return "↑↓ first row  ←→ times  Enter fold  Esc cancel" }
+  "1-{board.stage() - 1} swap  x all  Enter ring  Bksp undo  f fold  q quit"
+}
+
+fn scrolling_keys(edit board: Board, lines: Size) {
+  page = chart.rows_in_view(board, lines)
+  furthest = chart.max_scroll(board, lines)
+  steps: List<(Key, Int)> = [
+    (:up, 1),
+    (:down, -1),
+    (:page_up, page),
+    (:page_down, -page),
+    (:home, furthest),
+    (:end, -furthest),
+  ]
+
+  for (key, rows) in steps {
+    if ui.is_pressed(key) {
+      board.scrolled_back = (min(board.scrolled_back, furthest) + rows).clamp(0, furthest)
+    }
+  }
+}
+
+fn folding_keys(edit board: Board) {
+  composition = board.composition
+  if edit board.folding is some(folding) {
+    if ui.is_pressed(:up) { folding.move_start(composition.value, -1) }
+    if ui.is_pressed(:down) { folding.move_start(composition.value, 1) }
+    if ui.is_pressed(:left) { folding.repeat_less(composition.value) }
+    if ui.is_pressed(:right) { folding.repeat_more(composition.value) }
+  }
+
+  if ui.is_pressed(:enter) { board.finish_fold() }
+  if ui.is_pressed(:escape) { board.folding = none }
+}
+
+fn ringing_keys(edit board: Board) {
   for gap in 0..max_bells - 1 {
     if ui.is_pressed(:char(Char(u8('1' + gap)))) { board.toggle(gap) }
   }
@@ -53,5 +103,5 @@ fn ringing_keys(edit board: Board) {
   if ui.is_pressed(:char('x')) { board.swap_all() }
   if ui.is_pressed(:enter) { board.ring() }
   if ui.is_pressed(:backspace) { board.undo() }
-  if ui.is_pressed(:char('b')) { board.follow_next_bell() }
+  if ui.is_pressed(:char('f')) { board.begin_fold() }
 }

@@ -2,6 +2,10 @@
 import extra/tui { Frame }
 import ./row { Stage }
 
+const up = "\x1b[A"
+const down = "\x1b[B"
+const home = "\x1b[H"
+const escape = "\x1b"
 const left = "\x1b[D"
 const right = "\x1b[C"
 const backspace = "\x7f"
@@ -28,12 +32,12 @@ fn chart_after(stage: Stage, keys: Str) -> Text {
 
 test "trails join each row to the next, and to the one that's being chosen" {
   expect chart_after(4, "13\r2") == `
-        0   1  2  3  4  1234
-             \/    \/
-        1   2/\1  4/\3  2143
-            │   \/   │
-     next   2  4/\1  3  2413
-     swap    1↔ 2↔ 3↔
+        0    1  2  3  4  1234
+              \/    \/
+        1    2/\1  4/\3  2143
+             │   \/   │
+     next    2  4/\1  3  2413
+     swap     1↔ 2↔ 3↔
     `
 }
 
@@ -75,4 +79,60 @@ test "Backspace clears the swaps first, and then takes back a row" {
 test "the player is told when they're home, and when they're stuck" {
   expect screen_after(3, "1\r2\r".repeat(3)).contains("Home in 6 changes")
   expect screen_after(4, "1\r3\r2\r3\r2\r1\r3\r1\r").contains("Every row from here has been rung")
+}
+
+const plain_bob = "x\r2\rf{right}\rx\r3\rf{right}\r"
+
+test "a folded block shows its passage, its count and its last row" {
+  expect chart_after(4, plain_bob) == `
+        0    1  2  3  4  1234
+          ╭╭  \/    \/
+        1 ││ 2/\1  4/\3  2143
+          ││ │   \/   │
+        2 ││ 2  4/\1  3  2413
+          ││ ┄┄┄┄┄┄┄┄┄┄  ×3 in all
+        6 │╰ 3  1  4  2  3142
+          │   \/    \/
+        7 │  1/\3  2/\4  1324
+          │  │  │   \/
+        8 │  1  3  4/\2  1342
+          │  ┄┄┄┄┄┄┄┄┄┄  ×3 in all
+       24 ╰  1  2  3  4  1234
+    `
+}
+
+test "v shows the rows that a fold hides, and the chart scrolls through them" {
+  expect not screen_after(4, plain_bob).contains("1243")
+  expect screen_after(4, "{plain_bob}v").contains("1243")
+  expect chart_after(4, "{plain_bob}v{home}").starts_with("    0 ")
+  expect chart_after(4, "{plain_bob}v{home}{up}{up}{down}").starts_with("    1 ")
+}
+
+test "an edit scrolls back to the end" {
+  expect screen_after(6, "x\rxx\r".repeat(5) + "{home}1").contains("next")
+}
+
+test "a fold says what it would do before Enter" {
+  expect screen_after(4, "x\r2\rf").contains("Rows 0-2 ×2: no row repeats, but not home at row 4.")
+  expect screen_after(4, "x\r2\rf{right}{right}").contains("×4: no row repeats, and home at row 8.")
+  expect screen_after(4, "x\r2\rf{right.repeat(9)}").contains("×5: The bells would be home before")
+  expect screen_after(4, "x\r2\rf{right}{left}{left}").contains("×2:")
+}
+
+test "a false fold can't be entered, and Esc leaves everything as it was" {
+  keys = "x\r2\rf{down}\r"
+  expect screen_after(4, keys).contains("On time 2, row 3 would repeat 2143 from row 1.")
+  expect screen_after(4, "{keys}{escape}") == screen_after(4, "x\r2\r")
+}
+
+test "the start of a passage steps over blocks, and stops at the ends" {
+  keys = "x\r2\rf\r1\r3\rf"
+  expect screen_after(4, "{keys}{down}").contains("Rows 4-6")
+  expect screen_after(4, "{keys}{down}{down}{down}").contains("Rows 5-6")
+  expect screen_after(4, "{keys}{down}{up}{up}").contains("Rows 0-6")
+}
+
+test "there's nothing to fold at the start or at home" {
+  expect screen_after(4, "f").contains("Ring a passage first")
+  expect screen_after(4, "1\r1\rf").contains("The bells are home")
 }

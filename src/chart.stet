@@ -6,10 +6,12 @@
 //     2/\1  3
 import extra/tui { Color, Frame, Style }
 import ./board { Board }
+import ./composition { Composition }
 import ./row { Bell, Change, Row }
 import ./touch { Touch }
 
 const number_columns = 6
+const min_bracket_columns = 2
 const columns_per_place = 3
 const lines_per_row = 2
 
@@ -21,6 +23,7 @@ pub const down_right = "\u{2572}"
 pub const down_left = "\u{2571}"
 
 const muted = Style { dim: true }
+const block_style = Style { color: :cyan }
 
 pub table bell_color(bell: Bell) -> Color {
   1    => :numbered(203)  // red
@@ -62,32 +65,131 @@ fn Pen.trails(self, edit frame: Frame, line: Int, before: Row, change: Change) {
   }
 }
 
+// Returns the numbers of the rows to draw. A folded block has only its passage and its last row.
+fn listed_rows(board: Board) -> List<Size> {
+  composition = board.shown()
+  var numbers = List<Size>(), next = 0
+  if not board.shows_repeats {
+    for block in composition.blocks {
+      for number in next..=block.passage_end { numbers.push(number) }
+      next = block.end
+    }
+  }
+
+  for number in next..=composition.touch.length() { numbers.push(number) }
+  numbers
+}
+
+fn has_draft(board: Board) -> Bool { board.folding is none and not board.is_home() }
+
+// Returns how many rows fit in a chart that has this many lines.
+pub fn rows_in_view(board: Board, lines: Size) -> Size {
+  room = lines - if has_draft(board) { draft_lines } else { 0 }
+  max(room.ceil_div(lines_per_row), 1)
+}
+
+pub fn max_scroll(board: Board, lines: Size) -> Size {
+  max(listed_rows(board).size - rows_in_view(board, lines), 0)
+}
+
 pub fn draw(edit frame: Frame, board: Board) {
-  touch = board.composition.touch
-  first_place_column = number_columns + 2
+  composition = board.shown()
+  listed = listed_rows(board)
+  var first = max(max_scroll(board, frame.rows) - board.scrolled_back, 0)
+  if board.folding is some(folding) {
+    first = min(first, listed.partition_point(number => number < folding.start))
+  }
+
+  visible = listed[first..].first_items(frame.rows / lines_per_row + 1)
+  brackets = brackets_beside(visible, board)
+  first_place_column = number_columns + max(brackets.size, min_bracket_columns) + 1
   pen = Pen {
     first_place_column,
-    note_column: first_place_column + touch.stage * columns_per_place,
+    note_column: first_place_column + board.stage() * columns_per_place,
     followed: board.followed,
   }
 
-  room = frame.rows - if touch.is_home() { 0 } else { draft_lines }
-  first = max(touch.rows.size - max(room.ceil_div(lines_per_row), 1), 0)
-  for number in first..touch.rows.size {
-    draw_row(edit frame, pen, (number - first) * lines_per_row, touch, number)
+  for index, number in visible {
+    line = index * lines_per_row
+    draw_row(edit frame, pen, line, composition.touch, number)
+    if index > 0 {
+      draw_join(edit frame, pen, line, composition.value, visible[index - 1], number)
+    }
   }
 
-  if not touch.is_home() {
-    draw_draft(edit frame, pen, (touch.rows.size - first) * lines_per_row, board)
+  for level, column in brackets {
+    for bracket in column {
+      draw_bracket(edit frame, number_columns + level, visible, bracket)
+    }
+  }
+
+  if has_draft(board) {
+    draw_draft(edit frame, pen, (listed.size - first) * lines_per_row, board)
+  }
+}
+
+// Joins two rows that are listed together, which a fold's repeats may lie between.
+fn draw_join(
+  edit frame: Frame,
+  pen: Pen,
+  line: Int,
+  composition: Composition,
+  from: Size,
+  to: Size,
+) {
+  before = composition.touch.rows[from]
+  if to == from + 1 {
+    pen.trails(edit frame, line, before, composition.touch.changes[from])
+  } else {
+    width = (before.bells.size - 1) * columns_per_place + 1
+    frame.put(pen.column(0), line - 1, "┄".repeat(width), block_style)
+  }
+
+  if composition.blocks.first_where(block => block.end == to) is some(block) {
+    frame.put(pen.note_column, line - 1, "×{block.times()} in all", block_style)
+  }
+}
+
+// Marks the changes between two rows.
+data Bracket { start: Size, end: Size, style: Style }
+
+// Returns the brackets that reach these rows, in columns, with the outermost first.
+fn brackets_beside(visible: [Size], board: Board) -> List<List<Bracket>> {
+  composition = board.shown()
+  var brackets = composition.blocks
+    .filter(block => block.end >= visible[0] and block.start < visible[visible.size - 1])
+    .map(block => Bracket { start: block.start, end: block.end, style: block_style })
+
+  if board.folding is some(folding) {
+    is_folded = folding.outcome is :folded(_)
+    end = composition.touch.length()
+    brackets.retain(bracket => not (is_folded and bracket.end == end))
+    style = Style { color: if is_folded { :green } else { :red }, bold: true }
+    brackets.push(Bracket { start: folding.start, end, style })
+  }
+
+  var columns = List<List<Bracket>>()
+  for index, bracket in brackets {
+    level = brackets[index + 1..].count(outer => outer.start <= bracket.start)
+    columns.grow_to(level + 1, [])
+    columns[level].push(bracket)
+  }
+
+  columns
+}
+
+fn draw_bracket(edit frame: Frame, column: Int, visible: [Size], bracket: Bracket) {
+  for index, number in visible {
+    if not (bracket.start < number <= bracket.end) { continue }
+
+    line = index * lines_per_row
+    frame.put(column, line - 1, if number == bracket.start + 1 { "╭" } else { "│" }, bracket.style)
+    frame.put(column, line, if number == bracket.end { "╰" } else { "│" }, bracket.style)
   }
 }
 
 fn draw_row(edit frame: Frame, pen: Pen, line: Int, touch: Touch, number: Size) {
   row = touch.rows[number]
-  if number > 0 {
-    pen.trails(edit frame, line, touch.rows[number - 1], touch.changes[number - 1])
-  }
-
   frame.put(0, line, "{number}".pad_start(number_columns - 1), muted)
   pen.row(edit frame, line, row)
   frame.put(pen.note_column, line, row.digits(), muted)
