@@ -93,7 +93,7 @@ test "a folded block shows its passage, its count and its last row" {
           ││ ┄┄┄┄┄┄┄┄┄┄  ×3 in all
         6 │╰ 3  1  4  2  3142
           │   \/    \/
-        7 │  1/\3  2/\4  1324
+        7 │  1/\3  2/\4  ♪ Queens
           │  │  │   \/
         8 │  1  3  4/\2  1342
           │  ┄┄┄┄┄┄┄┄┄┄  ×3 in all

@@ -9,6 +9,7 @@ import ./board { Board }
 import ./composition { Composition }
 import ./row { Bell, Change, Row }
 import ./touch { Touch }
+import ./tunes
 
 const number_columns = 6
 const min_bracket_columns = 2
@@ -23,6 +24,7 @@ pub const down_right = "\u{2572}"
 pub const down_left = "\u{2571}"
 
 const muted = Style { dim: true }
+const tune_style = Style { color: :yellow, bold: true }
 const block_style = Style { color: :cyan }
 
 pub table bell_color(bell: Bell) -> Color {
@@ -51,6 +53,15 @@ fn Pen.row(self, edit frame: Frame, line: Int, row: Row) {
   for place, bell in row.bells {
     style = Style { ..@style(bell), reverse: @followed == some(bell) }
     frame.put(@column(place), line, "{bell}", style)
+  }
+}
+
+// Writes a row's name beside it, or its bells side by side if it has no name.
+fn Pen.caption(self, edit frame: Frame, line: Int, row: Row, plain_style: Style) {
+  if tunes.name_of(row) is some(name) {
+    frame.put(@note_column, line, "♪ {name}", tune_style)
+  } else {
+    frame.put(@note_column, line, row.digits(), plain_style)
   }
 }
 
@@ -192,7 +203,7 @@ fn draw_row(edit frame: Frame, pen: Pen, line: Int, touch: Touch, number: Size) 
   row = touch.rows[number]
   frame.put(0, line, "{number}".pad_start(number_columns - 1), muted)
   pen.row(edit frame, line, row)
-  frame.put(pen.note_column, line, row.digits(), muted)
+  pen.caption(edit frame, line, row, muted)
 }
 
 // Draws the row that Enter would ring, and warns if it's a repeat.
@@ -208,7 +219,7 @@ fn draw_draft(edit frame: Frame, pen: Pen, line: Int, board: Board) {
       frame.put(pen.note_column, line, "✗ row {repeat.earlier}", Style { color: :red, bold: true })
     }
     some(_) => {}
-    none => frame.put(pen.note_column, line, next.digits(), Style {})
+    none => pen.caption(edit frame, line, next, Style {})
   }
 
   frame.put(0, line + 1, " swap", muted)

@@ -85,6 +85,17 @@ pub fn Row.rounds(stage: Stage) -> Row {
   Row { bells: List.filled_by(stage, place => place + 1) }
 }
 
+// Reads a row that's written in the program, such as "135246".
+pub fn Row.written(digits: Str) -> Row {
+  bells: List<Bell> = digits.bytes.map(digit => Bell.of(digit - '0') else panic("not a bell"))
+  if not min_bells <= bells.size <= max_bells { panic("not a stage") }
+  for place, bell in bells {
+    if bell > bells.size or bells[..place].has(bell) { panic("not a row") }
+  }
+
+  Row { bells }
+}
+
 pub fn Row.stage(self) -> Stage { @bells.size }
 
 pub fn Row.after(self, change: Change) -> Row {

@@ -45,6 +45,12 @@ pub fn Touch.last_row(self) -> read Row { @rows[@rows.size - 1] }
 // Returns whether the bells have left the opening row and come back to it.
 pub fn Touch.is_home(self) -> Bool { @length() > 0 and @last_row() == @rows[0] }
 
+pub fn Touch.has(self, row: Row) -> Bool {
+  claim result == @rows.has(row)
+
+  row == @rows[0] or @numbers.has(row)
+}
+
 // Returns why this change can't be rung next, or none if it can.
 pub fn Touch.refusal(self, change: Change) -> Refusal? {
   claim (result is none) == @allows(change)
