@@ -1,10 +1,13 @@
 // The composition that the player is working on, and what they can do to it.
+import ./challenge { Challenge }
 import ./composition { Composition, FoldRefusal }
 import ./folding { Folding }
-import ./row { Bell, Change, Gap, Stage }
+import ./row { Bell, Change, Gap, Stage, stage_name }
 import ./touch { Refusal }
 
 pub data Board {
+  title: Text,
+  challenge: Challenge? = none,
   // The interface copies its state for each key, and a composition can have 40,320 rows.
   composition: Frozen<Composition>,
   // The swaps that have been chosen for the next row.
@@ -21,7 +24,15 @@ pub data Board {
   complaint: Text = "",
 }
 
-pub fn Board.new(stage: Stage) -> Board { Board { composition: Frozen.of(Composition.new(stage)) } }
+pub fn Board.new(stage: Stage) -> Board {
+  Board { title: stage_name(stage), composition: Frozen.of(Composition.new(stage)) }
+}
+
+pub fn Board.for_challenge(challenge: Challenge) -> Board {
+  Board { ..Board.new(challenge.stage), title: challenge.title, challenge }
+}
+
+pub fn Board.has_unsaved_rows(self) -> Bool { @composition.touch.length() > 0 }
 
 pub fn Board.stage(self) -> Stage { @composition.touch.stage }
 

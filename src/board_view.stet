@@ -3,10 +3,11 @@ import extra/term_ui as ui
 import extra/tui { Key, Style }
 import ./board { Board, explain_fold }
 import ./chart
+import ./goal { Progress }
 import ./row { max_bells }
+import ./styles { bad, good, muted }
 
-const good = Style { color: :green, bold: true }
-const bad = Style { color: :red, bold: true }
+const side_columns = 30
 
 pub fn show(edit board: Board) {
   // A complaint is about one key, so it lasts until the next.
@@ -15,18 +16,64 @@ pub fn show(edit board: Board) {
     false
   })
 
-  ui.panel("Ringing the Changes", height: :fill, () => ui.with_size((_, lines) => {
-    ui.canvas((edit frame) => chart.draw(edit frame, board))
-    if board.folding is none { scrolling_keys(edit board, lines) }
-  }))
+  ui.row(height: :fill, () => {
+    ui.panel(copy board.title, width: :fill, border_style: muted, () => ui.with_size((_, lines) => {
+      ui.canvas((edit frame) => chart.draw(edit frame, board))
+      if board.folding is none { scrolling_keys(edit board, lines) }
+    }))
+
+    side_panel(board)
+  })
 
   (message, style) = status(board)
   ui.label(message, style: style)
-  ui.label(key_hints(board), style: Style { dim: true })
+  ui.label(key_hints(board), style: muted)
 
   if ui.is_pressed(:char('v')) { board.shows_repeats = not board.shows_repeats }
   if ui.is_pressed(:char('b')) { board.follow_next_bell() }
   if board.folding is none { ringing_keys(edit board) } else { folding_keys(edit board) }
+}
+
+table progress_mark(progress: Progress) -> Str {
+  :open   => "○"
+  :met    => "✓"
+  :missed => "✗"
+}
+
+table progress_style(progress: Progress) -> Style {
+  :open   => Style {}
+  :met    => good
+  :missed => bad
+}
+
+fn side_panel(board: Board) {
+  composition = board.shown()
+  title = if board.challenge is none { "Free ringing" } else { "Challenge" }
+  ui.panel(title, width: :fixed(side_columns), gap: 1, padding: (1, 0), border_style: muted, () => {
+    if board.challenge is some(challenge) {
+      ui.text(challenge.brief)
+      ui.column(
+        () => for goal in challenge.goals {
+          progress = goal.progress(composition.value)
+          ui.label(
+            "{progress_mark(progress)} {goal.description()}",
+            style: progress_style(progress),
+          )
+        }
+      )
+    }
+
+    ui.label("{changes(composition.touch.length())}, {composition.changes_by_hand()} by hand")
+  })
+}
+
+fn changes(count: Size) -> Text { count.with_noun("change", "changes") }
+
+fn home_status(board: Board) -> (Text, Style) {
+  home = "Home in {changes(board.composition.touch.length())}"
+  challenge = board.challenge else return ("That's all! {home}.", good)
+  if challenge.is_solved_by(board.composition.value) { return ("Solved! {home}.", good) }
+  ("{home}, but a goal was missed. Backspace undoes.", bad)
 }
 
 fn status(board: Board) -> (Text, Style) {
@@ -44,10 +91,7 @@ fn status(board: Board) -> (Text, Style) {
     }
   }
 
-  if touch.is_home() {
-    return ("That's all! Home in {touch.length()} changes.", good)
-  }
-
+  if touch.is_home() { return home_status(board) }
   if touch.is_stuck() {
     return ("Every row from here has been rung. Backspace undoes.", bad)
   }
@@ -57,7 +101,7 @@ fn status(board: Board) -> (Text, Style) {
 
 fn key_hints(board: Board) -> Text {
   if board.folding is not none { return "↑↓ first row  ←→ times  Enter fold  Esc cancel" }
-  "1-{board.stage() - 1} swap  x all  Enter ring  Bksp undo  f fold  q quit"
+  "1-{board.stage() - 1} swap  x all  Enter ring  Bksp undo  f fold  Esc menu"
 }
 
 fn scrolling_keys(edit board: Board, lines: Size) {

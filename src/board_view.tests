@@ -1,14 +1,7 @@
 // A Session runs the view with no terminal.
 import extra/tui { Frame }
+import ./helpers { backspace, down, escape, home, left, right, up }
 import ./row { Stage }
-
-const up = "\x1b[A"
-const down = "\x1b[B"
-const home = "\x1b[H"
-const escape = "\x1b"
-const left = "\x1b[D"
-const right = "\x1b[C"
-const backspace = "\x7f"
 
 fn frame_after(stage: Stage, keys: Str) -> Frame {
   var board = Board.new(stage), session = ui.Session.new((80, 24))

@@ -8,6 +8,7 @@ import extra/tui { Color, Frame, Style }
 import ./board { Board }
 import ./composition { Composition }
 import ./row { Bell, Change, Row }
+import ./styles { bad, muted, strong }
 import ./touch { Touch }
 import ./tunes
 
@@ -23,7 +24,6 @@ const draft_lines = lines_per_row + 1
 pub const down_right = "\u{2572}"
 pub const down_left = "\u{2571}"
 
-const muted = Style { dim: true }
 const tune_style = Style { color: :yellow, bold: true }
 const block_style = Style { color: :cyan }
 
@@ -211,12 +211,12 @@ fn draw_draft(edit frame: Frame, pen: Pen, line: Int, board: Board) {
   touch = board.composition.touch
   next = touch.last_row().after(board.draft)
   pen.trails(edit frame, line, touch.last_row(), board.draft)
-  frame.put(0, line, " next", Style { bold: true })
+  frame.put(0, line, " next", strong)
   pen.row(edit frame, line, next)
 
   match touch.refusal(board.draft) {
     some(:repeat(repeat)) => {
-      frame.put(pen.note_column, line, "✗ row {repeat.earlier}", Style { color: :red, bold: true })
+      frame.put(pen.note_column, line, "✗ row {repeat.earlier}", bad)
     }
     some(_) => {}
     none => pen.caption(edit frame, line, next, Style {})

@@ -1,6 +1,15 @@
 import ./composition { Composition }
 import ./row { Change, Gap, Stage }
 
+// What a terminal sends for these keys.
+pub const up = "\x1b[A"
+pub const down = "\x1b[B"
+pub const right = "\x1b[C"
+pub const left = "\x1b[D"
+pub const home = "\x1b[H"
+pub const escape = "\x1b"
+pub const backspace = "\x7f"
+
 pub fn toggled(gaps: [Gap]) -> Change {
   var change = Change.empty()
   for gap in gaps { change.toggle(gap) }

@@ -7,6 +7,22 @@ pub const max_bells = 8
 // How many bells are being rung.
 pub type Stage = Int where min_bells <= it <= max_bells
 
+pub table stage_name(stage: Stage) -> Str {
+  3    => "Singles"
+  4    => "Minimus"
+  5    => "Doubles"
+  6    => "Minor"
+  7    => "Triples"
+  else => "Major"
+}
+
+// Returns how many different rows there are.
+pub fn extent(stage: Stage) -> Int {
+  var rows = 1
+  for bells in 2..=stage { rows *= bells }
+  rows
+}
+
 // Bell 1 is the lightest, which ringers call the treble.
 pub type Bell = Int where 1 <= it <= max_bells
 

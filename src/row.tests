@@ -16,3 +16,5 @@ expect Row.rounds(4).after(toggled([0])).place_of(1) == 1
 test "the number of changes on each stage is a Fibonacci number" {
   expect [3, 4, 5, 6, 7, 8].map(stage => Change.all(stage).size) == [3, 5, 8, 13, 21, 34]
 }
+
+expect extent(3) == 6 and extent(8) == 40_320

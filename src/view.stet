@@ -1,9 +1,32 @@
-// Chooses what the screen shows.
+// Chooses what the screen shows, and has the dialogs.
 import extra/term_ui as ui
-import ./app { App }
+import ./app { App, Exit }
 import ./board_view
+import ./menu_view
 
 pub fn show(edit app: App) {
-  board_view.show(edit app.board)
-  if ui.is_pressed(:char('q')) { ui.quit() }
+  if edit app.board is some(board) {
+    board_view.show(edit board)
+    if board.folding is none and ui.is_pressed(:escape) { app.request_exit(:to_menu) }
+  } else {
+    menu_view.show(edit app)
+  }
+
+  if ui.is_pressed(:char('q')) { app.request_exit(:quit) }
+
+  match app.dialog {
+    some(:confirm_exit(exit)) => exit_dialog(edit app, exit)
+    none => {}
+  }
+
+  if app.has_quit { ui.quit() }
+}
+
+fn exit_dialog(edit app: App, exit: Exit) {
+  ui.dialog("exit", "Leave these rows?", gap: 1, () => {
+    ui.text("They haven't been saved.")
+    if ui.is_pressed(:char('y'), help: "leave") { app.exit(exit) }
+    if ui.is_pressed(:char('n'), help: "stay") or ui.is_pressed(:escape) { app.dialog = none }
+    ui.key_help()
+  })
 }

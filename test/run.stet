@@ -29,9 +29,9 @@ fn main() {
   :started(child) = exec.start(program, options) else panic("it didn't start")
   terminal = Exec.stream(child, :input) else panic("it has no terminal")
   var screen = tui.Pane.new(80, 24, 0)
-  wait_for(terminal, edit screen, "123456")
-  terminal.add("1".bytes)
-  wait_for(terminal, edit screen, "213456")
+  wait_for(terminal, edit screen, "Look To")
+  terminal.add("\r1".bytes)
+  wait_for(terminal, edit screen, "213")
   terminal.add("q".bytes)
 
   // Read to the end, since it can't end while the terminal's buffer is full.

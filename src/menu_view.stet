@@ -1,0 +1,66 @@
+// The first screen, where the player chooses what to ring.
+import extra/term_ui as ui
+import ./app { App, Page }
+import ./board { Board }
+import ./challenge { challenges }
+import ./row { max_bells, min_bells, stage_name }
+import ./styles { muted, strong }
+
+pub fn show(edit app: App) {
+  ui.column(gap: 1, padding: (2, 1), () => {
+    ui.column(() => {
+      ui.label("RINGING THE CHANGES", style: strong)
+      ui.label("Swap neighbors to make each row. Get home without ringing any row twice.")
+    })
+
+    page_tabs(edit app)
+    ui.row(height: :fill, gap: 2, () => match app.page {
+      :challenges => challenge_page(edit app)
+      :free_ringing => free_ringing_page(edit app)
+    })
+  })
+
+  ui.label("↑↓ choose  ←→ page  Enter open  q quit", style: muted)
+}
+
+fn page_tabs(edit app: App) {
+  var tab: Size = Int(app.page)
+  ui.tabs("pages", Page.all.map(page => page.title), edit tab, takes_focus: false)
+  if tab != Int(app.page) { (app.page, app.selected) = (Page.all[tab], 0) }
+}
+
+fn choose(edit app: App, labels: [Text]) {
+  app.selected = ui.list(app.page.name, labels.size, app.selected, width: :fixed(34), index => {
+    ui.label(labels[index])
+  })
+}
+
+fn details(title: Str, children: fn()) {
+  ui.panel(title, width: :fill, gap: 1, padding: (1, 0), border_style: muted, children)
+}
+
+fn challenge_page(edit app: App) {
+  choose(
+    edit app,
+    challenges.map(challenge => "{challenge.title.pad_end(22)}{challenge.stage} bells"),
+  )
+  challenge = challenges[app.selected]
+  details(challenge.title, () => {
+    ui.text(challenge.brief)
+    ui.column(() => for goal in challenge.goals { ui.label("• {goal.description()}") })
+  })
+
+  if ui.is_pressed(:enter) { app.board = Board.for_challenge(challenge) }
+}
+
+fn free_ringing_page(edit app: App) {
+  stages = List.filled_by(max_bells - min_bells + 1, index => min_bells + index)
+  choose(edit app, stages.map(stage => "{stage_name(stage).pad_end(22)}{stage} bells"))
+  stage = stages[app.selected]
+  details(stage_name(stage), () => {
+    ui.text("Compose whatever you like. The only goal is to get home.")
+    ui.text("{stage} bells have {row.extent(stage).with_commas()} different rows.")
+  })
+
+  if ui.is_pressed(:enter) { app.board = Board.new(stage) }
+}
