@@ -35,6 +35,13 @@ pub type Change { pub readonly swaps: [Bool; max_bells - 1] }
 
 pub fn Change.empty() -> Change { Change { swaps: [false; max_bells - 1] } }
 
+// Returns none if a bell would be in two of the swaps.
+pub fn Change.of(gaps: [Gap]) -> Change? {
+  var change = Change.empty()
+  for gap in gaps { change.toggle(gap) }
+  if change.swaps.count(is_swapped => is_swapped) == gaps.size { change } else { none }
+}
+
 // Returns the change that swaps as many pairs as it can, from this gap on.
 pub fn Change.every_pair(stage: Stage, first: Gap) -> Change {
   var change = Change.empty()

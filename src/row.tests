@@ -18,3 +18,8 @@ test "the number of changes on each stage is a Fibonacci number" {
 }
 
 expect extent(3) == 6 and extent(8) == 40_320
+
+test "a change can't be made from swaps that share a bell" {
+  expect Change.of([2, 0]) == toggled([0, 2])
+  expect Change.of([0, 1]) is none and Change.of([0, 0]) is none and Change.of([1, 1, 1]) is none
+}
