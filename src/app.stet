@@ -1,16 +1,28 @@
 // The state of the interface: the menu, the board that's open over it, and any dialog.
+import io
+import json
+import unicode
 import ./board { Board }
+import ./book { AddRefusal, BadEntry, Book, Name }
+import ./messages { explain_add, explain_entry }
+import ./storage
 
 pub table Page | title: Str {
   challenges   | "Challenges"
   free_ringing | "Free ringing"
+  saved        | "Saved"
 }
 
 pub type Exit = to_menu | quit
 
-pub type Dialog = confirm_exit(Exit)
+pub data SaveForm { name: Text, problem: Text = "" }
+
+pub type Dialog = confirm_exit(Exit) | save(SaveForm)
 
 pub data App {
+  // Where the book is kept.
+  folder: Path,
+  book: Book = Book.new(),
   page: Page = :challenges,
   selected: Size = 0,
   board: Board? = none,
@@ -34,3 +46,32 @@ pub fn App.exit(edit self, exit: Exit) {
     :quit => @has_quit = true
   }
 }
+
+pub fn App.begin_save(edit self) {
+  edit board = @board else return
+  if not board.is_home() { return board.complain(explain_add(:not_finished)) }
+  if board.saved_as is some(name) { return board.complain("It's already saved as {name}.") }
+
+  @dialog = :save(SaveForm { name: @book.unused_name(board.title) })
+}
+
+// If the save fails, the dialog stays open and says why, so the player can try again.
+pub fn App.finish_save(edit self) {
+  edit board = @board else return
+  if edit @dialog is some(:save(form)) {
+    name = Name.of(copy unicode.trim(form.name)) else return form.refuse("Give it a name.")
+    @book = storage.save(@folder, name, board.composition) catch e {
+      return form.refuse(match e {
+        AddRefusal(reason) => explain_add(reason)
+        io.Error(problem) => "Not saved: {problem}"
+        json.Error(problem) => "Not saved, as the book is damaged: {problem}"
+        BadEntry(entry) => "Not saved, as the book is damaged: {explain_entry(entry)}"
+      })
+    }
+
+    board.saved_as = name
+    @dialog = none
+  }
+}
+
+fn SaveForm.refuse(edit self, problem: Str) { @problem = problem }

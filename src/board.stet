@@ -1,15 +1,18 @@
 // The composition that the player is working on, and what they can do to it.
-import ./challenge { Challenge }
-import ./composition { Composition, FoldRefusal }
+import ./book { Entry }
+import ./challenge { Challenge, solved_by }
+import ./composition { Composition }
 import ./folding { Folding }
+import ./messages { explain, explain_fold }
 import ./row { Bell, Change, Gap, Stage, stage_name }
-import ./touch { Refusal }
 
 pub data Board {
   title: Text,
   challenge: Challenge? = none,
   // The interface copies its state for each key, and a composition can have 40,320 rows.
   composition: Frozen<Composition>,
+  // The name that the composition has in the book, until it's changed.
+  saved_as: Text? = none,
   // The swaps that have been chosen for the next row.
   draft: Change = Change.empty(),
   cursor: Gap = 0,
@@ -32,7 +35,18 @@ pub fn Board.for_challenge(challenge: Challenge) -> Board {
   Board { ..Board.new(challenge.stage), title: challenge.title, challenge }
 }
 
-pub fn Board.has_unsaved_rows(self) -> Bool { @composition.touch.length() > 0 }
+pub fn Board.for_entry(entry: Entry) -> Board {
+  Board {
+    title: entry.name,
+    challenge: solved_by(entry.composition.value).last(),
+    composition: entry.composition,
+    saved_as: entry.name,
+  }
+}
+
+pub fn Board.has_unsaved_rows(self) -> Bool {
+  @composition.touch.length() > 0 and @saved_as is none
+}
 
 pub fn Board.stage(self) -> Stage { @composition.touch.stage }
 
@@ -84,6 +98,7 @@ pub fn Board.ring(edit self) {
 // Clears the chosen swaps if there are any, and otherwise takes back a row or a fold.
 pub fn Board.undo(edit self) {
   if @draft.is_empty() { @composition.edit_value(composition => composition.undo()) }
+  @saved_as = none
   @set_draft(Change.empty())
 }
 
@@ -109,25 +124,4 @@ pub fn Board.follow_next_bell(edit self) {
   @followed = if next <= @stage() { next } else { none }
 }
 
-fn Board.complain(edit self, complaint: Str) { @complaint = complaint }
-
-pub fn explain(reason: Refusal) -> Text {
-  match reason {
-    :already_home => "The bells are home, so no row can follow. Backspace undoes."
-    :nothing_swapped => "Swap at least one pair, or the row would repeat."
-    :no_such_bell => "There's no pair of bells there."
-    :repeat(repeat) => "{repeat.row.digits()} has been rung already, at row {repeat.earlier}."
-  }
-}
-
-pub fn explain_fold(reason: FoldRefusal) -> Text {
-  match reason {
-    :no_passage => "Ring a passage first, and then fold it."
-    :starts_inside_block => "A passage can't start inside a block."
-    :broken(time, :repeat(repeat)) => {
-      "On time {time}, row {repeat.number} would repeat {repeat.row.digits()} from row {repeat.earlier}."
-    }
-    :broken(time, :already_home) => "The bells would be home before time {time} is over."
-    :broken(_, other) => explain(other)
-  }
-}
+pub fn Board.complain(edit self, complaint: Str) { @complaint = complaint }

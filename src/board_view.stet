@@ -1,9 +1,10 @@
 // The screen on which rows are rung, and its keys.
 import extra/term_ui as ui
 import extra/tui { Key, Style }
-import ./board { Board, explain_fold }
+import ./board { Board }
 import ./chart
 import ./goal { Progress }
+import ./messages { explain_fold }
 import ./row { max_bells }
 import ./styles { bad, good, muted }
 
@@ -71,8 +72,9 @@ fn changes(count: Size) -> Text { count.with_noun("change", "changes") }
 
 fn home_status(board: Board) -> (Text, Style) {
   home = "Home in {changes(board.composition.touch.length())}"
-  challenge = board.challenge else return ("That's all! {home}.", good)
-  if challenge.is_solved_by(board.composition.value) { return ("Solved! {home}.", good) }
+  saving = if board.saved_as is some(name) { "Saved as {name}." } else { "Press s to save it." }
+  challenge = board.challenge else return ("That's all! {home}. {saving}", good)
+  if challenge.is_solved_by(board.composition.value) { return ("Solved! {home}. {saving}", good) }
   ("{home}, but a goal was missed. Backspace undoes.", bad)
 }
 
@@ -101,6 +103,10 @@ fn status(board: Board) -> (Text, Style) {
 
 fn key_hints(board: Board) -> Text {
   if board.folding is not none { return "↑↓ first row  ←→ times  Enter fold  Esc cancel" }
+  if board.is_home() {
+    return "s save  v unfold  b follow a bell  ↑↓ scroll  Bksp undo  Esc menu"
+  }
+
   "1-{board.stage() - 1} swap  x all  Enter ring  Bksp undo  f fold  Esc menu"
 }
 

@@ -14,6 +14,10 @@ pub fn Challenge.is_solved_by(self, composition: Composition) -> Bool {
   composition.touch.stage == @stage and are_all_met(@goals, composition)
 }
 
+pub fn solved_by(composition: Composition) -> List<Challenge> {
+  challenges.filter(challenge => challenge.is_solved_by(composition))
+}
+
 fn rings(digits: Str) -> Goal { :rings(Row.written(digits)) }
 
 pub const challenges: List<Challenge> = [

@@ -3,10 +3,15 @@
 // Runs the puzzle on the terminal until the player quits.
 import cli
 import io
+import json
 import screen_io { ScreenIo }
+import system
 import terminal
 import extra/term_ui as ui
 import ./app { App }
+import ./book { BadEntry }
+import ./messages { explain_entry }
+import ./storage
 import ./view
 
 // A bell tower puzzle: reorder the bells a row at a time, and get home without repeating a row.
@@ -30,7 +35,19 @@ fn run_on_screen(edit app: App) -> ui.Ending {
 
 fn main() -> u8 {
   _ = cli.read<Options>("changes") catch e { return cli.report(e) }
-  var app = App {}
+  folder = storage.find_folder() else return io.report(2, "changes: HOME isn't set")
+  book = storage.load(folder) catch e {
+    reason: Text = match e {
+      io.Error(problem) => "{problem.reason}"
+      json.Error(problem) => "{problem}"
+      BadEntry(entry) => explain_entry(entry)
+    }
+
+    file = storage.book_file(folder).display()
+    return io.report(1, "changes: can't read {file}: {system.unquoted_line(reason)}")
+  }
+
+  var app = App { folder, book }
   ending = run_on_screen(edit app) catch e {
     return io.report(1, "changes: can't use the terminal: {e}")
   }

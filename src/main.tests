@@ -1,9 +1,10 @@
 // These tests run the real main on a fake terminal. Time is simulated, so waiting takes no time.
 import sockets { FakeSignals }
-import system { FakeEnv, FakeLog, FakeStdin, FakeStdout }
+import system { FakeDisk, FakeEnv, FakeLog, FakeStdin, FakeStdout }
 import unix { FakeTerminal }
 
-with Env = FakeEnv.new(),
+with Env = FakeEnv { vars: Map.of_pairs([("XDG_DATA_HOME", "/data")]), arguments: [] },
+  Fs, Disk, FileInfo, FileControl = FakeDisk.new(),
   Log = FakeLog.new(),
   Signals = FakeSignals.new(),
   Stdin = FakeStdin { input: [], stays_open: true },
@@ -35,4 +36,13 @@ test "the terminal is put back after SIGTERM" {
 test "it says so if there's no terminal" {
   Terminal.attached = false
   expect main() == 1 and Log.lines.any(line => line.contains("can't use the terminal"))
+}
+
+test "a book that breaks the rules is named, and left alone" {
+  run_as_written()
+  book =
+    `{"compositions":[{"name":"Bad","bells":4,"steps":[{"swap":[1]},{"swap":[2]},{"swap":[2]}]}]}`
+  Fs.files["/data/changes/book.json"] = copy book.bytes
+  expect main() == 1 and Fs.files["/data/changes/book.json"] == book
+  expect Log.lines.any(line => line.contains(`"Bad" isn't valid. 2134 has been rung already`))
 }

@@ -2,9 +2,9 @@
 import extra/term_ui as ui
 import ./app { App, Page }
 import ./board { Board }
-import ./challenge { challenges }
+import ./challenge { challenges, solved_by }
 import ./row { max_bells, min_bells, stage_name }
-import ./styles { muted, strong }
+import ./styles { good, muted, strong }
 
 pub fn show(edit app: App) {
   ui.column(gap: 1, padding: (2, 1), () => {
@@ -17,6 +17,7 @@ pub fn show(edit app: App) {
     ui.row(height: :fill, gap: 2, () => match app.page {
       :challenges => challenge_page(edit app)
       :free_ringing => free_ringing_page(edit app)
+      :saved => saved_page(edit app)
     })
   })
 
@@ -30,7 +31,7 @@ fn page_tabs(edit app: App) {
 }
 
 fn choose(edit app: App, labels: [Text]) {
-  app.selected = ui.list(app.page.name, labels.size, app.selected, width: :fixed(34), index => {
+  app.selected = ui.list(app.page.name, labels.size, app.selected, width: :fixed(32), index => {
     ui.label(labels[index])
   })
 }
@@ -40,10 +41,12 @@ fn details(title: Str, children: fn()) {
 }
 
 fn challenge_page(edit app: App) {
-  choose(
-    edit app,
-    challenges.map(challenge => "{challenge.title.pad_end(22)}{challenge.stage} bells"),
-  )
+  labels = challenges.map(challenge => {
+    is_solved = app.book.entries.any(entry => challenge.is_solved_by(entry.composition.value))
+    "{if is_solved { "✓" } else { "○" }} {challenge.title.pad_end(22)}{challenge.stage} bells"
+  })
+
+  choose(edit app, labels)
   challenge = challenges[app.selected]
   details(challenge.title, () => {
     ui.text(challenge.brief)
@@ -55,7 +58,7 @@ fn challenge_page(edit app: App) {
 
 fn free_ringing_page(edit app: App) {
   stages = List.filled_by(max_bells - min_bells + 1, index => min_bells + index)
-  choose(edit app, stages.map(stage => "{stage_name(stage).pad_end(22)}{stage} bells"))
+  choose(edit app, stages.map(stage => "{stage_name(stage).pad_end(24)}{stage} bells"))
   stage = stages[app.selected]
   details(stage_name(stage), () => {
     ui.text("Compose whatever you like. The only goal is to get home.")
@@ -63,4 +66,24 @@ fn free_ringing_page(edit app: App) {
   })
 
   if ui.is_pressed(:enter) { app.board = Board.new(stage) }
+}
+
+fn saved_page(edit app: App) {
+  if app.book.entries.is_empty() {
+    return ui.text("Nothing is saved yet. Bring the bells home, and then press s.")
+  }
+
+  choose(edit app, app.book.entries.map(entry => copy entry.name))
+  entry = app.book.entries[app.selected]
+  touch = entry.composition.touch
+  details(entry.name, () => {
+    ui.text("{touch.length().with_commas()} changes of {stage_name(touch.stage)}.")
+    ui.column(
+      () => for challenge in solved_by(entry.composition.value) {
+        ui.label("✓ Solves {challenge.title}", style: good)
+      }
+    )
+  })
+
+  if ui.is_pressed(:enter) { app.board = Board.for_entry(entry) }
 }

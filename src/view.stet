@@ -3,11 +3,15 @@ import extra/term_ui as ui
 import ./app { App, Exit }
 import ./board_view
 import ./menu_view
+import ./styles { bad, muted }
 
 pub fn show(edit app: App) {
   if edit app.board is some(board) {
     board_view.show(edit board)
-    if board.folding is none and ui.is_pressed(:escape) { app.request_exit(:to_menu) }
+    if board.folding is none {
+      if ui.is_pressed(:escape) { app.request_exit(:to_menu) }
+      if ui.is_pressed(:char('s')) { app.begin_save() }
+    }
   } else {
     menu_view.show(edit app)
   }
@@ -16,6 +20,7 @@ pub fn show(edit app: App) {
 
   match app.dialog {
     some(:confirm_exit(exit)) => exit_dialog(edit app, exit)
+    some(:save(_)) => save_dialog(edit app)
     none => {}
   }
 
@@ -28,5 +33,19 @@ fn exit_dialog(edit app: App, exit: Exit) {
     if ui.is_pressed(:char('y'), help: "leave") { app.exit(exit) }
     if ui.is_pressed(:char('n'), help: "stay") or ui.is_pressed(:escape) { app.dialog = none }
     ui.key_help()
+  })
+}
+
+fn save_dialog(edit app: App) {
+  ui.dialog("save", "Save as", gap: 1, () => {
+    var is_submitted = false
+    if edit app.dialog is some(:save(form)) {
+      is_submitted = ui.text_input("name", edit form.name)
+      if not form.problem.is_empty() { ui.text(form.problem, style: bad) }
+    }
+
+    ui.label("Enter save  Ctrl-U clear  Esc cancel", style: muted)
+    if is_submitted { app.finish_save() }
+    if ui.is_pressed(:escape) { app.dialog = none }
   })
 }

@@ -1,5 +1,9 @@
 // A Session runs the whole interface with no terminal.
-import ./helpers { down, escape, left, right }
+import system { FakeDisk }
+import ./helpers { backspace, down, escape, left, right }
+import ./storage
+
+with Fs, Disk, FileInfo, FileControl = FakeDisk.new()
 
 fn screen_of(edit app: App, keys: Str, size: (Int, Int) = (80, 24)) -> Text {
   var session = ui.Session.new(size)
@@ -9,12 +13,12 @@ fn screen_of(edit app: App, keys: Str, size: (Int, Int) = (80, 24)) -> Text {
 }
 
 fn screen_after(keys: Str) -> Text {
-  var app = App {}
+  var app = App { folder: "data" }
   screen_of(edit app, keys)
 }
 
 fn app_after(keys: Str) -> App {
-  var app = App {}
+  var app = App { folder: "data" }
   _ = screen_of(edit app, keys)
   app
 }
@@ -52,4 +56,54 @@ test "leaving asks first if rows would be lost" {
 
 test "Esc cancels a fold without leaving the board" {
   expect screen_after("\r1\rf{escape}") == screen_after("\r1\r")
+}
+
+const clear_name = "\x15"
+
+fn saved_names() -> List<Text> { storage.load("data").entries.map(entry => copy entry.name) }
+
+test "a saved solution earns its tick, and leaving doesn't ask" {
+  expect screen_after("{solve_first}s\r").contains("Saved as Look To.")
+  expect screen_after("{solve_first}s{clear_name}Mine\r{escape}").contains("✓ Look To")
+  expect saved_names() == ["Look To", "Mine"]
+}
+
+test "a saved composition opens as it was, and can be changed and saved beside the first" {
+  var app = app_after("{solve_first}s\r")
+  before = screen_of(edit app, "")
+  app = App { folder: "data", book: storage.load("data") }
+  expect screen_of(edit app, "{right}{right}").contains("✓ Solves Look To")
+  expect screen_of(edit app, "\r") == before
+  expect screen_of(edit app, "s").contains("It's already saved as Look To.")
+  expect screen_of(edit app, "{backspace}2\rs\r").contains("Saved as Look To 2.")
+  expect saved_names() == ["Look To", "Look To 2"]
+}
+
+test "a saved composition that misses a goal earns no tick" {
+  expect screen_after("\r1\r1\rs\r{escape}").contains("○ Look To")
+}
+
+test "only a finished composition with a new name is saved" {
+  expect screen_after("\r1\rs").contains("Only a composition that has come home")
+  expect screen_after("{solve_first}s{clear_name} \r").contains("Give it a name.")
+  expect screen_after("{solve_first}s{escape}").contains("Press s to save it.")
+  expect saved_names().is_empty()
+
+  _ = screen_after("{solve_first}s{clear_name} quick fox 1 \r")
+  expect screen_after("{solve_first}s{clear_name}quick fox 1\r").contains("That name is taken.")
+  expect saved_names() == ["quick fox 1"]
+}
+
+test "a save that fails says so, and can be tried again" {
+  var app = App { folder: "data" }
+  Fs.free_bytes = 0
+  expect screen_of(edit app, "{solve_first}s\r").contains("Not saved")
+  Fs.free_bytes = 1 << 20
+  expect screen_of(edit app, "\r").contains("Saved as Look To.")
+}
+
+test "a book that was damaged during play isn't overwritten" {
+  Fs.files["data/book.json"] = copy "shopping list".bytes
+  expect screen_after("{solve_first}s\r").contains("the book is damaged")
+  expect Fs.files["data/book.json"] == "shopping list"
 }

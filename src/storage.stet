@@ -1,0 +1,37 @@
+// Keeps the book in a file. No other module uses files.
+import io
+import json
+import settings
+import ./book { AddRefusal, BadEntry, Book, Name }
+import ./composition { Composition }
+
+// The screen is frozen while a save waits for another copy of the program to finish its own.
+const max_wait = 5s
+
+pub fn find_folder() -> Path? {
+  settings.path("XDG_DATA_HOME/changes")
+    else settings.path("LOCALAPPDATA/changes")
+    else settings.path("HOME/.local/share/changes")
+}
+
+pub fn book_file(folder: Path) -> Path { "{folder}/book.json" }
+
+pub fn load(folder: Path) -> Book fails io.Error | json.Error | BadEntry {
+  bytes = io.read(book_file(folder)) catch io.Error { reason: :missing, .. } { return Book.new() }
+  Book.decode(bytes)
+}
+
+// Adds to what the file holds now, which another copy of the program may have added to since it
+// was loaded. Returns the book as it was saved.
+pub fn save(folder: Path, name: Name, composition: Frozen<Composition>) -> Book
+    fails io.Error | json.Error | BadEntry | AddRefusal {
+  io.make_folders(folder)
+  var book = Book.new()
+  io.update(book_file(folder), wait: max_wait, contents => {
+    book = if contents is some(bytes) { Book.decode(bytes) } else { Book.new() }
+    book.add(name, composition)
+    book.encode().into_bytes()
+  })
+
+  book
+}
