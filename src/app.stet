@@ -17,7 +17,7 @@ pub type Exit = to_menu | quit
 
 pub data SaveForm { name: Text, problem: Text = "" }
 
-pub type Dialog = confirm_exit(Exit) | save(SaveForm)
+pub type Dialog = confirm_exit(Exit) | save(SaveForm) | help
 
 pub data App {
   // Where the book is kept.

@@ -5,6 +5,7 @@ import ./board { Board }
 import ./chart
 import ./goal { Progress }
 import ./messages { explain_fold }
+import ./ribbon
 import ./row { max_bells }
 import ./styles { bad, good, muted }
 
@@ -65,6 +66,9 @@ fn side_panel(board: Board) {
     }
 
     ui.label("{changes(composition.touch.length())}, {composition.changes_by_hand()} by hand")
+    ui.canvas(height: :fixed(ribbon.lines_for(board.stage())), (edit frame) => {
+      ribbon.draw(edit frame, composition.touch.rows, board.followed)
+    })
   })
 }
 
@@ -104,10 +108,10 @@ fn status(board: Board) -> (Text, Style) {
 fn key_hints(board: Board) -> Text {
   if board.folding is not none { return "↑↓ first row  ←→ times  Enter fold  Esc cancel" }
   if board.is_home() {
-    return "s save  v unfold  b follow a bell  ↑↓ scroll  Bksp undo  Esc menu"
+    return "s save  v unfold  b follow  ↑↓ scroll  Bksp undo  ? help  Esc menu"
   }
 
-  "1-{board.stage() - 1} swap  x all  Enter ring  Bksp undo  f fold  Esc menu"
+  "1-{board.stage() - 1} swap  x all  Enter ring  Bksp undo  f fold  b follow  ? help  Esc menu"
 }
 
 fn scrolling_keys(edit board: Board, lines: Size) {

@@ -38,7 +38,8 @@ test "a trail has its bell's color, until another bell is followed" {
   trail = "1{chart.down_right}{chart.down_right}1│1"
   for (keys, red_trail) in [("1\r", trail[..]), ("1\rb", trail[..]), ("1\rbb", "")] {
     runs = frame_after(3, keys).runs().flat_map(line => copy line)
-    red_runs = runs.filter(run => run.style.color == chart.bell_color(1))
+    chart_runs = runs.filter(run => not run.text.contains("▀"))  // The plait has its own tests.
+    red_runs = chart_runs.filter(run => run.style.color == styles.bell_color(1))
     expect red_runs.map(run => copy run.text).join("") == red_trail
   }
 }

@@ -4,11 +4,11 @@
 //     1  2  3
 //      \/   |
 //     2/\1  3
-import extra/tui { Color, Frame, Style }
+import extra/tui { Frame, Style }
 import ./board { Board }
 import ./composition { Composition }
 import ./row { Bell, Change, Row }
-import ./styles { bad, muted, strong }
+import ./styles { bad, bell_color, muted, strong }
 import ./touch { Touch }
 import ./tunes
 
@@ -26,17 +26,6 @@ pub const down_left = "\u{2571}"
 
 const tune_style = Style { color: :yellow, bold: true }
 const block_style = Style { color: :cyan }
-
-pub table bell_color(bell: Bell) -> Color {
-  1    => :numbered(203)  // red
-  2    => :numbered(39)   // blue
-  3    => :numbered(178)  // gold
-  4    => :numbered(41)   // green
-  5    => :numbered(170)  // purple
-  6    => :numbered(37)   // teal
-  7    => :numbered(208)  // orange
-  else => :numbered(105)  // violet
-}
 
 // What every part of one drawing has in common.
 data Pen { first_place_column: Int, note_column: Int, followed: Bell? }

@@ -3,11 +3,15 @@ import extra/term_ui as ui
 import ./app { App, Page }
 import ./board { Board }
 import ./challenge { challenges, solved_by }
-import ./row { max_bells, min_bells, stage_name }
+import ./ribbon
+import ./row { Change, Row, max_bells, min_bells, stage_name }
 import ./styles { good, muted, strong }
 
+const banner_bells = 6
+
 pub fn show(edit app: App) {
-  ui.column(gap: 1, padding: (2, 1), () => {
+  ui.column(gap: 1, padding: (2, 0), () => {
+    banner()
     ui.column(() => {
       ui.label("RINGING THE CHANGES", style: strong)
       ui.label("Swap neighbors to make each row. Get home without ringing any row twice.")
@@ -21,7 +25,20 @@ pub fn show(edit app: App) {
     })
   })
 
-  ui.label("↑↓ choose  ←→ page  Enter open  q quit", style: muted)
+  ui.label("↑↓ choose  ←→ page  Enter open  ? help  q quit", style: muted)
+}
+
+// Plain hunting, for as far as the screen is wide.
+fn banner() {
+  ui.canvas(height: :fixed(ribbon.lines_for(banner_bells)), (edit frame) => {
+    var rows = List<Row>(), next = Row.rounds(banner_bells)
+    for number in 0..frame.columns / 2 {
+      rows.push(next)
+      next = next.after(Change.every_pair(banner_bells, number % 2))
+    }
+
+    ribbon.draw(edit frame, rows)
+  })
 }
 
 fn page_tabs(edit app: App) {

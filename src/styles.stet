@@ -1,7 +1,19 @@
 // The styles that more than one part of the screen uses.
-import extra/tui { Style }
+import extra/tui { Color, Style }
+import ./row { Bell }
 
 pub const muted = Style { dim: true }
 pub const strong = Style { bold: true }
 pub const good = Style { color: :green, bold: true }
 pub const bad = Style { color: :red, bold: true }
+
+pub table bell_color(bell: Bell) -> Color {
+  1    => :numbered(203)  // red
+  2    => :numbered(39)   // blue
+  3    => :numbered(178)  // gold
+  4    => :numbered(41)   // green
+  5    => :numbered(170)  // purple
+  6    => :numbered(37)   // teal
+  7    => :numbered(208)  // orange
+  else => :numbered(105)  // violet
+}

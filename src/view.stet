@@ -2,6 +2,7 @@
 import extra/term_ui as ui
 import ./app { App, Exit }
 import ./board_view
+import ./help
 import ./menu_view
 import ./styles { bad, muted }
 
@@ -16,11 +17,13 @@ pub fn show(edit app: App) {
     menu_view.show(edit app)
   }
 
+  if ui.is_pressed(:char('?')) { app.dialog = :help }
   if ui.is_pressed(:char('q')) { app.request_exit(:quit) }
 
   match app.dialog {
     some(:confirm_exit(exit)) => exit_dialog(edit app, exit)
     some(:save(_)) => save_dialog(edit app)
+    some(:help) => help_dialog(edit app)
     none => {}
   }
 
@@ -47,5 +50,13 @@ fn save_dialog(edit app: App) {
     ui.label("Enter save  Ctrl-U clear  Esc cancel", style: muted)
     if is_submitted { app.finish_save() }
     if ui.is_pressed(:escape) { app.dialog = none }
+  })
+}
+
+fn help_dialog(edit app: App) {
+  ui.dialog("help", "How to ring", width: :fixed(72), gap: 1, () => {
+    help.show()
+    if ui.is_pressed(:escape, help: "close") or ui.is_pressed(:char('?')) { app.dialog = none }
+    ui.key_help()
   })
 }

@@ -1,5 +1,8 @@
 // A Session runs the whole interface with no terminal.
 import system { FakeDisk }
+import ./board { Board }
+import ./challenge { challenges }
+import ./row { Stage }
 import ./helpers { backspace, down, escape, left, right }
 import ./storage
 
@@ -106,4 +109,55 @@ test "a book that was damaged during play isn't overwritten" {
   Fs.files["data/book.json"] = copy "shopping list".bytes
   expect screen_after("{solve_first}s\r").contains("the book is damaged")
   expect Fs.files["data/book.json"] == "shopping list"
+}
+
+test "help fits on the screen, and closes without changing anything" {
+  expect screen_after("?").contains("go to the menu, or quit")
+  expect screen_after("\r1\r?2\r{escape}") == screen_after("\r1\r")
+}
+
+test "every challenge's brief and goals fit beside the chart" {
+  for index, challenge in challenges {
+    screen = screen_after("{down.repeat(index)}\r")
+    expect not screen.contains("…") and screen.contains("▀")
+    for goal in challenge.goals { expect screen.contains(goal.description()) }
+  }
+}
+
+table Press  | keys: Text {
+  swap_1     | "1\r"
+  swap_2     | "2\r"
+  swap_3     | "3\r"
+  swap_7     | "7"
+  space      | " "
+  cross      | "x\r"
+  enter      | "\r"
+  undo       | "\x7f"
+  fold       | "f"
+  fold_twice | "f\r"
+  unfold     | "v"
+  follow     | "b"
+  save       | "s\r"
+  go_up      | "\x1b[A"
+  go_down    | "\x1b[B"
+  go_right   | "\x1b[C"
+  go_left    | "\x1b[D"
+  go_to_top  | "\x1b[H"
+  cancel     | "\x1b"
+  leave      | "\x1by"
+  ask        | "?"
+}
+
+type Side = Int where 0 <= it <= 100
+
+test "no keys break a screen of any size" (presses: List<Press>, columns: Side, rows: Side) {
+  var app = App { folder: "data" }
+  for press in presses { _ = screen_of(edit app, press.keys, (columns, rows)) }
+  expect storage.load("data") == app.book
+}
+
+test "no keys break a board" (presses: List<Press>, stage: Stage, rows: Side) {
+  var app = App { folder: "data", board: Board.new(stage) }
+  for press in presses { _ = screen_of(edit app, press.keys, (80, rows)) }
+  expect storage.load("data") == app.book
 }
