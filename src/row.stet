@@ -63,7 +63,11 @@ pub fn Change.all(stage: Stage) -> List<Change> {
   changes
 }
 
-pub fn Change.is_empty(self) -> Bool { not @swaps.has(true) }
+pub fn Change.is_empty(self) -> Bool {
+  claim result == every gap in 0..@swaps.size { not @swaps[gap] }
+
+  not @swaps.has(true)
+}
 
 // Turns a swap on or off. Turning it on drops any swap that shares a bell with it.
 pub fn Change.toggle(edit self, gap: Gap) {
@@ -73,7 +77,13 @@ pub fn Change.toggle(edit self, gap: Gap) {
 }
 
 // Returns whether this change only moves bells that the stage has.
-pub fn Change.fits(self, stage: Stage) -> Bool { not @swaps[stage - 1..].has(true) }
+pub fn Change.fits(self, stage: Stage) -> Bool {
+  claim result == every gap in 0..@swaps.size {
+    if @swaps[gap] { gap + 1 < stage }
+  }
+
+  not @swaps[stage - 1..].has(true)
+}
 
 // Returns the place that the bell in this one moves to.
 pub fn Change.destination(self, place: Size) -> Size {
@@ -126,6 +136,10 @@ pub fn Row.after(self, change: Change) -> Row {
 
   claim result.bells.size == @bells.size
   claim every place in 0..@bells.size { result.bells[change.destination(place)] == @bells[place] }
+  claim every gap in 0..@bells.size - 1 {
+    change.swaps[gap] == (result.bells[gap] == @bells[gap + 1])
+  }
+
   claim no_bell_jumps(self, result)
 
   // Bells move in pairs, so the place that one goes to is where its replacement comes from.

@@ -43,7 +43,11 @@ pub fn Touch.length(self) -> Size { @changes.size }
 pub fn Touch.last_row(self) -> read Row { @rows[@rows.size - 1] }
 
 // Returns whether the bells have left the opening row and come back to it.
-pub fn Touch.is_home(self) -> Bool { @length() > 0 and @last_row() == @rows[0] }
+pub fn Touch.is_home(self) -> Bool {
+  claim result == any n in 1..@rows.size { @rows[n] == Row.rounds(@stage) }
+
+  @length() > 0 and @last_row() == @rows[0]
+}
 
 pub fn Touch.has(self, row: Row) -> Bool {
   claim result == @rows.has(row)
