@@ -65,7 +65,8 @@ fn side_panel(board: Board) {
       )
     }
 
-    ui.label("{changes(composition.touch.length())}, {composition.changes_by_hand()} by hand")
+    by_hand = composition.changes_by_hand().with_commas()
+    ui.text("{changes(composition.touch.length())}, {by_hand} by hand")
     ui.canvas(height: :fixed(ribbon.lines_for(board.stage())), (edit frame) => {
       ribbon.draw(edit frame, composition.touch.rows, board.followed)
     })

@@ -1,4 +1,4 @@
-// Keeps the book in a file. No other module uses files.
+// Keeps the book in a file. No other part of the program uses files.
 import io
 import json
 import settings

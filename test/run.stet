@@ -1,7 +1,9 @@
 // Types into the built program, PROGRAM, on a terminal of its own, and checks what it draws.
 //
-// Keep this to starting, a key or two and quitting. Test whole screens with a ui.Session.
+// It plays a challenge, finds it again in a second run, and then edits the longest composition
+// there can be.
 import exec
+import io
 import net
 import settings
 import tasks
@@ -15,26 +17,75 @@ fn wait_for(terminal: net.Conn, edit screen: tui.Pane, text: Str) {
   }
 }
 
-fn main() {
+// Runs the program once. Each step has the keys to type, and the text that they should bring up.
+fn play(steps: [(Str, Str)]) {
   program = settings.program("PROGRAM") else panic("PROGRAM isn't set")
   options = exec.Start {
     input: :terminal,
     output: :terminal,
     rows: 24,
     columns: 80,
+    settings: [exec.EnvVar { name: "XDG_DATA_HOME", value: "data" }],
     input_permit: exec.any_input(),
   }
 
-  // To pass arguments, write "{program} ARG" in place of `program`.
   :started(child) = exec.start(program, options) else panic("it didn't start")
   terminal = Exec.stream(child, :input) else panic("it has no terminal")
   var screen = tui.Pane.new(80, 24, 0)
-  wait_for(terminal, edit screen, "Look To")
-  terminal.add("\r1".bytes)
-  wait_for(terminal, edit screen, "213")
+  wait_for(terminal, edit screen, "RINGING THE CHANGES")
+  for (keys, expected) in steps {
+    started = Clock.monotonic()
+    terminal.add(keys.bytes)
+    wait_for(terminal, edit screen, expected)
+    Console.print("{Clock.monotonic() - started}: {expected}")
+  }
+
   terminal.add("q".bytes)
 
   // Read to the end, since it can't end while the terminal's buffer is full.
   while tasks.limit_waits(10s, () => terminal.next()) is not none {}
   if not exec.wait_for_end(child) is :exited(0) { panic("it didn't end cleanly") }
+}
+
+// Returns the swaps that ring every row of these bells and come home, one pair at a time. The last
+// bell sweeps to and fro, and the others make one change of their own between sweeps.
+fn plain_changes(bells: Int) -> List<Int> {
+  if bells == 2 { return [1, 1] }
+
+  var swaps = List<Int>()
+  for index, inner in plain_changes(bells - 1) {
+    is_sweeping_in = index % 2 == 0
+    for step in 1..bells {
+      swaps.push(if is_sweeping_in { bells - step } else { step })
+    }
+
+    swaps.push(if is_sweeping_in { inner + 1 } else { inner })
+  }
+
+  swaps
+}
+
+fn main() {
+  play([
+    ("\r1", "213"),
+    ("\r2\rf\x1b[C\r", "Solved! Home in 6 changes."),
+    ("s\r", "Saved as Look To."),
+  ])
+  play([("", "✓ Look To")])
+
+  steps = plain_changes(8).map(key => "\{\"swap\":[{key}]}").join(",")
+  book = `{"compositions":[{"name":"All","bells":8,"steps":[` + steps + "]}]}"
+  io.save("data/changes/book.json", book)
+  play([
+    ("\x1b[C\x1b[C", "40,320 changes of Major."),
+    ("\r", "Home in 40,320 changes."),
+    ("\x1b[H", "    1    1  2"),
+    ("\x7f", "40,319 changes"),
+    ("2", "✗ row"),
+    ("f", "Rows 0-40319 ×2: On time 2, row 40320 would repeat"),
+    ("\x1b[B", "Rows 1-40319"),
+    ("\x1b", "next"),
+    ("1\r", "Home in 40,320 changes."),
+    ("s\r", "Saved as All 2."),
+  ])
 }
