@@ -16,3 +16,20 @@
 6. A challenge is solved only when I'm home and have done all that it asks, and every challenge
    can be solved.
 7. Only a finished composition is saved. It comes back as I made it, and saving never loses another.
+
+## Other rules
+- The opening row is row 0, and a length counts changes, so all six rows of three bells are 6 changes.
+- Ringing the opening row again ends the composition. No row or fold can follow, and a block can't
+  pass through it.
+- Choosing a swap drops any chosen swap that shares a bell with it.
+- A passage to fold always ends at the latest row. It may hold whole blocks, but not part of one.
+  Its count includes the first time through, and is at least 2.
+- A fold is taken whole or not at all. Undoing it leaves its passage, rung once.
+- A goal that's missed doesn't stop the ringing, or the saving.
+- A challenge's tick comes from any saved composition that solves it, even one made in free ringing.
+  A saved composition opens beside the last challenge in the list that it solves.
+- A saved name is trimmed, can't be blank, and can't be exactly the same as another. Nothing in the
+  program replaces or deletes a saved composition.
+- Esc and q ask before dropping rows that aren't saved. Ctrl-C doesn't.
+- If the book is damaged or has a composition that breaks a rule, the program says so and leaves the
+  file alone. At the start it then exits with 1, and during play the save is refused.
