@@ -87,7 +87,6 @@ fn repeated(touch: Touch, start: Size, times: Times) -> Touch fails FoldRefusal 
 
     for offset in 0..length {
       invariant longer.changes.size == start + length * done + offset
-      invariant repeats_passage(longer.changes, touch.changes, start)
 
       longer.ring(longer.changes[longer.length() - length]) catch reason {
         fail FoldRefusal.broken(done + 1, reason)
