@@ -10,13 +10,30 @@ pub data Block { start: Size, passage_end: Size, end: Size } where start < passa
 
 pub fn Block.length(self) -> Size { @passage_end - @start }
 
-pub fn Block.times(self) -> Size { (@end - @start) / @length() }
+pub spec fn Block.is_whole(self) -> Bool { (@end - @start) % (@passage_end - @start) == 0 }
+
+// This is the count that's saved, and that the chart shows.
+pub fn Block.times(self) -> Size {
+  claim if @is_whole() {
+    result >= 2 and @start + (@passage_end - @start) * result == @end
+  }
+
+  (@end - @start) / @length()
+}
 
 // Blocks are in the order that they were folded, so one that's inside another comes before it.
 pub type Composition { pub readonly touch: Touch, pub readonly blocks: List<Block> }
   claim every block in @blocks { block.end <= @touch.changes.size }
   claim every later in 0..@blocks.size {
     every earlier in 0..later { @blocks[earlier].end <= @blocks[later].passage_end }
+  }
+  // **Whole passages.** A block doesn't stop partway through its passage.
+  claim every block in @blocks { block.is_whole() }
+  // **No cuts.** A block is wholly inside a later one's passage, or wholly before it.
+  claim every later in 0..@blocks.size {
+    every earlier in 0..later {
+      @blocks[later].start <= @blocks[earlier].start or @blocks[earlier].end <= @blocks[later].start
+    }
   }
   // **Honest blocks.** What's shown as a repeat is the same changes as the time before.
   claim every block in @blocks {
@@ -61,6 +78,7 @@ pub fn Composition.fold(edit self, start: Size, times: Times) fails FoldRefusal 
       and @blocks == old @blocks + [Block { start, passage_end, end: @touch.changes.size }]
   }
 
+  claim if succeeds { @blocks[@blocks.size - 1].times() == times }
   claim if fails { identical(self, old self) }
 
   if start >= @touch.length() { fail FoldRefusal.no_passage }
