@@ -1,6 +1,6 @@
 // A composition is a touch, together with the passages in it that were folded into blocks.
 import ./row { Change, Stage }
-import ./touch { Refusal, Touch }
+import ./touch { Refusal, Touch, can_continue }
 
 // How often a passage is rung in all, counting the first time.
 pub type Times = Int where it >= 2
@@ -49,11 +49,14 @@ pub type FoldRefusal =
   | broken(time: Int, reason: Refusal)
 
 pub fn Composition.new(stage: Stage) -> Composition {
+  claim result.touch.stage == stage and result.touch.changes.is_empty()
+
   Composition { touch: Touch.new(stage), blocks: [] }
 }
 
 pub fn Composition.ring(edit self, change: Change) fails Refusal {
   claim succeeds == (old @touch).allows(change)
+  claim @touch.stage == old @touch.stage
   claim if succeeds {
     @touch.changes == old @touch.changes + [change] and @blocks == old @blocks
   }
@@ -79,7 +82,17 @@ pub fn Composition.fold(edit self, start: Size, times: Times) fails FoldRefusal 
   }
 
   claim if succeeds { @blocks[@blocks.size - 1].times() == times }
+  claim @touch.stage == old @touch.stage
   claim if fails { identical(self, old self) }
+
+  // **True folds.** A touch is any rows that keep the rules. If there's one that has this passage
+  // this often, the fold is accepted, unless it would cut a block.
+  claim every wanted: Touch {
+    if is_repeat_of(wanted, old @touch, start, times)
+        and every block in old @blocks { start <= block.start or block.end <= start } {
+      succeeds
+    }
+  }
 
   if start >= @touch.length() { fail FoldRefusal.no_passage }
   if @is_inside_block(start) { fail FoldRefusal.starts_inside_block }
@@ -93,18 +106,33 @@ pub fn Composition.fold(edit self, start: Size, times: Times) fails FoldRefusal 
 fn repeated(touch: Touch, start: Size, times: Times) -> Touch fails FoldRefusal {
   require start < touch.changes.size
 
-  spec passage_end = touch.changes.size
-  claim if succeeds { result.changes.size == start + (passage_end - start) * times }
-  claim if succeeds { repeats_passage(result.changes, touch.changes, start) }
+  claim if succeeds { is_repeat_of(result, touch, start, times) }
+  claim every wanted: Touch {
+    if is_repeat_of(wanted, touch, start, times) { succeeds }
+  }
 
   length = touch.length() - start
   var longer = copy touch
   for done in 1..times {
     invariant longer.changes.size == start + length * done
     invariant repeats_passage(longer.changes, touch.changes, start)
+    invariant every wanted: Touch {
+      if is_repeat_of(wanted, touch, start, times) { longer.changes.is_prefix_of(wanted.changes) }
+    }
 
     for offset in 0..length {
       invariant longer.changes.size == start + length * done + offset
+      invariant every wanted: Touch {
+        if is_repeat_of(wanted, touch, start, times) { longer.changes.is_prefix_of(wanted.changes) }
+      }
+
+      prove every wanted: Touch {
+        if is_repeat_of(wanted, touch, start, times) {
+          longer.allows(longer.changes[longer.length() - length])
+        }
+      } by {
+        can_continue(longer, wanted)
+      }
 
       longer.ring(longer.changes[longer.length() - length]) catch reason {
         fail FoldRefusal.broken(done + 1, reason)
@@ -113,6 +141,13 @@ fn repeated(touch: Touch, start: Size, times: Times) -> Touch fails FoldRefusal 
   }
 
   longer
+}
+
+// Says that `longer` is `original`, with the passage from row `start` on rung `times` times in all.
+pub spec fn is_repeat_of(longer: Touch, original: Touch, start: Int, times: Int) -> Bool {
+  longer.stage == original.stage
+    and longer.changes.size == start + (original.changes.size - start) * times
+    and repeats_passage(longer.changes, original.changes, start)
 }
 
 spec fn repeats_passage(longer: [Change], original: [Change], start: Int) -> Bool {

@@ -13,7 +13,7 @@ pub type Touch {
   claim @rows.size == @changes.size + 1
   claim @rows[0] == Row.rounds(@stage)
   claim every row in @rows { row.bells.size == @stage }
-  claim every change in @changes { change.fits(@stage) }
+  claim every change in @changes { change.fits(@stage) and not change.is_empty() }
   claim every n in 0..@changes.size { @rows[n + 1] == @rows[n].after(@changes[n]) }
   // **One place.** No bell moves further than that between rows.
   claim every n in 0..@changes.size { no_bell_jumps(@rows[n], @rows[n + 1]) }
@@ -99,6 +99,16 @@ pub fn Touch.shorten_to(edit self, length: Size) {
   @numbers.retain((_, number) => number <= length)
   @rows.truncate(length + 1)
   @changes.truncate(length)
+}
+
+// A touch keeps the rules all the way, so one that has been rung only partway can go on as it does.
+pub proof fn can_continue(part: Touch, whole: Touch) {
+  require part.stage == whole.stage, part.changes.size < whole.changes.size
+  require part.changes.is_prefix_of(whole.changes)
+
+  claim part.allows(whole.changes[part.changes.size])
+
+  prove every n in 0..part.rows.size { part.rows[n] == whole.rows[n] }
 }
 
 // Returns whether the touch isn't home, and every possible next row has been rung.
