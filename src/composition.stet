@@ -1,6 +1,8 @@
 // A composition is a touch, together with the passages in it that were folded into blocks.
+part proofs/composition
+
 import ./row { Change, Stage }
-import ./touch { Refusal, Touch, can_continue }
+import ./touch { Refusal, Touch, can_continue, rows_follow_changes }
 
 // How often a passage is rung in all, counting the first time.
 pub type Times = Int where it >= 2
@@ -158,6 +160,17 @@ spec fn repeats_passage(longer: [Change], original: [Change], start: Int) -> Boo
 
 // Takes back the last change or fold. Undoing a fold leaves its passage, rung once.
 pub fn Composition.undo(edit self) {
+  spec was = old self
+
+  claim @touch.stage == was.touch.stage
+  claim @touch.rows.is_prefix_of(was.touch.rows)
+  claim if was.blocks.first_where(block => block.end == was.touch.changes.size) is some(block) {
+    @touch.changes == was.touch.changes[..block.passage_end] and @blocks + [block] == was.blocks
+  } else {
+    @touch.changes == was.touch.changes[..max(was.touch.changes.size - 1, 0)]
+      and @blocks == was.blocks
+  }
+
   if @touch.length() == 0 { return }
 
   var length = @touch.length() - 1
@@ -167,6 +180,14 @@ pub fn Composition.undo(edit self) {
   }
 
   @touch.shorten_to(length)
+}
+
+// The same bells, rows, changes and blocks.
+pub spec fn Composition.is_same_as(self, other: Composition) -> Bool {
+  @touch.stage == other.touch.stage
+    and @touch.rows == other.touch.rows
+    and @touch.changes == other.touch.changes
+    and @blocks == other.blocks
 }
 
 // Counts the changes that the player made one at a time, and not by a fold.

@@ -95,10 +95,20 @@ pub fn Touch.shorten_to(edit self, length: Size) {
 
   claim @stage == old @stage
   claim @changes == (old @changes)[..length]
+  claim @rows == (old @rows)[..length + 1]
 
   @numbers.retain((_, number) => number <= length)
   @rows.truncate(length + 1)
   @changes.truncate(length)
+}
+
+// The same changes make the same rows.
+pub proof fn rows_follow_changes(part: Touch, whole: Touch) {
+  require part.stage == whole.stage, part.changes.is_prefix_of(whole.changes)
+
+  claim part.rows.is_prefix_of(whole.rows)
+
+  prove every n in 0..part.rows.size { part.rows[n] == whole.rows[n] }
 }
 
 // A touch keeps the rules all the way, so one that has been rung only partway can go on as it does.
@@ -108,7 +118,7 @@ pub proof fn can_continue(part: Touch, whole: Touch) {
 
   claim part.allows(whole.changes[part.changes.size])
 
-  prove every n in 0..part.rows.size { part.rows[n] == whole.rows[n] }
+  rows_follow_changes(part, whole)
 }
 
 // Returns whether the touch isn't home, and every possible next row has been rung.
