@@ -63,6 +63,7 @@ pub fn Composition.ring(edit self, change: Change) fails Refusal {
     @touch.changes == old @touch.changes + [change] and @blocks == old @blocks
   }
 
+  claim if succeeds { @changes_by_hand() == (old self).changes_by_hand() + 1 }
   claim if fails { identical(self, old self) }
 
   @touch.ring(change)
@@ -84,6 +85,7 @@ pub fn Composition.fold(edit self, start: Size, times: Times) fails FoldRefusal 
   }
 
   claim if succeeds { @blocks[@blocks.size - 1].times() == times }
+  claim @changes_by_hand() == (old self).changes_by_hand()
   claim @touch.stage == old @touch.stage
   claim if fails { identical(self, old self) }
 
@@ -192,5 +194,18 @@ pub spec fn Composition.is_same_as(self, other: Composition) -> Bool {
 
 // Counts the changes that the player made one at a time, and not by a fold.
 pub fn Composition.changes_by_hand(self) -> Int {
+  claim never panics
+  claim result == count_by_hand(@blocks, @touch.changes.size)
+
+  proof repeats_add_up(@blocks, @touch.changes.size)
   @touch.length() - @blocks.sum(block => block.end - block.passage_end)
+}
+
+// Goes through the first `length` changes, and counts each that isn't one of a block's repeats.
+pub spec fn count_by_hand(blocks: [Block], length: Int) -> Int {
+  range_list(0, length).count(n => not is_repeated(blocks, n))
+}
+
+spec fn is_repeated(blocks: [Block], n: Int) -> Bool {
+  any block in blocks { block.passage_end <= n < block.end }
 }

@@ -1,5 +1,5 @@
 // What a challenge can ask of a composition, and how a composition measures up so far.
-import ./composition { Composition }
+import ./composition { Composition, count_by_hand }
 import ./row { Bell, Row }
 import ./touch { Touch }
 import ./tunes
@@ -66,7 +66,7 @@ pub spec fn Goal.is_met_by(self, composition: Composition) -> Bool {
       }
     }
     :hunts(novice) => plain_hunts(composition.touch, novice)
-    :by_hand_at_most(changes) => composition.changes_by_hand() <= changes
+    :by_hand_at_most(changes) => count_by_hand(composition.blocks, rows.size - 1) <= changes
   }
 }
 

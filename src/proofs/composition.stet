@@ -1,4 +1,4 @@
-// Rules about several calls together. Nothing runs these, but they're proved.
+// Rules about several calls together, and lemmas. Nothing runs these, but they're proved.
 part of composition
 
 // **Undo costs nothing.** After a row or a fold, it gives back just what the player had before.
@@ -21,4 +21,32 @@ pub fn undo_takes_back_a_fold(before: Composition, start: Size, times: Times) ->
   prove after.blocks == before.blocks
   proof rows_follow_changes(after.touch, before.touch)
   proof_only(after.is_same_as(before))
+}
+
+// No change is among the repeats of two blocks, so the repeats can be added up a block at a time.
+proof fn repeats_add_up(blocks: [Block], length: Int) {
+  require length >= 0, every block in blocks { block.end <= length }
+  require every later in 0..blocks.size {
+    every earlier in 0..later { blocks[earlier].end <= blocks[later].passage_end }
+  }
+
+  claim count_by_hand(blocks, length) == length - blocks.sum(block => block.end - block.passage_end)
+  decreases (blocks.size, length)
+
+  if length == 0 { return }
+
+  if blocks.last() is some(last) and last.end == length {
+    earlier = blocks[..blocks.size - 1]
+    repeats_add_up(earlier, last.passage_end)
+    count_same(
+      range_list(0, last.passage_end),
+      n => not is_repeated(blocks, n),
+      n => not is_repeated(earlier, n),
+    )
+    prove every n in last.passage_end..=length {
+      count_by_hand(blocks, n) == count_by_hand(blocks, last.passage_end)
+    }
+  } else {
+    repeats_add_up(blocks, length - 1)
+  }
 }
