@@ -1,4 +1,6 @@
 // What a challenge can ask of a composition, and how a composition measures up so far.
+part proofs/goal
+
 import ./composition { Composition, count_by_hand }
 import ./row { Bell, Row }
 import ./touch { Touch }
@@ -42,10 +44,19 @@ fn limit_progress(holds: Bool, is_home: Bool) -> Progress {
 // A hunting bell goes around a loop: out through every place, and then back in through every place.
 // It can join that loop on its way out or on its way in.
 fn plain_hunts(touch: Touch, novice: Bell) -> Bool {
+  require novice <= touch.stage
+
+  claim result == is_plain_hunt(touch, novice)
+
+  proof hunts_go_around(touch, novice)
   follows_hunt(touch, novice, novice - 1) or follows_hunt(touch, novice, 2 * touch.stage - novice)
 }
 
 fn follows_hunt(touch: Touch, novice: Bell, first_step: Int) -> Bool {
+  require novice <= touch.stage, 0 <= first_step < 2 * touch.stage
+
+  claim result == goes_around(path_of(touch, novice), touch.stage, first_step)
+
   steps = 2 * touch.stage
   for number, row in touch.rows {
     step = (first_step + number) % steps
@@ -53,6 +64,20 @@ fn follows_hunt(touch: Touch, novice: Bell, first_step: Int) -> Bool {
   }
 
   true
+}
+
+// Plain hunting, as the bell's ringer sees it. They only stay in a place at the front or the back,
+// and are never where they were two rows ago, so they can't turn in the middle or linger at an end.
+pub spec fn is_plain_hunt(touch: Touch, novice: Bell) -> Bool {
+  rows = touch.rows
+  every n in 1..rows.size {
+    every place in 0..touch.stage {
+      if rows[n].bells[place] == novice {
+        (rows[n - 1].bells[place] != novice or place == 0 or place == touch.stage - 1)
+          and (n == 1 or rows[n - 2].bells[place] != novice)
+      }
+    }
+  }
 }
 
 pub spec fn Goal.is_met_by(self, composition: Composition) -> Bool {
@@ -65,7 +90,7 @@ pub spec fn Goal.is_met_by(self, composition: Composition) -> Bool {
         if row.bells[place] == novice { first <= place + 1 <= last }
       }
     }
-    :hunts(novice) => plain_hunts(composition.touch, novice)
+    :hunts(novice) => is_plain_hunt(composition.touch, novice)
     :by_hand_at_most(changes) => count_by_hand(composition.blocks, rows.size - 1) <= changes
   }
 }
