@@ -1,9 +1,11 @@
 // The book of saved compositions, and its file format. The file holds the steps that made each one
 // and not its rows, so reading it rings every row again under the usual rules.
+part proofs/book
+
 import json { Json }
-import ./composition { Composition, FoldRefusal, Times }
+import ./composition { Composition, FoldRefusal, Times, cuts_a_block, has_repeat }
 import ./row { Change, Stage, max_bells }
-import ./touch { Refusal }
+import ./touch { Refusal, can_continue, rows_follow_changes }
 
 pub type Name = Text where not it.is_blank(), "a name can't be blank"
 
@@ -64,19 +66,37 @@ pub fn Book.encode(self) -> Text {
 }
 
 fn steps_of(composition: Composition) -> List<Step> {
+  claim are_steps_of(result, composition)
+
   changes = composition.touch.changes
   var steps = List<Step>(), next = 0
-  for block in composition.blocks {
-    for change in changes[next..block.passage_end] { steps.push(swap_step(change)) }
+  for index, block in composition.blocks {
+    invariant next == if index == 0 { 0 } else { composition.blocks[index - 1].end }
+    invariant reached(steps, composition) == Position { length: next, blocks: index }
+
+    for at, change in changes[next..block.passage_end] {
+      invariant reached(steps, composition) == Position { length: next + at, blocks: index }
+
+      steps.push(swap_step(change))
+    }
+
     steps.push(:fold(SavedFold { from_row: block.start, times: block.times() }))
     next = block.end
   }
 
-  for change in changes[next..] { steps.push(swap_step(change)) }
+  for at, change in changes[next..] {
+    invariant reached(steps, composition)
+      == Position { length: next + at, blocks: composition.blocks.size }
+
+    steps.push(swap_step(change))
+  }
+
   steps
 }
 
 fn swap_step(change: Change) -> Step {
+  claim result is :swap(keys) and are_keys_of(keys, change)
+
   var keys = List<SwapKey>()
   for gap, is_swapped in change.swaps {
     if is_swapped { keys.push(gap + 1) }
@@ -107,18 +127,72 @@ pub fn Book.decode(bytes: [u8]) -> Book fails json.Error | BadEntry {
 }
 
 fn replay(saved: SavedEntry) -> Composition fails Fault {
+  claim every original: Composition {
+    if describes(saved, original) { succeeds and result.is_same_as(original) }
+  }
+
   var composition = Composition.new(saved.bells)
-  for step in saved.steps {
-    match step {
-      :swap(keys) => {
-        change = Change.of(keys.map(key => key - 1)) else fail Fault.bell_in_two_swaps
-        composition.ring(change) catch reason { fail Fault.bad_change(reason) }
-      }
-      :fold(fold) => {
-        composition.fold(fold.from_row, fold.times) catch reason { fail Fault.bad_fold(reason) }
+  for at, step in saved.steps {
+    invariant every original: Composition {
+      if describes(saved, original) {
+        is_start_of(composition, original)
+          and reached(saved.steps[..at], original) == position_of(composition)
       }
     }
+
+    prove every original: Composition {
+      if describes(saved, original) { reached(saved.steps[..at + 1], original) is not none }
+    } by {
+      reaches_on_the_way(saved.steps, original, at + 1)
+    }
+
+    take_step(edit composition, step)
+  }
+
+  prove every original: Composition {
+    if describes(saved, original) { composition.is_same_as(original) }
+  } by {
+    rows_follow_changes(composition.touch, original.touch)
   }
 
   composition
+}
+
+fn take_step(edit composition: Composition, step: Step) fails Fault {
+  spec before = old composition
+
+  claim every original: Composition {
+    if is_start_of(before, original)
+        and position_after(position_of(before), step, original) is some(next) {
+      succeeds and is_start_of(composition, original) and position_of(composition) == next
+    }
+  }
+
+  match step {
+    :swap(keys) => {
+      prove every original: Composition {
+        if is_start_of(before, original)
+            and position_after(position_of(before), step, original) is not none {
+          before.touch.allows(original.touch.changes[before.touch.changes.size])
+            and original.touch.changes[before.touch.changes.size].has_gaps(keys.map(key => key - 1))
+        }
+      } by {
+        can_continue(before.touch, original.touch)
+      }
+
+      change = Change.of(keys.map(key => key - 1)) else fail Fault.bell_in_two_swaps
+      composition.ring(change) catch reason { fail Fault.bad_change(reason) }
+    }
+    :fold(fold) => {
+      prove every original: Composition {
+        if is_start_of(before, original)
+            and position_after(position_of(before), step, original) is not none {
+          has_repeat(original.touch, before.touch, fold.from_row, fold.times)
+            and not cuts_a_block(before.blocks, fold.from_row)
+        }
+      }
+
+      composition.fold(fold.from_row, fold.times) catch reason { fail Fault.bad_fold(reason) }
+    }
+  }
 }

@@ -90,11 +90,10 @@ pub fn Composition.fold(edit self, start: Size, times: Times) fails FoldRefusal 
   claim if fails { identical(self, old self) }
 
   // **True folds.** A touch is any rows that keep the rules. If there's one that has this passage
-  // this often, the fold is accepted, unless it would cut a block.
+  // this often, the fold is accepted and makes its changes, unless it would cut a block.
   claim every wanted: Touch {
-    if is_repeat_of(wanted, old @touch, start, times)
-        and every block in old @blocks { start <= block.start or block.end <= start } {
-      succeeds
+    if has_repeat(wanted, old @touch, start, times) and not cuts_a_block(old @blocks, start) {
+      succeeds and @touch.changes.is_prefix_of(wanted.changes)
     }
   }
 
@@ -110,9 +109,16 @@ pub fn Composition.fold(edit self, start: Size, times: Times) fails FoldRefusal 
 fn repeated(touch: Touch, start: Size, times: Times) -> Touch fails FoldRefusal {
   require start < touch.changes.size
 
-  claim if succeeds { is_repeat_of(result, touch, start, times) }
+  claim if succeeds {
+    result.changes.size == start + (touch.changes.size - start) * times
+  }
+
+  claim if succeeds { result.stage == touch.stage }
+  claim if succeeds { repeats_passage(result.changes, touch.changes, start) }
   claim every wanted: Touch {
-    if is_repeat_of(wanted, touch, start, times) { succeeds }
+    if has_repeat(wanted, touch, start, times) {
+      succeeds and result.changes.is_prefix_of(wanted.changes)
+    }
   }
 
   length = touch.length() - start
@@ -121,17 +127,17 @@ fn repeated(touch: Touch, start: Size, times: Times) -> Touch fails FoldRefusal 
     invariant longer.changes.size == start + length * done
     invariant repeats_passage(longer.changes, touch.changes, start)
     invariant every wanted: Touch {
-      if is_repeat_of(wanted, touch, start, times) { longer.changes.is_prefix_of(wanted.changes) }
+      if has_repeat(wanted, touch, start, times) { longer.changes.is_prefix_of(wanted.changes) }
     }
 
     for offset in 0..length {
       invariant longer.changes.size == start + length * done + offset
       invariant every wanted: Touch {
-        if is_repeat_of(wanted, touch, start, times) { longer.changes.is_prefix_of(wanted.changes) }
+        if has_repeat(wanted, touch, start, times) { longer.changes.is_prefix_of(wanted.changes) }
       }
 
       prove every wanted: Touch {
-        if is_repeat_of(wanted, touch, start, times) {
+        if has_repeat(wanted, touch, start, times) {
           longer.allows(longer.changes[longer.length() - length])
         }
       } by {
@@ -147,11 +153,17 @@ fn repeated(touch: Touch, start: Size, times: Times) -> Touch fails FoldRefusal 
   longer
 }
 
-// Says that `longer` is `original`, with the passage from row `start` on rung `times` times in all.
-pub spec fn is_repeat_of(longer: Touch, original: Touch, start: Int, times: Int) -> Bool {
+pub spec fn cuts_a_block(blocks: [Block], start: Int) -> Bool {
+  not every block in blocks { start <= block.start or block.end <= start }
+}
+
+// Says that `longer` begins as `original` does, and has rung the passage from row `start` on
+// `times` times in all before it does anything else.
+pub spec fn has_repeat(longer: Touch, original: Touch, start: Int, times: Int) -> Bool {
+  end = start + (original.changes.size - start) * times
   longer.stage == original.stage
-    and longer.changes.size == start + (original.changes.size - start) * times
-    and repeats_passage(longer.changes, original.changes, start)
+    and 0 <= end <= longer.changes.size
+    and repeats_passage(longer.changes[..end], original.changes, start)
 }
 
 spec fn repeats_passage(longer: [Change], original: [Change], start: Int) -> Bool {

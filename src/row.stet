@@ -37,9 +37,31 @@ pub fn Change.empty() -> Change { Change { swaps: [false; max_bells - 1] } }
 
 // Returns none if a bell would be in two of the swaps.
 pub fn Change.of(gaps: [Gap]) -> Change? {
+  claim every wanted: Change {
+    if wanted.has_gaps(gaps) { result == wanted }
+  }
+
   var change = Change.empty()
-  for gap in gaps { change.toggle(gap) }
+  for at, gap in gaps {
+    invariant every wanted: Change {
+      if wanted.has_gaps(gaps) {
+        change.swaps.count(is_swapped => is_swapped) == at and every each_gap in 0..max_bells - 1 {
+          change.swaps[each_gap] == gaps[..at].has(each_gap)
+        }
+      }
+    }
+
+    change.toggle(gap)
+  }
+
   if change.swaps.count(is_swapped => is_swapped) == gaps.size { change } else { none }
+}
+
+// Says that these are just the gaps that the change swaps, in order.
+pub spec fn Change.has_gaps(self, gaps: [Gap]) -> Bool {
+  (every gap in 0..@swaps.size { @swaps[gap] == gaps.has(gap) }) and every later in 0..gaps.size {
+    every earlier in 0..later { gaps[earlier] < gaps[later] }
+  }
 }
 
 // Returns the change that swaps as many pairs as it can, from this gap on.

@@ -1,0 +1,63 @@
+// What the saved steps mean, and why a book reads back as it was written.
+part of book
+
+// How many of a composition's changes and blocks have been made.
+spec data Position { length: Int, blocks: Int }
+
+spec fn position_of(composition: Composition) -> Position {
+  Position { length: composition.touch.changes.size, blocks: composition.blocks.size }
+}
+
+// Returns how far into the composition these steps go, or none if they aren't its steps.
+spec fn reached(steps: [Step], composition: Composition) -> Position? {
+  step = steps.last() else return Position { length: 0, blocks: 0 }
+  position_after(try reached(steps[..steps.size - 1], composition), step, composition)
+}
+
+// Returns none unless this step makes the composition's next change, or its next block.
+spec fn position_after(from: Position, step: Step, composition: Composition) -> Position? {
+  match step {
+    :swap(keys) => {
+      change = try composition.touch.changes.get(from.length)
+      if not are_keys_of(keys, change) { return none }
+      Position { length: from.length + 1, blocks: from.blocks }
+    }
+    :fold(fold) => {
+      block = try composition.blocks.get(from.blocks)
+      if block.start != fold.from_row or block.passage_end != from.length { return none }
+      if block.end != block.start + (block.passage_end - block.start) * fold.times { return none }
+      Position { length: block.end, blocks: from.blocks + 1 }
+    }
+  }
+}
+
+spec fn are_keys_of(keys: [SwapKey], change: Change) -> Bool {
+  (every gap in 0..change.swaps.size { change.swaps[gap] == keys.has(gap + 1) })
+    and every later in 0..keys.size {
+      every earlier in 0..later { keys[earlier] < keys[later] }
+    }
+}
+
+spec fn are_steps_of(steps: [Step], composition: Composition) -> Bool {
+  reached(steps, composition) == position_of(composition)
+}
+
+spec fn describes(saved: SavedEntry, composition: Composition) -> Bool {
+  saved.bells == composition.touch.stage and are_steps_of(saved.steps, composition)
+}
+
+spec fn is_start_of(partial: Composition, original: Composition) -> Bool {
+  partial.touch.stage == original.touch.stage
+    and partial.touch.changes.is_prefix_of(original.touch.changes)
+    and partial.blocks.is_prefix_of(original.blocks)
+}
+
+proof fn reaches_on_the_way(steps: [Step], composition: Composition, count: Int) {
+  require 0 <= count <= steps.size, reached(steps, composition) is not none
+
+  claim reached(steps[..count], composition) is not none
+
+  if count < steps.size {
+    reaches_on_the_way(steps[..steps.size - 1], composition, count)
+  }
+}
