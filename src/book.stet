@@ -14,6 +14,10 @@ pub type Entry { pub readonly name: Name, pub readonly composition: Frozen<Compo
   claim @composition.touch.is_home()
 
 pub type Book { pub readonly entries: List<Entry> = [] }
+  // No two compositions have the same name.
+  claim every later in 0..@entries.size {
+    every earlier in 0..later { @entries[earlier].name != @entries[later].name }
+  }
 
 pub type AddRefusal = not_finished | name_taken
 
@@ -55,14 +59,29 @@ data SavedBook { compositions: List<SavedEntry> }
 
 SavedBook is Json { is_saved = true }
 
+// **It comes back as it was made.** Reading what was written succeeds, and gives the same book.
+pub proof fn reads_back(book: Book) { claim Book.decode(book.encode()).is_same_as(book) }
+
+pub spec fn Book.is_same_as(self, other: Book) -> Bool { are_same_entries(@entries, other.entries) }
+
+spec fn are_same_entries(these: [Entry], those: [Entry]) -> Bool {
+  these.size == those.size and every n in 0..these.size {
+    these[n].name == those[n].name and these[n].composition.is_same_as(those[n].composition.value)
+  }
+}
+
 pub fn Book.encode(self) -> Text {
+  claim @is_written_in(result)
+
   compositions = @entries.map(entry => SavedEntry {
     name: entry.name,
     bells: entry.composition.touch.stage,
     steps: steps_of(entry.composition.value),
   })
 
-  json.encode(SavedBook { compositions }) + "\n"
+  saved = SavedBook { compositions }
+  prove describes_book(saved, self)
+  json.encode(saved) + "\n"
 }
 
 fn steps_of(composition: Composition) -> List<Step> {
@@ -115,8 +134,22 @@ pub data BadEntry { name: Text, fault: Fault }
 
 // One bad entry makes the whole book unreadable, since the next save would otherwise drop it.
 pub fn Book.decode(bytes: [u8]) -> Book fails json.Error | BadEntry {
+  claim every original: Book {
+    if original.is_written_in(bytes) { succeeds and result.is_same_as(original) }
+  }
+
+  file = json.decode_saved<SavedBook>(bytes)
+  prove every original: Book {
+    if original.is_written_in(bytes) { describes_book(file, original) }
+  }
+
   var book = Book.new()
-  for saved in json.decode_saved<SavedBook>(bytes).compositions {
+  for at, saved in file.compositions {
+    invariant book.entries.size == at
+    invariant every original: Book {
+      if describes_book(file, original) { are_same_entries(book.entries, original.entries[..at]) }
+    }
+
     composition = replay(saved) catch fault { fail BadEntry { name: saved.name, fault } }
     book.add(saved.name, Frozen.of(composition)) catch reason {
       fail BadEntry { name: saved.name, fault: :not_added(reason) }

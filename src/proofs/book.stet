@@ -46,6 +46,20 @@ spec fn describes(saved: SavedEntry, composition: Composition) -> Bool {
   saved.bells == composition.touch.stage and are_steps_of(saved.steps, composition)
 }
 
+spec fn describes_book(saved: SavedBook, book: Book) -> Bool {
+  saved.compositions.size == book.entries.size and every n in 0..book.entries.size {
+    saved.compositions[n].name == book.entries[n].name
+      and describes(saved.compositions[n], book.entries[n].composition.value)
+  }
+}
+
+spec fn Book.is_written_in(self, bytes: [u8]) -> Bool {
+  text = json.unmarked(bytes)
+  is_utf8(text) and any saved: SavedBook {
+    json.means_as_saved(text, saved) and describes_book(saved, self)
+  }
+}
+
 spec fn is_start_of(partial: Composition, original: Composition) -> Bool {
   partial.touch.stage == original.touch.stage
     and partial.touch.changes.is_prefix_of(original.touch.changes)
