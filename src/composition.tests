@@ -1,4 +1,9 @@
-import ./helpers { composed, toggled }
+import ./helpers { composed }
+import ./model { Model, model_of }
+import ./moves {
+  Move, change_on, has_blocks_side_by_side, has_nested_blocks, make_move, passage_start,
+  seeded_moves,
+}
 import ./touch { Repeat }
 
 test "a folded passage makes the same rows as ringing it by hand" {
@@ -42,84 +47,74 @@ test "undo takes back a change or a fold at a time" {
   }
 }
 
-// The model follows the spec's words. It keeps whole rows, and judges the finished list of them.
-data Model { rows: List<List<Int>>, folded: List<(Int, Int)> = [], by_hand: Int = 0 }
-
-fn Model.is_true(self) -> Bool {
-  for later, row in @rows {
-    first = @rows.find(row) else panic("it's there")
-    if first != later and not (first == 0 and later == @rows.size - 1) { return false }
-  }
-
-  true
+fn gaps_of(change: Change) -> List<Int> {
+  List.filled_by(change.swaps.size, gap => gap).filter(gap => change.swaps[gap])
 }
 
-// Moves the last row's bells in the way that took `before` to `after`.
-fn Model.imitate(edit self, before: [Int], after: [Int]) {
-  last = @rows[@rows.size - 1]
-  @rows.push(after.map(bell => last[before.find(bell) else panic("it's there")]))
-}
-
-type Small = Int where 0 <= it <= 3
-type Move = ring(Small, Small?) | fold(back: Small, extra: Small) | undo
-
-// Returns the model after a change or a fold, or none if the rules forbid it.
-fn Model.after_swaps(self, swaps: [Bool]) -> Model? {
-  var next = copy self, row = @rows[@rows.size - 1]
-  for gap, is_swapped in swaps {
-    if not is_swapped { continue }
-    if gap + 1 >= row.size { return none }
-    row.swap(gap, gap + 1)
-  }
-
-  if row == @rows[@rows.size - 1] { return none }
-  next.rows.push(row)
-  next.by_hand += 1
-  if next.is_true() { next } else { none }
-}
-
-fn Model.after_fold(self, start: Int, times: Int) -> Model? {
-  if start == @rows.size - 1 or @folded.any(((from, to)) => from < start < to) { return none }
-
-  var next = copy self
-  for _ in 1..times {
-    for n in start..@rows.size - 1 { next.imitate(@rows[n], @rows[n + 1]) }
-  }
-
-  next.folded.push((start, next.rows.size - 1))
-  if next.is_true() { next } else { none }
-}
-
-test "changes, folds and undo agree with a model" (extra_bells: Small, moves: List<Move>) {
-  stage = 3 + extra_bells
-  var composition = Composition.new(stage)
-  var history: List<Model> = [Model { rows: [List.filled_by(stage, place => place + 1)] }]
+// Makes each move in both, and returns the composition that they end with.
+fn compare_with_model(stage: Stage, moves: [Move]) -> Composition {
+  var composition = Composition.new(stage), history: List<Model> = [Model.new(stage)]
   for move in moves {
     model = history[history.size - 1]
-    var expected: Model? = none, is_accepted = true
-    match move {
-      :ring(first, second) => {
-        change = if second is some(gap) { toggled([first, gap + 1]) } else { toggled([first]) }
-        expected = model.after_swaps(change.swaps)
-        composition.ring(change) catch _ { is_accepted = false }
-      }
-      :fold(back, extra) => {
-        start = max(model.rows.size - 1 - back * back, 0)
-        expected = model.after_fold(start, 2 + extra)
-        composition.fold(start, 2 + extra) catch _ { is_accepted = false }
-      }
+    expected = match move {
+      :ring(gaps) => model.after_swaps(gaps_of(change_on(stage, gaps)))
+      :fold(back, extra) => model.after_fold(passage_start(model.length(), back), 2 + extra)
       :undo => {
         history.truncate(max(history.size - 1, 1))
-        expected = history.pop()
-        composition.undo()
+        history.pop()
       }
     }
 
-    expect is_accepted == (expected is not none)
+    expect make_move(edit composition, move) == (expected is not none)
     if expected is some(next) { history.push(next) }
-
-    now = history[history.size - 1]
-    expect composition.touch.rows.map(row => row.bells.map(bell => Int(bell))) == now.rows
-    expect composition.changes_by_hand() == now.by_hand
+    expect model_of(composition) == history[history.size - 1]
   }
+
+  composition
+}
+
+test "changes, folds and undo agree with a model" (stage: Stage, moves: List<Move>) {
+  _ = compare_with_model(stage, moves)
+}
+
+test "long compositions on four to eight bells agree with the model" {
+  stage = each(4..=8)
+  made = List.filled_by(40, seed => compare_with_model(stage, seeded_moves(seed, stage)))
+  expect made.count(has_nested_blocks) >= 5 and made.count(has_blocks_side_by_side) >= 5
+}
+
+// Tries every change and every fold from here, and undoes each.
+fn compare_every_move(edit composition: Composition, model: Model, moves_left: Size) {
+  expect model_of(composition) == model
+  if moves_left == 0 { return }
+
+  for change in Change.all(composition.touch.stage) {
+    if model.after_swaps(gaps_of(change)) is some(next) {
+      composition.ring(change)
+      compare_every_move(edit composition, next, moves_left - 1)
+      composition.undo()
+    } else {
+      expect composition.ring(change) fails _
+    }
+  }
+
+  for start in 0..=model.length() {
+    for times in 2..=4 {
+      if model.after_fold(start, times) is some(next) {
+        composition.fold(start, times)
+        compare_every_move(edit composition, next, moves_left - 1)
+        composition.undo()
+      } else {
+        expect composition.fold(start, times) fails _
+      }
+    }
+  }
+
+  expect model_of(composition) == model
+}
+
+test "every short composition agrees with the model" {
+  (stage, move_count) = each((3, 7), (4, 5), (5, 3))
+  var composition = Composition.new(stage)
+  compare_every_move(edit composition, Model.new(stage), move_count)
 }

@@ -1,0 +1,74 @@
+// A slow, plain version of the rules, in the spec's words. It keeps whole rows, and judges the
+// finished list of them. It mustn't call the code that it's compared with.
+import ./composition { Composition }
+
+pub data Folded { start: Int, passage_end: Int, end: Int, times: Int }
+
+pub data Model { rows: List<List<Int>>, blocks: List<Folded> = [], by_hand: Int = 0 }
+
+pub fn Model.new(stage: Int) -> Model {
+  Model { rows: [List.filled_by(stage, place => place + 1)] }
+}
+
+pub fn Model.length(self) -> Int { @rows.size - 1 }
+
+fn Model.is_true(self) -> Bool {
+  var seen = Set<List<Int>>()
+  for number, row in @rows {
+    if seen.has(row) and not (row == @rows[0] and number == @length()) { return false }
+    seen.add(row)
+  }
+
+  true
+}
+
+// Moves the last row's bells in the way that took `before` to `after`.
+fn Model.imitate(edit self, before: [Int], after: [Int]) {
+  last = @rows[@length()]
+  @rows.push(after.map(bell => last[before.find(bell) else panic("it's there")]))
+}
+
+// Returns the model after a change, or none if the rules forbid it.
+pub fn Model.after_swaps(self, gaps: [Int]) -> Model? {
+  var next = copy self, row = @rows[@length()]
+  for gap in gaps {
+    if gap + 1 >= row.size { return none }
+    row.swap(gap, gap + 1)
+  }
+
+  if row == @rows[@length()] { return none }
+  next.rows.push(row)
+  next.by_hand += 1
+  if next.is_true() { next } else { none }
+}
+
+pub fn Model.can_start_passage(self, start: Int) -> Bool {
+  0 <= start < @length() and not @blocks.any(block => block.start < start < block.end)
+}
+
+// Returns the model after a fold, or none if the rules forbid it.
+pub fn Model.after_fold(self, start: Int, times: Int) -> Model? {
+  if not @can_start_passage(start) { return none }
+
+  var next = copy self
+  for _ in 1..times {
+    for n in start..@length() { next.imitate(@rows[n], @rows[n + 1]) }
+  }
+
+  next.blocks.push(Folded { start, passage_end: @length(), end: next.length(), times })
+  if next.is_true() { next } else { none }
+}
+
+// Copies a real composition into a model, to compare the two.
+pub fn model_of(composition: Composition) -> Model {
+  Model {
+    rows: composition.touch.rows.map(row => row.bells.map(bell => Int(bell))),
+    blocks: composition.blocks.map(block => Folded {
+      start: block.start,
+      passage_end: block.passage_end,
+      end: block.end,
+      times: block.times(),
+    }),
+    by_hand: composition.changes_by_hand(),
+  }
+}
