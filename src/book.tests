@@ -1,5 +1,6 @@
-import ./helpers { composed, toggled }
-import ./row { Gap }
+import ./helpers { composed }
+import ./moves { Move, has_blocks_side_by_side, has_nested_blocks, make_move, seeded_moves }
+import ./row { Row }
 
 fn book_of(name: Name, composition: Composition) -> Book {
   var book = Book.new()
@@ -23,35 +24,86 @@ test "nested blocks read back as they were" {
   expect Book.decode(book.encode()) == book
 }
 
-type Small = Int where 0 <= it <= 3
-type Move = ring(Gap, Gap) | fold(back: Small, extra: Small)
-
 // Folds the whole composition as often as it takes to come home, if any count does.
-fn brought_home(take composition: Composition) -> Composition? {
+fn folded_home(take composition: Composition) -> Composition? {
   for times in 2..=15 {
     composition.fold(0, times) catch _ { continue }
-    if composition.touch.is_home() { break }
+    if composition.touch.is_home() { return composition }
     composition.undo()
   }
 
-  if composition.touch.is_home() { composition } else { none }
+  none
 }
 
-test "any finished composition reads back as it was" (name: Name, stage: Stage, moves: List<Move>) {
-  var composition = Composition.new(stage)
-  for move in moves {
-    // A move that's refused is just left out.
-    match move {
-      :ring(first, second) => {
-        composition.ring(toggled([first % (stage - 1), second % (stage - 1)])) catch _ {}
-      }
-      :fold(back, extra) => {
-        composition.fold(max(composition.touch.length() - 1 - back, 0), 2 + extra) catch _ {}
-      }
+fn pairs_out_of_order(row: Row) -> Int {
+  var pairs = 0
+  for place, bell in row.bells { pairs += row.bells[..place].count(earlier => earlier > bell) }
+  pairs
+}
+
+// Keeps ringing the change that leaves the bells most in order, unless that gets stuck.
+fn rung_home(take composition: Composition) -> Composition? {
+  changes = Change.all(composition.touch.stage)
+  while not composition.touch.is_home() {
+    allowed = changes.filter(change => composition.touch.refusal(change) is none)
+    last = composition.touch.last_row()
+    composition.ring(try allowed.min_by(change => pairs_out_of_order(last.after(change))))
+  }
+
+  composition
+}
+
+data Recipe { name: Name, stage: Stage, moves: List<Move>, prefers_fold: Bool }
+
+// Makes the moves that are accepted, and then comes home. If there's no way, it takes moves back
+// until there is, and from the opening row there always is.
+fn finished(recipe: Recipe) -> Composition {
+  var composition = Composition.new(recipe.stage)
+  for move in recipe.moves { _ = make_move(edit composition, move) }
+  loop {
+    if recipe.prefers_fold and folded_home(composition) is some(home) { return home }
+    if rung_home(composition) is some(home) { return home }
+    composition.undo()
+  }
+}
+
+fn book_from(recipes: [Recipe]) -> Book {
+  var book = Book.new()
+  for recipe in recipes {
+    book.add(book.unused_name(recipe.name), Frozen.of(finished(recipe)))
+  }
+
+  book
+}
+
+type Recipes = List<Recipe> where it.size <= 4
+
+test "any book reads back as it was" (first: Recipe, others: Recipes) {
+  book = book_from([first] + others)
+  expect book.entries.size == 1 + others.size and Book.decode(book.encode()) == book
+}
+
+test "a book with many nested blocks, and many side by side, reads back as it was" {
+  var recipes = List<Recipe>()
+  for stage in 3..=8 {
+    for seed in 0..20 {
+      moves = seeded_moves(seed, stage)
+      recipes.push(Recipe { name: "Seeded", stage, moves, prefers_fold: seed % 2 == 0 })
     }
   }
 
-  book = book_of(name, brought_home(composition) else return)
+  book = book_from(recipes)
+  expect Book.decode(book.encode()) == book
+
+  // These show that the test got as far as its title says.
+  made = book.entries.map(entry => copy entry.composition.value)
+  expect made.count(has_nested_blocks) >= 40 and made.count(has_blocks_side_by_side) >= 40
+  expect made.any(one => one.blocks.last()?.end == one.touch.length())
+  expect made.any(one => one.blocks.last() is some(block) and block.end < one.touch.length())
+}
+
+test "a name reads back as it was, whatever is in it" {
+  book = book_of(each(`"A" \ {}`, "Ünï ♪ 🔔", "two\nlines\x1b[0m", " padded "), composed(3, "1 1"))
   expect Book.decode(book.encode()) == book
 }
 
@@ -77,6 +129,24 @@ test "a file that was edited is held to the rules" {
 
   expect decoded(one + `,{"fold":{"from_row":7,"times":2}}`) fails BadEntry {
     fault: :bad_fold(:no_passage),
+    ..,
+  }
+}
+
+test "a file whose fold cuts a block is refused" {
+  fold = `{"fold":{"from_row":0,"times":2}},{"swap":[3]},{"fold":{"from_row":1,"times":2}}`
+  expect decoded(`{"swap":[1,3]},{"swap":[2]},` + fold) fails BadEntry {
+    fault: :bad_fold(:starts_inside_block),
+    ..,
+  }
+}
+
+test "one bad entry among good ones makes the whole file unreadable" {
+  good = `{"name":"A","bells":3,"steps":[{"swap":[1]},{"swap":[1]}]}`
+  unfinished = `{"name":"B","bells":3,"steps":[{"swap":[1]}]}`
+  expect Book.decode(`{"compositions":[` + "{good},{unfinished}]}") fails BadEntry { name: "B", .. }
+  expect Book.decode(`{"compositions":[` + "{good},{good}]}") fails BadEntry {
+    fault: :not_added(:name_taken),
     ..,
   }
 }
