@@ -46,3 +46,11 @@ test "a book that breaks the rules is named, and left alone" {
   expect main() == 1 and Fs.files["/data/changes/book.json"] == book
   expect Log.lines.any(line => line.contains(`"Bad" isn't valid. 2134 has been rung already`))
 }
+
+test "a file that isn't a book is left alone" {
+  run_as_written()
+  contents = each("", "shopping list", `{"compositions":[],"from_a_later_version":1}`)
+  Fs.files["/data/changes/book.json"] = copy contents.bytes
+  expect main() == 1 and Fs.files["/data/changes/book.json"] == contents
+  expect Log.lines.any(line => line.contains("can't read"))
+}

@@ -105,10 +105,24 @@ test "a save that fails says so, and can be tried again" {
   expect screen_of(edit app, "\r").contains("Saved as Look To.")
 }
 
+test "a full disk costs neither the saved compositions nor the one on the board" {
+  var app = app_after("\r1\r1\rs{clear_name}Short\r{escape}{solve_first}")
+  (book, board) = (app.book, app.board)
+  Fs.free_bytes = each(0, 100)
+  expect screen_of(edit app, "s\r").contains("Not saved")
+  expect screen_of(edit app, escape).contains("Press s to save it.")
+  expect app.board == board and app.book == book and storage.load("data") == book
+
+  Fs.free_bytes = 1 << 20
+  _ = screen_of(edit app, "s\r")
+  expect saved_names() == ["Short", "Look To"]
+}
+
 test "a book that was damaged during play isn't overwritten" {
-  Fs.files["data/book.json"] = copy "shopping list".bytes
+  damaged = each("shopping list", `{"compositions":[{"name":"A","bells":3,"steps":[]}]}`)
+  Fs.files["data/book.json"] = copy damaged.bytes
   expect screen_after("{solve_first}s\r").contains("the book is damaged")
-  expect Fs.files["data/book.json"] == "shopping list"
+  expect Fs.files["data/book.json"] == damaged
 }
 
 test "help fits on the screen, and closes without changing anything" {
