@@ -17,6 +17,9 @@ import ./view
 // A bell tower puzzle: reorder the bells a row at a time, and get home without repeating a row.
 data Options is cli.Cli {}
 
+// Saving a composition is the only way that the program changes a file.
+claim never uses files except [files.read, storage.save]
+
 // How long the program has to finish after a signal such as SIGTERM.
 const time_to_stop = 5s
 

@@ -25,6 +25,9 @@ pub fn load(folder: Path) -> Book fails io.Error | json.Error | BadEntry {
 // was loaded. Returns the book as it was saved.
 pub fn save(folder: Path, name: Name, composition: Frozen<Composition>) -> Book
     fails io.Error | json.Error | BadEntry | AddRefusal {
+  // An update takes turns with other copies, and replaces the file whole or not at all.
+  claim never uses files except [io.make_folders, io.update]
+
   io.make_folders(folder)
   var book = Book.new()
   io.update(book_file(folder), wait: max_wait, contents => {
