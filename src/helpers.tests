@@ -7,6 +7,8 @@ pub const down = "\x1b[B"
 pub const right = "\x1b[C"
 pub const left = "\x1b[D"
 pub const home = "\x1b[H"
+pub const end = "\x1b[F"
+pub const page_up = "\x1b[5~"
 pub const escape = "\x1b"
 pub const backspace = "\x7f"
 
@@ -32,4 +34,21 @@ pub fn composed(stage: Stage, words: Str) -> Composition {
   }
 
   composition
+}
+
+// Each challenge's solution, as `composed` reads it.
+pub table solution(title: Str) -> Str {
+  "Look To"             => "1 2 1 2 1 2"
+  "Upside Down"         => "2 13 2 13 2 13 2 13"
+  "Pop Goes the Weasel" => "3 2 24 14 13"
+  "Round and Round"     => "13 24 0x5"
+  "The New Volunteer"   => "1 3 1 2 1 3 1 2 1 3 1 2"
+  "Wedding Bells"       => "2 3 4 3 4 3 24"
+  "Learning to Hunt"    => "3 4 2 4 3 2 1 3 1 2"
+  "Three Times Three"   => "2 24 3 0x3"
+  "The Royal Visit"     => "3 24 3 24 13 24 1 2 1 3 24"
+  "Turn Again"          => "46 35 4 3 24 3 24 3 4 35 246"
+  "Plain Bob"           => "13 2 0x3 13 3 0x3"
+  "The Extent"          => "13 24 0x4 13 3 0x3 13 24 30x4 13 2 0x3"
+  else                  => ""
 }

@@ -12,6 +12,10 @@ pub fn Model.new(stage: Int) -> Model {
 
 pub fn Model.length(self) -> Int { @rows.size - 1 }
 
+pub fn Model.stage(self) -> Int { @rows[0].size }
+
+pub fn Model.is_home(self) -> Bool { @rows[1..].has(@rows[0]) }
+
 fn Model.is_true(self) -> Bool {
   var seen = Set<List<Int>>()
   for number, row in @rows {
@@ -42,13 +46,16 @@ pub fn Model.after_swaps(self, gaps: [Int]) -> Model? {
   if next.is_true() { next } else { none }
 }
 
-pub fn Model.can_start_passage(self, start: Int) -> Bool {
-  0 <= start < @length() and not @blocks.any(block => block.start < start < block.end)
+// Returns the rows at which a passage can start.
+pub fn Model.passage_starts(self) -> List<Int> {
+  List
+    .filled_by(@length(), start => start)
+    .filter(start => not @blocks.any(block => block.start < start < block.end))
 }
 
 // Returns the model after a fold, or none if the rules forbid it.
 pub fn Model.after_fold(self, start: Int, times: Int) -> Model? {
-  if not @can_start_passage(start) { return none }
+  if not @passage_starts().has(start) { return none }
 
   var next = copy self
   for _ in 1..times {

@@ -1,0 +1,163 @@
+// Types into the whole interface, and compares it with a model of the player after every step.
+import system { FakeDisk }
+import extra/term_ui as ui
+import ./app { App }
+import ./board { Board }
+import ./challenge { challenges }
+import ./composition { Composition }
+import ./helpers { solution }
+import ./model { model_of }
+import ./moves { Move, has_blocks_side_by_side, has_nested_blocks, passage_start, seeded_moves }
+import ./player { Player, Press }
+import ./row { Stage }
+import ./view
+
+with Fs, Disk, FileInfo, FileControl = FakeDisk.new()
+
+data Game { app: App, session: ui.Session, player: Player }
+
+fn Game.new(board: Board, lines: Int = 24) -> Game {
+  Game {
+    app: App { folder: "data", board },
+    session: ui.Session.new((80, lines)),
+    player: Player.new(board.stage()),
+  }
+}
+
+fn Game.board(self) -> Board { @app.board else panic("the board has closed") }
+
+fn Game.press(edit self, presses: [Press]) {
+  (before, history) = (@board().composition, copy @player.history)
+  for press in presses {
+    @session.send_keys(@player.keys_for(press), uses_alt: false)
+    @player.press(press)
+  }
+
+  edit app = @app
+  _ = @session.render((edit provider) => with ui.View = edit provider { view.show(edit app) })
+
+  expect @app.dialog is none and not @app.has_quit and Fs.files.is_empty()
+  expect model_of(@board().composition.value) == @player.now()
+  if @player.history == history { expect @board().composition == before }
+}
+
+// Tries to ring these swaps, and clears them if they're refused.
+fn Game.ring(edit self, gaps: [Int]) {
+  @press(gaps.map(gap => Press.swap(gap)))
+  @press([:enter])
+  if not @player.draft.is_empty() { @press([:backspace]) }
+}
+
+// Tries to fold from this row, and cancels if that's refused.
+fn Game.fold(edit self, start: Int, times: Int) {
+  @press([:fold])
+  if @player.chosen_fold is none { return }
+
+  steps = @player.now().passage_starts().find(start) else return @press([:escape])
+  @press(List.filled(steps, Press.down))
+  for _ in 2..times { @press([:right]) }
+  @press([:enter])
+  if @player.chosen_fold is not none { @press([:escape]) }
+}
+
+// Takes a word of a solution, as `composed` reads it.
+fn Game.play_word(edit self, word: Str) {
+  if word.cut('x') is (start, some(times)) {
+    @fold(start.to_int() else panic("no start"), times.to_int() else panic("no count"))
+  } else {
+    @ring(word.bytes.map(key => Int(key - '1')))
+  }
+}
+
+fn Game.make(edit self, move: Move) {
+  match move {
+    :ring(gaps) => @ring(gaps.map(gap => gap % @player.now().stage()))
+    :fold(back, extra) => @fold(passage_start(@player.now().length(), back), 2 + extra)
+    :undo => @press([:backspace])
+  }
+}
+
+// Single keys seldom make a row or a fold, so whole moves are drawn too.
+type Action = press(Press) | make(Move)
+type Actions = List<Action> where it.size <= 30
+type Lines = Int where 24 <= it <= 50
+
+fn Game.act(edit self, actions: [Action]) {
+  for action in actions {
+    match action {
+      :press(press) => @press([press])
+      :make(move) => @make(move)
+    }
+  }
+}
+
+test "free ringing follows the keys" (stage: Stage, lines: Lines, actions: Actions) {
+  var game = Game.new(Board.new(stage), lines)
+  game.act(actions)
+}
+
+test "a challenge follows the keys from partway through its solution" (
+  choice: u8,
+  words_left: u8,
+  actions: Actions,
+) {
+  challenge = challenges[choice % challenges.size]
+  words = solution(challenge.title).words().list()
+  var game = Game.new(Board.for_challenge(challenge))
+  for word in words[..words.size - words_left % words.size] { game.play_word(word) }
+  game.act(actions)
+}
+
+test "every challenge can be solved with the keys, and undone to the start" {
+  challenge = challenges[each(0..challenges.size)]
+  var game = Game.new(Board.for_challenge(challenge))
+  for word in solution(challenge.title).words() { game.play_word(word) }
+  expect challenge.is_solved_by(game.board().composition.value)
+
+  game.act([:make(:ring([0])), :make(:fold(2, 0)), :press(:nearly_save), :press(:escape)])
+  while game.player.history.size > 1 { game.press([:backspace]) }
+}
+
+const other_presses: List<Press> = [
+  :unfold,
+  :follow,
+  :go_to_top,
+  :down,
+  :nearly_quit,
+  :page_up,
+  :go_to_end,
+  :read_help,
+  :up,
+  :nearly_save,
+  :left,
+]
+
+test "long compositions follow the keys, with others pressed between their moves" {
+  var made = List<Composition>()
+  for stage in 3..=8 {
+    var game = Game.new(Board.new(stage))
+    for index, move in seeded_moves(stage, stage) {
+      game.make(move)
+      game.press([other_presses[index % other_presses.size]])
+    }
+
+    made.push(game.board().composition.value)
+  }
+
+  expect made.count(has_nested_blocks) >= 2 and made.count(has_blocks_side_by_side) >= 2
+}
+
+test "while a fold is being chosen, only Enter changes the composition" {
+  var game = Game.new(Board.new(5))
+  for word in "13 24 0x2 3".words() { game.play_word(word) }
+  before = game.board().composition
+
+  game.press([:fold])
+  if each(false, true) { game.press([:down]) }  // This one would be refused.
+  for press in other_presses + [:swap(0), :swap_at_cursor, :swap_all, :backspace, :fold, :right] {
+    game.press([press])
+  }
+
+  game.press([:escape])
+  expect game.board().composition == before and game.board().folding is none
+}

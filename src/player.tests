@@ -1,0 +1,147 @@
+// A plain version of what the keys do on a board, as README.md and NOTES.md describe them.
+import ./helpers
+import ./model { Model }
+import ./row { Gap }
+
+pub type Press =
+  | swap(Gap)
+  | swap_at_cursor
+  | swap_all
+  | enter
+  | backspace
+  | fold
+  | escape
+  | unfold
+  | follow
+  | up
+  | down
+  | left
+  | right
+  | page_up
+  | go_to_top
+  | go_to_end
+  // Each of these opens a dialog if it can, types at it, and backs out.
+  | nearly_save
+  | nearly_quit
+  | read_help
+
+pub data ChosenFold { start: Int, times: Int = 2 }
+
+pub data Player {
+  // The composition as it was before each row and fold, and then as it is.
+  history: List<Model>,
+  // The gaps to swap for the next row, in order.
+  draft: List<Int> = [],
+  cursor: Int = 0,
+  chosen_fold: ChosenFold? = none,
+  shows_repeats: Bool = false,
+  followed: Int? = none,
+  may_be_scrolled: Bool = false,
+}
+
+pub fn Player.new(stage: Int) -> Player { Player { history: [Model.new(stage)] } }
+
+pub fn Player.now(self) -> read Model { @history[@history.size - 1] }
+
+// Returns what the chosen fold would make, or none if there's none or it would be refused.
+pub fn Player.preview(self) -> Model? {
+  chosen = try @chosen_fold
+  @now().after_fold(chosen.start, chosen.times)
+}
+
+// Returns what the terminal sends. It's nothing for a press that would leave the board.
+pub fn Player.keys_for(self, press: Press) -> Text {
+  has_rows = @now().length() > 0
+  match press {
+    :swap(gap) => "{gap + 1}"
+    :swap_at_cursor => " "
+    :swap_all => "x"
+    :enter => "\r"
+    :backspace => helpers.backspace
+    :fold => "f"
+    :escape if @chosen_fold is not none => helpers.escape
+    :escape => if has_rows { "{helpers.escape}n" } else { "" }
+    :unfold => "v"
+    :follow => "b"
+    :up => helpers.up
+    :down => helpers.down
+    :left => helpers.left
+    :right => helpers.right
+    :page_up => helpers.page_up
+    :go_to_top => helpers.home
+    :go_to_end => helpers.end
+    :nearly_save => if @now().is_home() { "sx1{helpers.backspace}{helpers.escape}" } else { "s" }
+    :nearly_quit => if has_rows { "q1\r{helpers.backspace}n" } else { "" }
+    :read_help => "?1\r{helpers.backspace}{helpers.escape}"
+  }
+}
+
+pub fn Player.press(edit self, press: Press) {
+  if press == :unfold { @shows_repeats = not @shows_repeats }
+  if press == :follow {
+    @followed = if @followed == @now().stage() { none } else { (@followed else 0) + 1 }
+  }
+
+  if @chosen_fold is some(chosen) { @press_in_fold(press, chosen) } else { @press_in_row(press) }
+}
+
+fn Player.press_in_fold(edit self, press: Press, chosen: ChosenFold) {
+  starts = @now().passage_starts()
+  match press {
+    :up => if starts.last_where(start => start < chosen.start) is some(start) {
+      @chosen_fold = ChosenFold { start }
+    }
+    :down => if starts.first_where(start => start > chosen.start) is some(start) {
+      @chosen_fold = ChosenFold { start }
+    }
+    :left => @chosen_fold = ChosenFold { ..chosen, times: max(chosen.times - 1, 2) }
+    :right => if @preview() is not none {
+      @chosen_fold = ChosenFold { ..chosen, times: chosen.times + 1 }
+    }
+    :enter => if @preview() is some(folded) {
+      @history.push(folded)
+      @chosen_fold = none
+    }
+    :escape => @chosen_fold = none
+    else => {}
+  }
+}
+
+fn Player.press_in_row(edit self, press: Press) {
+  gaps = @now().stage() - 1
+  match press {
+    :swap(gap) => @toggle(gap)
+    :swap_at_cursor => @toggle(@cursor)
+    :swap_all => if not @now().is_home() {
+      from_front = [0, 2, 4, 6].filter(gap => gap < gaps)
+      @choose(if @draft == from_front { [1, 3, 5].filter(gap => gap < gaps) } else { from_front })
+    }
+    :enter => if @now().after_swaps(@draft) is some(next) {
+      @history.push(next)
+      @choose([])
+    }
+    :backspace => {
+      if @draft.is_empty() and @history.size > 1 { _ = @history.pop() }
+      @choose([])
+    }
+    :fold => if @now().length() > 0 and not @now().is_home() {
+      @choose([])
+      @chosen_fold = ChosenFold { start: 0 }
+    }
+    :left => (@cursor, @may_be_scrolled) = ((@cursor + gaps - 1) % gaps, false)
+    :right => (@cursor, @may_be_scrolled) = ((@cursor + 1) % gaps, false)
+    :up | :page_up | :go_to_top => @may_be_scrolled = true
+    :go_to_end => @may_be_scrolled = false
+    else => {}
+  }
+}
+
+fn Player.toggle(edit self, gap: Int) {
+  if @now().is_home() or gap + 1 >= @now().stage() { return }
+
+  apart = @draft.filter(other => (other - gap).abs() > 1)
+  @choose(if @draft.has(gap) { apart } else { (apart + [gap]).sorted() })
+  @cursor = gap
+}
+
+fn Player.choose(edit self, draft: [Int]) { (@draft, @may_be_scrolled) = (draft, false) }
