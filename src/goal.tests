@@ -1,4 +1,5 @@
 import ./helpers { composed }
+import ./model { is_taught_path }
 import ./row { Change }
 
 fn progress_after(goal: Goal, words: Str) -> Progress { goal.progress(composed(4, words)) }
@@ -41,22 +42,6 @@ test "a fold's repeats don't count as rung by hand" {
 test "goals aren't all met until the bells are home" {
   goals: List<Goal> = [:rings(Row.written("2134"))]
   expect not are_all_met(goals, composed(4, "1")) and are_all_met(goals, composed(4, "1 1"))
-}
-
-// Hunting as a ringer would teach it: keep going, and at either end stay for one change and turn.
-fn is_taught_path(places: [Int], last_place: Int, first_direction: Int) -> Bool {
-  var direction = first_direction
-  for n in 1..places.size {
-    var expected = places[n - 1] + direction
-    if expected < 0 or expected > last_place {
-      expected = places[n - 1]
-      direction = -direction
-    }
-
-    if places[n] != expected { return false }
-  }
-
-  true
 }
 
 // Tries every way to go on for as long as the bell hunts, and every first step off its path.

@@ -66,6 +66,30 @@ pub fn Model.after_fold(self, start: Int, times: Int) -> Model? {
   if next.is_true() { next } else { none }
 }
 
+// Hunting as a ringer would teach it: keep going, and at either end stay for one change and turn.
+pub fn is_taught_path(places: [Int], last_place: Int, first_direction: Int) -> Bool {
+  var direction = first_direction
+  for n in 1..places.size {
+    var expected = places[n - 1] + direction
+    if expected < 0 or expected > last_place {
+      expected = places[n - 1]
+      direction = -direction
+    }
+
+    if places[n] != expected { return false }
+  }
+
+  true
+}
+
+pub fn Model.path(self, bell: Int) -> List<Int> {
+  @rows.map(row => row.find(bell) else panic("it's there"))
+}
+
+pub fn Model.hunts(self, bell: Int) -> Bool {
+  [-1, 1].any(direction => is_taught_path(@path(bell), @stage() - 1, direction))
+}
+
 // Copies a real composition into a model, to compare the two.
 pub fn model_of(composition: Composition) -> Model {
   Model {

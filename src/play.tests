@@ -1,4 +1,5 @@
-// Types into the whole interface, and compares it with a model of the player after every step.
+// Types into the whole interface, and after every step compares the composition and the screen with
+// a model of the player.
 import system { FakeDisk }
 import extra/term_ui as ui
 import ./app { App }
@@ -10,6 +11,7 @@ import ./model { model_of }
 import ./moves { Move, has_blocks_side_by_side, has_nested_blocks, passage_start, seeded_moves }
 import ./player { Player, Press }
 import ./row { Stage }
+import ./screen { check_screen }
 import ./view
 
 with Fs, Disk, FileInfo, FileControl = FakeDisk.new()
@@ -34,11 +36,12 @@ fn Game.press(edit self, presses: [Press]) {
   }
 
   edit app = @app
-  _ = @session.render((edit provider) => with ui.View = edit provider { view.show(edit app) })
+  frame = @session.render((edit provider) => with ui.View = edit provider { view.show(edit app) })
 
   expect @app.dialog is none and not @app.has_quit and Fs.files.is_empty()
   expect model_of(@board().composition.value) == @player.now()
   if @player.history == history { expect @board().composition == before }
+  check_screen(frame, @player, @board().challenge?.goals else [])
 }
 
 // Tries to ring these swaps, and clears them if they're refused.
