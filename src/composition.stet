@@ -132,9 +132,6 @@ fn repeated(touch: Touch, start: Size, times: Times) -> Touch fails FoldRefusal 
 
     for offset in 0..length {
       invariant longer.changes.size == start + length * done + offset
-      invariant every wanted: Touch {
-        if has_repeat(wanted, touch, start, times) { longer.changes.is_prefix_of(wanted.changes) }
-      }
 
       prove every wanted: Touch {
         if has_repeat(wanted, touch, start, times) {

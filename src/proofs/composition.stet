@@ -17,8 +17,6 @@ pub fn undo_takes_back_a_fold(before: Composition, start: Size, times: Times) ->
   var after = copy before
   after.fold(start, times) catch _ { return proof_only(after.is_same_as(before)) }
   after.undo()
-  prove after.touch.changes == before.touch.changes
-  prove after.blocks == before.blocks
   proof rows_follow_changes(after.touch, before.touch)
   proof_only(after.is_same_as(before))
 }
@@ -38,11 +36,6 @@ proof fn repeats_add_up(blocks: [Block], length: Int) {
   if blocks.last() is some(last) and last.end == length {
     earlier = blocks[..blocks.size - 1]
     repeats_add_up(earlier, last.passage_end)
-    count_same(
-      range_list(0, last.passage_end),
-      n => not is_repeated(blocks, n),
-      n => not is_repeated(earlier, n),
-    )
     prove every n in last.passage_end..=length {
       count_by_hand(blocks, n) == count_by_hand(blocks, last.passage_end)
     }

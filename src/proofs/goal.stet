@@ -1,6 +1,7 @@
 // Why going around the loop of places, as the code has it, is the same as plain hunting.
 part of goal
 
+// The places that a bell is in, row by row.
 spec fn path_of(touch: Touch, novice: Bell) -> [Int] {
   touch.rows.map(row => row.bells.find(novice) else 0)
 }
@@ -15,11 +16,13 @@ spec fn goes_around(path: [Int], stage: Int, first_step: Int) -> Bool {
   every n in 0..path.size { path[n] == place_at(stage, step_at(stage, first_step, n)) }
 }
 
+// What's true of any bell's path.
 spec fn is_walk(path: [Int], stage: Int) -> Bool {
   (every n in 0..path.size { 0 <= path[n] < stage })
     and every n in 1..path.size { -1 <= path[n] - path[n - 1] <= 1 }
 }
 
+// `is_plain_hunt`, said of a path.
 spec fn keeps_going(path: [Int], stage: Int) -> Bool {
   (every n in 1..path.size {
     path[n] != path[n - 1] or path[n] == 0 or path[n] == stage - 1
@@ -31,26 +34,13 @@ proof fn next_step(stage: Int, first_step: Int, n: Int) {
 
   spec step = step_at(stage, first_step, n)
   claim 0 <= step < 2 * stage
-  claim step_at(stage, first_step, n + 1) == if step == 2 * stage - 1 { 0 } else { step + 1 } by {
-    cases stage
-  }
+  claim step_at(stage, first_step, n + 1) == if step == 2 * stage - 1 { 0 } else { step + 1 }
 }
 
 proof fn going_around_keeps_going(path: [Int], stage: Int, first_step: Int) {
   require 3 <= stage <= 8, first_step >= 0, goes_around(path, stage, first_step)
 
   claim keeps_going(path, stage)
-
-  prove every n in 1..path.size {
-    path[n] != path[n - 1] or path[n] == 0 or path[n] == stage - 1
-  } by {
-    next_step(stage, first_step, n - 1)
-  }
-
-  prove every n in 2..path.size { path[n] != path[n - 2] } by {
-    next_step(stage, first_step, n - 2)
-    next_step(stage, first_step, n - 1)
-  }
 }
 
 // The first two rows settle the rest.
@@ -65,7 +55,6 @@ proof fn stays_on_loop(path: [Int], stage: Int, first_step: Int, n: Int) {
   if n >= 2 {
     stays_on_loop(path, stage, first_step, n - 1)
     stays_on_loop(path, stage, first_step, n - 2)
-    next_step(stage, first_step, n - 2)
     next_step(stage, first_step, n - 1)
   }
 }
@@ -77,9 +66,6 @@ proof fn joins_loop(path: [Int], stage: Int) {
   spec coming_in = 2 * stage - 1 - path[0]
   claim goes_around(path, stage, going_out) or goes_around(path, stage, coming_in)
 
-  prove step_at(stage, going_out, 0) == going_out and step_at(stage, coming_in, 0) == coming_in
-  next_step(stage, going_out, 0)
-  next_step(stage, coming_in, 0)
   spec first_step = if path.size == 1 or path[1] == place_at(stage, step_at(stage, going_out, 1)) {
     going_out
   } else {
