@@ -24,6 +24,8 @@
 - Choosing a swap drops any chosen swap that shares a bell with it.
 - A passage to fold always ends at the latest row. It may hold whole blocks, but not part of one.
   Its count includes the first time through, and is at least 2.
+- Beginning a fold drops the swaps that were chosen for the next row, even if it's then cancelled.
+  Moving its first row sets its count back to 2, and the count stops at the first that's refused.
 - A fold is taken whole or not at all. Undoing it leaves its passage, rung once.
 - A goal that's missed doesn't stop the ringing, or the saving.
 - A challenge's tick comes from any saved composition that solves it, even one made in free ringing.

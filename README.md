@@ -43,22 +43,38 @@ These hold for every composition, whether its rows were made by hand, by a fold 
 - Every row has each bell exactly once, and no bell moves more than one place between rows.
 - No row is rung twice, except the opening row at the very end.
 - Until the bells are home, swapping any pairs that give a new row, or the opening one, is accepted.
-- A fold adds just its passage's changes, as many times as was asked.
-- A row or a fold that's refused leaves the composition as it was.
-- A challenge counts as solved exactly when the bells are home and every goal is met. That covers
-  lengths, named rows and a novice's places. Whether a bell plain hunts, and the count of changes
-  made by hand, are only tested.
-- The book only holds finished compositions, and adding one to it leaves the others as they were.
+- A fold adds just its passage's changes, as many times as was asked. It's accepted whenever its
+  rows keep those rules and it doesn't start inside a block.
+- A block is a whole number of passages, and that number is its count. No block cuts another.
+- A row or a fold that's refused leaves the composition as it was. Undo after one that's accepted
+  gives back just the rows and blocks from before it.
+- A challenge counts as solved exactly when the bells are home and every goal is met: a length, a
+  row, a novice's places, plain hunting, or a limit on the changes made by hand. A row adds one to
+  that count, and a fold adds none.
+- The book only holds finished compositions, each with a name of its own, and adding one leaves the
+  others as they were.
+- The text that's written for a book is accepted when it's read, and gives the same names, bells,
+  rows and blocks, in the same order.
+
+The compiler also checks that saving is the only way that the program changes a file.
+
+The proofs stop at the keyboard, the screen and the disk. They're about calls that return, so they
+don't rule out a panic: indexes and arithmetic that aren't proved are checked as the program runs.
 
 ## What's only tested
-- That a fold which breaks no rule is accepted, and what undo takes back. Both are compared with a
+- That every challenge can be solved, by a solution that's typed in with the keys. The goals that
+  each one sets, and the names of rows, are only checked against those solutions and a few examples.
+- That the keys make the rows and folds that they should, and that a refused key, a cancelled fold
+  or a dialog leaves the composition alone. Drawn keys on three to eight bells are compared with a
   plain model.
-- That every challenge can be solved.
-- That a saved composition reads back the same, and that the file survives a power cut, a full disk
-  and several copies saving at once.
-- The keys, and all that's drawn. One test edits all 40,320 rows of eight bells in the built program.
-
-Indexes and arithmetic that aren't proved are checked as the program runs.
+- That the board shows the composition. The same tests read back its rows, trails, colors, brackets,
+  counts, goal marks and verdict, on screens 80 wide and 24 to 50 high. That includes whether a goal
+  is open, met or missed before the bells are home. Other sizes are only tested not to panic.
+- The menu and its ticks, the dialogs and the wording of refusals, by examples.
+- That a save writes the old book and the new composition, and that those already saved survive a
+  power cut, a full disk, any one disk call failing, and several copies saving at once. A damaged
+  file is left alone. These use a simulated disk.
+- Size. One script edits all 40,320 rows of eight bells in the built program.
 
 ## Where things are
 | Files in src/ | What they have |
@@ -69,3 +85,6 @@ Indexes and arithmetic that aren't proved are checked as the program runs.
 | app, board, folding, messages | The state of the interface, and what the player can do to it |
 | view, menu_view, board_view, help | The screens and their keys |
 | chart, ribbon, styles | The trails, the plait and their colors |
+| proofs/ | Lemmas, the rules about undo, and what the saved steps mean |
+| model, player (.tests) | Plain versions of the rules and the keys, for tests to compare with |
+| play, screen, moves (.tests) | Typing at a board, reading its screen back, and moves to try |
