@@ -1,13 +1,14 @@
 // Types into the built program, PROGRAM, on a terminal of its own, and checks what it draws.
 //
 // It plays a challenge, finds it again in a second run, and then edits the longest composition
-// there can be.
+// there can be, both without folds and with thousands.
 import exec
 import io
 import net
 import settings
 import tasks
 import extra/tui
+import ./tour { keys_in_sixes }
 
 // Plays the program's output on `screen`, which is a terminal emulator, until that shows `text`.
 fn wait_for(terminal: net.Conn, edit screen: tui.Pane, text: Str) {
@@ -65,6 +66,30 @@ fn plain_changes(bells: Int) -> List<Int> {
   swaps
 }
 
+fn swap_step(key: Int) -> Text { "\{\"swap\":[{key}]}" }
+
+// Returns the steps that ring these swaps, with a fold wherever two of them are rung again at once.
+fn folded_steps(keys: [Int]) -> List<Text> {
+  var steps = List<Text>(), at = 0
+  while at < keys.size {
+    if at + 4 <= keys.size and keys[at..at + 2] == keys[at + 2..at + 4] {
+      steps.append(keys[at..at + 2].map(swap_step))
+      steps.push("\{\"fold\":\{\"from_row\":{at},\"times\":2}}")
+      at += 4
+    } else {
+      steps.push(swap_step(keys[at]))
+      at += 1
+    }
+  }
+
+  steps
+}
+
+fn write_book(steps: [Text]) {
+  book = `{"compositions":[{"name":"All","bells":8,"steps":[` + steps.join(",") + "]}]}"
+  io.save("data/changes/book.json", book)
+}
+
 fn main() {
   play([
     ("\r1", "213"),
@@ -73,9 +98,7 @@ fn main() {
   ])
   play([("", "✓ Look To")])
 
-  steps = plain_changes(8).map(key => "\{\"swap\":[{key}]}").join(",")
-  book = `{"compositions":[{"name":"All","bells":8,"steps":[` + steps + "]}]}"
-  io.save("data/changes/book.json", book)
+  write_book(plain_changes(8).map(swap_step))
   play([
     ("\x1b[C\x1b[C", "40,320 changes of Major."),
     ("\r", "Home in 40,320 changes."),
@@ -87,5 +110,15 @@ fn main() {
     ("\x1b", "next"),
     ("1\r", "Home in 40,320 changes."),
     ("s\r", "Saved as All 2."),
+  ])
+
+  // Both the start and the save read the book, and have to do that before `wait_for` gives up.
+  steps = folded_steps(keys_in_sixes())
+  if steps.count(step => step.contains("fold")) < 5000 { panic("it has too few folds") }
+  write_book(steps)
+  play([
+    ("\r1\r2\rf\x1b[C\rs\r", "Saved as Look To."),
+    ("\x1b", "✓ Look To"),
+    ("\x1b[C\x1b[C\r", "Home in 40,320 changes."),
   ])
 }
