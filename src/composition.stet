@@ -1,8 +1,9 @@
 // A composition is a touch, together with the passages in it that were folded into blocks.
 part proofs/composition
 
+import cost
 import ./row { Change, Stage }
-import ./touch { Refusal, Touch, can_continue, rows_follow_changes }
+import ./touch { Refusal, Touch, can_continue, max_steps_per_row, rows_follow_changes }
 
 // How often a passage is rung in all, counting the first time.
 pub type Times = Int where it >= 2
@@ -89,6 +90,12 @@ pub fn Composition.fold(edit self, start: Size, times: Times) fails FoldRefusal 
   claim @touch.stage == old @touch.stage
   claim if fails { identical(self, old self) }
 
+  // **Quick folds.** Reading a book makes every fold again, so one mustn't cost more for the rows
+  // that came before it.
+  claim if succeeds {
+    cost.steps() <= 2 * max_steps_per_row * (@touch.changes.size - passage_end) + @blocks.size
+  }
+
   // **True folds.** A touch is any rows that keep the rules. If there's one that has this passage
   // this often, the fold is accepted and makes its changes, unless it would cut a block.
   claim every wanted: Touch {
@@ -111,6 +118,10 @@ fn repeated(touch: Touch, start: Size, times: Times) -> Touch fails FoldRefusal 
 
   claim if succeeds {
     result.changes.size == start + (touch.changes.size - start) * times
+  }
+
+  claim if succeeds {
+    cost.steps() <= (max_steps_per_row + 100) * (result.changes.size - touch.changes.size)
   }
 
   claim if succeeds { result.stage == touch.stage }
