@@ -3,7 +3,9 @@ part proofs/composition
 
 import cost
 import ./row { Change, Stage }
-import ./touch { Refusal, Touch, can_continue, max_steps_per_row, rows_follow_changes }
+import ./touch {
+  Refusal, Touch, can_continue, changes_settle_all, max_steps_per_row, rows_follow_changes,
+}
 
 // How often a passage is rung in all, counting the first time.
 pub type Times = Int where it >= 2
@@ -88,7 +90,7 @@ pub fn Composition.fold(edit self, start: Size, times: Times) fails FoldRefusal 
   claim if succeeds { @blocks[@blocks.size - 1].times() == times }
   claim @changes_by_hand() == (old self).changes_by_hand()
   claim @touch.stage == old @touch.stage
-  claim if fails { identical(self, old self) }
+  claim if fails { self == old self }
 
   // **Quick folds.** Reading a book makes every fold again, so one mustn't cost more for the rows
   // that came before it.
@@ -107,58 +109,62 @@ pub fn Composition.fold(edit self, start: Size, times: Times) fails FoldRefusal 
   if start >= @touch.length() { fail FoldRefusal.no_passage }
   if @is_inside_block(start) { fail FoldRefusal.starts_inside_block }
 
-  longer = repeated(@touch, start, times)
-  @blocks.push(Block { start, passage_end: @touch.length(), end: longer.length() })
-  @touch = longer
+  length = @touch.length()
+  repeat_passage(edit @touch, start, times) catch reason {
+    @touch.shorten_to(length)
+    proof changes_settle_all(@touch, old @touch)
+    fail reason
+  }
+
+  @blocks.push(Block { start, passage_end: length, end: @touch.length() })
 }
 
 // Every repeat is rung a change at a time, so it meets the same checks as a row made by hand.
-fn repeated(touch: Touch, start: Size, times: Times) -> Touch fails FoldRefusal {
+// A refusal leaves the rows that were rung before it.
+fn repeat_passage(edit touch: Touch, start: Size, times: Times) fails FoldRefusal {
   require start < touch.changes.size
 
+  spec before = old touch
   claim if succeeds {
-    result.changes.size == start + (touch.changes.size - start) * times
+    touch.changes.size == start + (before.changes.size - start) * times
   }
 
   claim if succeeds {
-    cost.steps() <= (max_steps_per_row + 100) * (result.changes.size - touch.changes.size)
+    cost.steps() <= (max_steps_per_row + 100) * (touch.changes.size - before.changes.size)
   }
 
-  claim if succeeds { result.stage == touch.stage }
-  claim if succeeds { repeats_passage(result.changes, touch.changes, start) }
+  claim touch.stage == before.stage
+  claim repeats_passage(touch.changes, before.changes, start)
   claim every wanted: Touch {
-    if has_repeat(wanted, touch, start, times) {
-      succeeds and result.changes.is_prefix_of(wanted.changes)
+    if has_repeat(wanted, before, start, times) {
+      succeeds and touch.changes.is_prefix_of(wanted.changes)
     }
   }
 
   length = touch.length() - start
-  var longer = copy touch
   for done in 1..times {
-    invariant longer.changes.size == start + length * done
-    invariant repeats_passage(longer.changes, touch.changes, start)
+    invariant touch.changes.size == start + length * done
+    invariant repeats_passage(touch.changes, before.changes, start)
     invariant every wanted: Touch {
-      if has_repeat(wanted, touch, start, times) { longer.changes.is_prefix_of(wanted.changes) }
+      if has_repeat(wanted, before, start, times) { touch.changes.is_prefix_of(wanted.changes) }
     }
 
     for offset in 0..length {
-      invariant longer.changes.size == start + length * done + offset
+      invariant touch.changes.size == start + length * done + offset
 
       prove every wanted: Touch {
-        if has_repeat(wanted, touch, start, times) {
-          longer.allows(longer.changes[longer.length() - length])
+        if has_repeat(wanted, before, start, times) {
+          touch.allows(touch.changes[touch.length() - length])
         }
       } by {
-        can_continue(longer, wanted)
+        can_continue(touch, wanted)
       }
 
-      longer.ring(longer.changes[longer.length() - length]) catch reason {
+      touch.ring(touch.changes[touch.length() - length]) catch reason {
         fail FoldRefusal.broken(done + 1, reason)
       }
     }
   }
-
-  longer
 }
 
 pub spec fn cuts_a_block(blocks: [Block], start: Int) -> Bool {

@@ -117,6 +117,15 @@ pub proof fn rows_follow_changes(part: Touch, whole: Touch) {
   prove every n in 0..part.rows.size { part.rows[n] == whole.rows[n] }
 }
 
+// Rows that are rung and then taken back leave no trace.
+pub proof fn changes_settle_all(this: Touch, that: Touch) {
+  require this.stage == that.stage, this.changes == that.changes
+
+  claim this == that
+
+  rows_follow_changes(this, that)
+}
+
 // A touch keeps the rules all the way, so one that has been rung only partway can go on as it does.
 pub proof fn can_continue(part: Touch, whole: Touch) {
   require part.stage == whole.stage, part.changes.size < whole.changes.size
