@@ -1,5 +1,6 @@
 // A Session runs the view with no terminal.
-import extra/tui { Frame }
+import colors { ColorSupport }
+import extra/tui { Color, Frame, Run }
 import ./helpers { backspace, down, escape, home, left, right, up }
 import ./row { Stage }
 
@@ -42,6 +43,25 @@ test "a trail has its bell's color, until another bell is followed" {
     red_runs = chart_runs.filter(run => run.style.color == styles.bell_color(1))
     expect red_runs.map(run => copy run.text).join("") == red_trail
   }
+}
+
+// Returns the color that a terminal shows. Many, such as xterm and Linux's console, brighten the
+// eight basic colors when they're bold.
+fn color_seen(run: Run, palette: ColorSupport) -> Color {
+  var terminal = tui.Pane.new(80, 1, 0)
+  _ = terminal.push(tui.format_runs([run], palette).bytes)
+  style = terminal.row(0)[0].style
+  basic: List<Color> = [:black, :red, :green, :yellow, :blue, :magenta, :cyan, :white]
+  if style.bold and basic.find(style.color) is some(n) { :numbered(u8(8 + n)) } else { style.color }
+}
+
+test "every bell's trail has a color of its own, on every kind of color terminal" {
+  palette: ColorSupport = each(:ansi16, :ansi256, :true_color)
+  line = frame_after(8, "x").runs()[2]
+  trails = line.filter(run => run.text == chart.down_right or run.text == chart.down_left)
+  var seen = List<Color>()
+  for trail in trails { seen.push_unique(color_seen(trail, palette)) }
+  expect trails.size == 8 and seen.size == 8
 }
 
 test "the arrows and Space choose the same swaps as the digits" {
