@@ -34,7 +34,7 @@ fn Pen.column(self, place: Int) -> Int { @first_place_column + place * columns_p
 
 fn Pen.style(self, bell: Bell) -> Style {
   if @followed is some(other) and other != bell { return muted }
-  Style { color: bell_color(bell), bold: true }
+  Style { color: bell_color(bell) }
 }
 
 // Draws the bells of a row on this line.
