@@ -150,3 +150,12 @@ test "there's nothing to fold at the start or at home" {
   expect screen_after(4, "f").contains("Ring a passage first")
   expect screen_after(4, "1\r1\rf").contains("The bells are home")
 }
+
+test "a row's number isn't cut to another number when nine brackets leave it no room" {
+  folds = "257 137 16 24 357 247 6 57 16".words().map(keys => "{keys}\rf\r").join("")
+  var board = Board.new(8), session = ui.Session.new((80, 40))
+  session.send_keys("1\r{folds}16\r")
+  frame = session.render((edit provider) => with ui.View = edit provider { show(edit board) })
+  expect frame.text().contains("has been rung already, at row 1533.")
+  expect frame.text().contains("✗ row 1…│")
+}
