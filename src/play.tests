@@ -150,6 +150,19 @@ test "long compositions follow the keys, with others pressed between their moves
   expect made.count(has_nested_blocks) >= 2 and made.count(has_blocks_side_by_side) >= 2
 }
 
+test "the chart is right at each depth of blocks, even where brackets crowd its notes" {
+  var game = Game.new(Board.new(8), lines: each(24, 50))
+  game.play_word("1")
+  for keys in "257 137 16 24 357 247 6 57 16".words() {
+    game.play_word(keys)
+    game.play_word("0x2")
+    game.ring(keys.bytes.map(key => Int(key - '1')))  // This would go back a row, so it's flagged.
+    game.press([:go_to_top])
+  }
+
+  expect game.player.now().blocks.size == 9
+}
+
 test "while a fold is being chosen, only Enter changes the composition" {
   var game = Game.new(Board.new(5))
   for word in "13 24 0x2 3".words() { game.play_word(word) }

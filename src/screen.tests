@@ -133,11 +133,15 @@ fn ChartView.check_row(self, line: Int, row: [Int]) {
   for place, bell in row { @check_cell(line, @column(place), "{bell}", bell) }
 }
 
-// Deep brackets can push the end of a note out of the panel.
+// A note is whole, or else shows that deep brackets have left no room for its end.
 fn ChartView.check_note(self, line: Int, note: Str) {
   cells = @lines[line][@column(@stage)..]
-  fitted = note.char_list().first_items(cells.size).map(char => "{char}").join("")
-  expect text_of(cells) == fitted.trim()
+  if note.char_count() <= cells.size {
+    expect text_of(cells) == note
+  } else {
+    start = note.char_list()[..cells.size - 1].map(char => "{char}").join("")
+    expect text_of(cells) == "{start}…"
+  }
 }
 
 fn ChartView.count_marks(self, line: Int) -> Int { @places(line).count(cell => cell.text != " ") }
