@@ -4,6 +4,7 @@
 //     1  2  3
 //      \/   |
 //     2/\1  3
+import unicode
 import extra/tui { Frame, Style }
 import ./board { Board }
 import ./composition { Composition }
@@ -45,12 +46,17 @@ fn Pen.row(self, edit frame: Frame, line: Int, row: Row) {
   }
 }
 
+// Deep brackets can leave no room for a whole note, and a number that's cut would read as another.
+fn Pen.note(self, edit frame: Frame, line: Int, text: Str, style: Style) {
+  frame.put(@note_column, line, unicode.truncate(text, frame.columns - @note_column), style)
+}
+
 // Writes a row's name beside it, or its bells side by side if it has no name.
 fn Pen.caption(self, edit frame: Frame, line: Int, row: Row, plain_style: Style) {
   if tunes.name_of(row) is some(name) {
-    frame.put(@note_column, line, "♪ {name}", tune_style)
+    @note(edit frame, line, "♪ {name}", tune_style)
   } else {
-    frame.put(@note_column, line, row.digits(), plain_style)
+    @note(edit frame, line, row.digits(), plain_style)
   }
 }
 
@@ -146,7 +152,7 @@ fn draw_join(
   }
 
   if composition.blocks.first_where(block => block.end == to) is some(block) {
-    frame.put(pen.note_column, line - 1, "×{block.times()} in all", block_style)
+    pen.note(edit frame, line - 1, "×{block.times()} in all", block_style)
   }
 }
 
@@ -204,9 +210,7 @@ fn draw_draft(edit frame: Frame, pen: Pen, line: Int, board: Board) {
   pen.row(edit frame, line, next)
 
   match touch.refusal(board.draft) {
-    some(:repeat(repeat)) => {
-      frame.put(pen.note_column, line, "✗ row {repeat.earlier}", bad)
-    }
+    some(:repeat(repeat)) => pen.note(edit frame, line, "✗ row {repeat.earlier}", bad)
     some(_) => {}
     none => pen.caption(edit frame, line, next, Style {})
   }
