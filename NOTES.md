@@ -6,6 +6,14 @@
 - **What's a "simple path"?** Here it's one of two: the novice's bell keeps to a few neighboring
   places, or it plain hunts, going steadily to the back and the front with two rows at each end.
 - **How many bells?** The spec doesn't say. Here it's three to eight, as in most towers.
+- **Should Ctrl-C ask before it drops unsaved rows?** Here it quits at once, and only finished work
+  can be saved. It could ask as q does, or unfinished work could be kept.
+- **Should saving a composition that misses a goal say so?** Here the dialog closes, and the status
+  line still only says that a goal was missed. It could add "Saved as …".
+- **What if the book is deleted or replaced during play?** Here the open composition still counts as
+  saved, so s is refused and q doesn't ask. Both could look at the file again.
+- **May book.json be a link to another folder?** Here the program refuses to start, though the
+  folder changes/ may be a link. Allowing it would widen the files that the program can reach.
 
 ## Rules that must always hold
 1. Every row has each of my bells exactly once.
@@ -32,6 +40,10 @@
   A saved composition opens beside the last challenge in the list that it solves.
 - A saved name is trimmed, can't be blank, and can't be exactly the same as another. Nothing in the
   program replaces or deletes a saved composition.
+- If the disk fails at the very end of a save, it says "Not saved" although the file may have the
+  composition. Its name is then taken.
 - Esc and q ask before dropping rows that aren't saved. Ctrl-C doesn't.
+- A key that arrives within 50 ms of Esc is read as Alt with that key, so neither counts by itself.
+- A note beside a row ends in "…" if deeply nested blocks leave no room for all of it.
 - If the book is damaged or has a composition that breaks a rule, the program says so and leaves the
   file alone. At the start it then exits with 1, and during play the save is refused.

@@ -45,6 +45,8 @@ These hold for every composition, whether its rows were made by hand, by a fold 
 - Until the bells are home, swapping any pairs that give a new row, or the opening one, is accepted.
 - A fold adds just its passage's changes, as many times as was asked. It's accepted whenever its
   rows keep those rules and it doesn't start inside a block.
+- The work of an accepted fold grows only with the rows that it adds and the number of blocks, and
+  not with the rows before it. That's by Stet's count of steps, which takes a lookup to be quick.
 - A block is a whole number of passages, and that number is its count. No block cuts another.
 - A row or a fold that's refused leaves the composition as it was. Undo after one that's accepted
   gives back just the rows and blocks from before it.
@@ -70,11 +72,13 @@ don't rule out a panic: indexes and arithmetic that aren't proved are checked as
 - That the board shows the composition. The same tests read back its rows, trails, colors, brackets,
   counts, goal marks and verdict, on screens 80 wide and 24 to 50 high. That includes whether a goal
   is open, met or missed before the bells are home. Other sizes are only tested not to panic.
+- That the bells' trails have different colors, on terminals of 16 colors or more.
 - The menu and its ticks, the dialogs and the wording of refusals, by examples.
 - That a save writes the old book and the new composition, and that those already saved survive a
   power cut, a full disk, any one disk call failing, and several copies saving at once. A damaged
   file is left alone. These use a simulated disk.
-- Size. One script edits all 40,320 rows of eight bells in the built program.
+- Size. One script edits all 40,320 rows of eight bells in the built program, and opens and adds to
+  a book with thousands of folds.
 
 ## Where things are
 | Files in src/ | What they have |
