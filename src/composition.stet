@@ -144,6 +144,8 @@ fn repeat_passage(edit touch: Touch, start: Size, times: Times) fails FoldRefusa
   length = touch.length() - start
   for done in 1..times {
     invariant touch.changes.size == start + length * done
+
+    // Every change that has been added is the one from a passage earlier.
     invariant repeats_passage(touch.changes, before.changes, start)
     invariant every wanted: Touch {
       if has_repeat(wanted, before, start, times) { touch.changes.is_prefix_of(wanted.changes) }
