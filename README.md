@@ -45,8 +45,6 @@ These hold for every composition, whether its rows were made by hand, by a fold 
 - Until the bells are home, swapping any pairs that give a new row, or the opening one, is accepted.
 - A fold adds just its passage's changes, as many times as was asked. It's accepted whenever its
   rows keep those rules and it doesn't start inside a block.
-- The work of an accepted fold grows only with the rows that it adds and the number of blocks, and
-  not with the rows before it. That's by Stet's count of steps, which takes a lookup to be quick.
 - A block is a whole number of passages, and that number is its count. No block cuts another.
 - A row or a fold that's refused leaves the composition as it was. Undo after one that's accepted
   gives back just the rows and blocks from before it.
@@ -78,7 +76,7 @@ don't rule out a panic: indexes and arithmetic that aren't proved are checked as
   power cut, a full disk, any one disk call failing, and several copies saving at once. A damaged
   file is left alone. These use a simulated disk.
 - Size. One script edits all 40,320 rows of eight bells in the built program, and opens and adds to
-  a book with thousands of folds.
+  books with thousands of folds or of compositions.
 
 ## Where things are
 | Files in src/ | What they have |

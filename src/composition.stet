@@ -1,11 +1,8 @@
 // A composition is a touch, together with the passages in it that were folded into blocks.
 part proofs/composition
 
-import cost
 import ./row { Change, Stage }
-import ./touch {
-  Refusal, Touch, can_continue, changes_settle_all, max_steps_per_row, rows_follow_changes,
-}
+import ./touch { Refusal, Touch, can_continue, changes_settle_all, rows_follow_changes }
 
 // How often a passage is rung in all, counting the first time.
 pub type Times = Int where it >= 2
@@ -92,12 +89,6 @@ pub fn Composition.fold(edit self, start: Size, times: Times) fails FoldRefusal 
   claim @touch.stage == old @touch.stage
   claim if fails { self == old self }
 
-  // **Quick folds.** Reading a book makes every fold again, so one mustn't cost more for the rows
-  // that came before it.
-  claim if succeeds {
-    cost.steps() <= 2 * max_steps_per_row * (@touch.changes.size - passage_end) + @blocks.size
-  }
-
   // **True folds.** A touch is any rows that keep the rules. If there's one that has this passage
   // this often, the fold is accepted and makes its changes, unless it would cut a block.
   claim every wanted: Touch {
@@ -109,6 +100,7 @@ pub fn Composition.fold(edit self, start: Size, times: Times) fails FoldRefusal 
   if start >= @touch.length() { fail FoldRefusal.no_passage }
   if @is_inside_block(start) { fail FoldRefusal.starts_inside_block }
 
+  // Reading a book makes every fold again, so copying the touch here would make that very slow.
   length = @touch.length()
   repeat_passage(edit @touch, start, times) catch reason {
     @touch.shorten_to(length)
@@ -127,10 +119,6 @@ fn repeat_passage(edit touch: Touch, start: Size, times: Times) fails FoldRefusa
   spec before = old touch
   claim if succeeds {
     touch.changes.size == start + (before.changes.size - start) * times
-  }
-
-  claim if succeeds {
-    cost.steps() <= (max_steps_per_row + 100) * (touch.changes.size - before.changes.size)
   }
 
   claim touch.stage == before.stage

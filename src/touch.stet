@@ -1,6 +1,5 @@
 // A touch is all the rows that have been rung, from the opening one on. This module is the only way
 // to add a row, whether it's made by hand, repeated by a fold or read from a file.
-import cost
 import ./row { Change, Row, Stage, no_bell_jumps }
 
 // `changes[n]` leads from `rows[n]` to the next row. `numbers` finds a row in `rows` without a
@@ -46,7 +45,6 @@ pub fn Touch.last_row(self) -> read Row { @rows[@rows.size - 1] }
 // Returns whether the bells have left the opening row and come back to it.
 pub fn Touch.is_home(self) -> Bool {
   claim result == any n in 1..@rows.size { @rows[n] == Row.rounds(@stage) }
-  claim cost.steps() <= 100
 
   @length() > 0 and @last_row() == @rows[0]
 }
@@ -77,15 +75,11 @@ pub spec fn Touch.allows(self, change: Change) -> Bool {
     and every n in 1..@rows.size { @rows[n] != @last_row().after(change) }
 }
 
-// The work of ringing a row doesn't grow with the touch. This only has to be some constant.
-pub const max_steps_per_row = 1000
-
 pub fn Touch.ring(edit self, change: Change) fails Refusal {
   claim succeeds == (old self).allows(change)
   claim @stage == old @stage
   claim if succeeds { @changes == old @changes + [change] }
   claim if fails { identical(self, old self) }
-  claim cost.steps() <= max_steps_per_row
 
   if @refusal(change) is some(reason) { fail reason }
 

@@ -1,7 +1,7 @@
 // Types into the built program, PROGRAM, on a terminal of its own, and checks what it draws.
 //
-// It plays a challenge, finds it again in a second run, and then edits the longest composition
-// there can be, both without folds and with thousands.
+// It plays a challenge, finds it again in a second run, edits the longest composition there can be,
+// and then adds to large books.
 import exec
 import io
 import net
@@ -85,9 +85,23 @@ fn folded_steps(keys: [Int]) -> List<Text> {
   steps
 }
 
-fn write_book(steps: [Text]) {
-  book = `{"compositions":[{"name":"All","bells":8,"steps":[` + steps.join(",") + "]}]}"
-  io.save("data/changes/book.json", book)
+fn write_book(steps: [Text], copies: Size = 1) {
+  entries = List.filled_by(copies, index => {
+    name = if index == 0 { "All" } else { "Copy {index}" }
+    "\{\"name\":\"{name}\",\"bells\":8,\"steps\":[{steps.join(",")}]}"
+  })
+
+  io.save("data/changes/book.json", `{"compositions":[` + entries.join(",") + "]}")
+}
+
+// Both the start and a save read the whole book, and have to do that before `wait_for` gives up.
+fn add_to_large_book(steps: [Text], copies: Size, length: Str) {
+  write_book(steps, copies)
+  play([
+    ("\r1\r2\rf\x1b[C\rs\r", "Saved as Look To."),
+    ("\x1b", "✓ Look To"),
+    ("\x1b[C\x1b[C\r", "Home in {length} changes."),
+  ])
 }
 
 fn main() {
@@ -112,13 +126,9 @@ fn main() {
     ("s\r", "Saved as All 2."),
   ])
 
-  // Both the start and the save read the book, and have to do that before `wait_for` gives up.
-  steps = folded_steps(keys_in_sixes())
-  if steps.count(step => step.contains("fold")) < 5000 { panic("it has too few folds") }
-  write_book(steps)
-  play([
-    ("\r1\r2\rf\x1b[C\rs\r", "Saved as Look To."),
-    ("\x1b", "✓ Look To"),
-    ("\x1b[C\x1b[C\r", "Home in 40,320 changes."),
-  ])
+  many_folds = folded_steps(keys_in_sixes())
+  if many_folds.count(step => step.contains("fold")) < 5000 { panic("it has too few folds") }
+  add_to_large_book(many_folds, 5, "40,320")
+  add_to_large_book(plain_changes(8).map(swap_step), 5, "40,320")
+  add_to_large_book(folded_steps([1, 2, 1, 2, 1, 2]), 5000, "6")
 }
