@@ -1,9 +1,10 @@
 // A Session runs the whole interface with no terminal.
 import system { FakeDisk }
 import ./board { Board }
+import ./book { Book }
 import ./challenge { challenges }
 import ./row { Stage }
-import ./helpers { backspace, down, escape, left, right }
+import ./helpers { backspace, composed, down, escape, left, right }
 import ./storage
 
 with Fs, Disk, FileInfo, FileControl = FakeDisk.new()
@@ -123,6 +124,39 @@ test "a book that was damaged during play isn't overwritten" {
   Fs.files["data/book.json"] = copy damaged.bytes
   expect screen_after("{solve_first}s\r").contains("the book is damaged")
   expect Fs.files["data/book.json"] == damaged
+}
+
+fn status_of(edit app: App, keys: Str) -> Text {
+  lines = screen_of(edit app, keys).lines().map(line => copy line.trim())
+  lines[lines.size - 2]
+}
+
+test "a composition whose book was deleted is unsaved, and can be saved again" {
+  var app = app_after("{solve_first}s\r")
+  expect status_of(edit app, "s") == "It's already saved as Look To."
+
+  _ = Fs.files.swap_remove("data/book.json")
+  expect screen_of(edit app, "q").contains("Leave these rows?") and not app.has_quit
+  expect status_of(edit app, "n") == "Solved! Home in 6 changes. Press s to save it."
+  expect status_of(edit app, "s\r") == "Solved! Home in 6 changes. Saved as Look To."
+  expect saved_names() == ["Look To"]
+  expect not screen_of(edit app, "q").contains("Leave these rows?") and app.has_quit
+}
+
+test "a composition whose book was replaced or damaged is unsaved" {
+  var app = app_after("{solve_first}s\r"), other = Book.new()
+  other.add("Look To", Frozen.of(composed(3, "2 1 2 1 2 1")))
+  Fs.files["data/book.json"] = other.encode().into_bytes()
+  expect screen_of(edit app, escape).contains("Leave these rows?")
+  expect screen_of(edit app, "ns{clear_name}Look To\r").contains("That name is taken.")
+
+  _ = screen_of(edit app, "{clear_name}Mine\r")
+  other.add("Mine", Frozen.of(composed(3, "1 2 1 2 1 2")))
+  expect storage.load("data") == other
+
+  Fs.files["data/book.json"] = copy "\{".bytes
+  expect screen_of(edit app, "q").contains("Leave these rows?") and not app.has_quit
+  expect Fs.files["data/book.json"] == "\{"
 }
 
 test "help fits on the screen, and closes without changing anything" {
