@@ -11,6 +11,7 @@ pub const end = "\x1b[F"
 pub const page_up = "\x1b[5~"
 pub const escape = "\x1b"
 pub const backspace = "\x7f"
+pub const clear_name = "\x15"  // Ctrl-U
 
 pub fn toggled(gaps: [Gap]) -> Change {
   var change = Change.empty()

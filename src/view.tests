@@ -4,7 +4,7 @@ import ./board { Board }
 import ./book { Book }
 import ./challenge { challenges }
 import ./row { Stage }
-import ./helpers { backspace, composed, down, escape, left, right }
+import ./helpers { backspace, clear_name, composed, down, escape, left, right }
 import ./storage
 
 with Fs, Disk, FileInfo, FileControl = FakeDisk.new()
@@ -61,8 +61,6 @@ test "leaving asks first if rows would be lost" {
 test "Esc cancels a fold without leaving the board" {
   expect screen_after("\r1\rf{escape}") == screen_after("\r1\r")
 }
-
-const clear_name = "\x15"
 
 fn saved_names() -> List<Text> { storage.load("data").entries.map(entry => copy entry.name) }
 

@@ -1,0 +1,171 @@
+// Saves and leaves a finished composition while something else changes the book's file, and
+// compares what the player is told with what the file has.
+import system { FakeDisk }
+import extra/term_ui as ui
+import ./app { App }
+import ./board { Board }
+import ./book { Book }
+import ./composition { Composition }
+import ./helpers { clear_name, composed, escape }
+import ./view
+
+with Fs, Disk, FileInfo, FileControl = FakeDisk.new()
+
+const path = "data/book.json"
+
+// Each of these differs from another only in its bells, its rows or its blocks.
+table Piece     | stage: Int | words: Str {
+  short         | 3          | "1 1"
+  short_on_four | 4          | "1 1"
+  six           | 3          | "1 2 1 2 1 2"
+  six_backwards | 3          | "2 1 2 1 2 1"
+  six_folded    | 3          | "1 2 0x3"
+  hunt          | 4          | "13 2 0x4"
+  hunt_nested   | 4          | "13 2 0x2 0x2"
+}
+
+fn Piece.composition(self) -> Frozen<Composition> { Frozen.of(composed(@stage, @words)) }
+
+table Title | text: Str {
+  upper     | "Mine"
+  lower     | "mine"
+}
+
+data Item { title: Title, piece: Piece }
+type Condition = sound | deleted | cut_short | with_bad_entry | denied
+
+// `items` is what the file has, or would have if it were sound.
+data Desk {
+  app: App,
+  piece: Piece,
+  saved_as: Title? = none,
+  items: List<Item> = [],
+  condition: Condition = :deleted,
+}
+
+fn Desk.new(piece: Piece) -> Desk {
+  board = Board { ..Board.new(piece.stage), composition: piece.composition() }
+  Desk { app: App { folder: "data", board }, piece }
+}
+
+fn Desk.text(self) -> Text {
+  var book = Book.new()
+  for item in @items { book.add(item.title.text, item.piece.composition()) }
+  book.encode()
+}
+
+fn Desk.is_readable(self) -> Bool { @condition is :sound | :deleted }
+
+fn Desk.has_title(self, title: Title) -> Bool { @items.any(item => item.title == title) }
+
+fn Desk.replace_file(edit self, items: [Item], condition: Condition) {
+  (@items, @condition) = ([], condition)
+  Fs.denied = if condition == :denied { [path] } else { [] }
+  if condition == :deleted {
+    _ = Fs.files.swap_remove(path)
+    return
+  }
+
+  for item in items {
+    if not @has_title(item.title) { @items.push(item) }
+  }
+
+  whole = @text()
+  unfinished = `]},{"name":"Bad","bells":3,"steps":[]}]}`
+  text: Text = match condition {
+    :cut_short => whole[..whole.size - 2]
+    :with_bad_entry => whole.trim_suffix("]}]}\n") + unfinished
+    else => whole
+  }
+
+  Fs.files[path] = text.into_bytes()
+}
+
+fn Desk.screen_after(edit self, keys: Str) -> Text {
+  var session = ui.Session.new((80, 24))
+  session.send_keys(keys, uses_alt: false)
+  edit app = @app
+  session.render((edit provider) => with ui.View = edit provider { view.show(edit app) }).text()
+}
+
+// Presses s, Esc or q, and returns the screen. Each of them should look at the file, and no more.
+fn Desk.press(edit self, key: Str) -> Text {
+  if @saved_as is some(title)
+      and not (@is_readable() and @items.has(Item { title, piece: @piece })) {
+    @saved_as = none
+  }
+
+  files = copy Fs.files
+  screen = @screen_after(key)
+  expect Fs.files == files
+  screen
+}
+
+fn Desk.leave(edit self, key: Str) {
+  board = @app.board
+  is_asked = @press(key).contains("Leave these rows?")
+  has_left = @app.has_quit or @app.board is none
+  expect is_asked == (@saved_as is none) and has_left == not is_asked
+
+  if has_left { (@app.board, @app.has_quit) = (board, false) } else { _ = @screen_after("n") }
+}
+
+fn Desk.save(edit self, title: Title) {
+  screen = @press("s")
+  expect screen.contains("Save as") == (@saved_as is none)
+  if @saved_as is some(saved) {
+    expect screen.contains("It's already saved as {saved.text}.")
+    _ = @screen_after("v")  // Any key clears that.
+    return
+  }
+
+  files = copy Fs.files
+  answer = @screen_after("{clear_name}{title.text}\r")
+  if @is_readable() and not @has_title(title) {
+    @items.push(Item { title, piece: @piece })
+    (@saved_as, @condition) = (title, :sound)
+    expect Fs.files[path] == @text()
+  } else {
+    expect answer.contains(if @is_readable() { "That name is taken." } else { "Not saved" })
+    expect Fs.files == files
+    _ = @screen_after(escape)
+  }
+}
+
+type Items = List<Item> where it.size <= 2
+type Action = save(Title) | to_menu | quit | replace_file(Items, Condition) | spoil_file(Condition)
+type Actions = List<Action> where it.size <= 12
+
+fn Desk.act(edit self, actions: [Action]) {
+  for action in actions {
+    match action {
+      :save(title) => @save(title)
+      :to_menu => @leave(escape)
+      :quit => @leave("q")
+      :replace_file(items, condition) => @replace_file(items, condition)
+      :spoil_file(condition) => @replace_file(@items, condition)
+    }
+
+    ending = if @saved_as is some(title) { "Saved as {title.text}." } else { "Press s to save it." }
+    expect @screen_after("").contains(ending)
+    expect @app.board?.composition == @piece.composition()
+  }
+}
+
+const keys_that_look: List<Action> = [:save(:lower), :to_menu, :quit]
+
+test "it counts as saved only under the same name, with the same bells, rows and blocks" {
+  var desk = Desk.new(each(Piece.all))
+  in_file = Item { title: each(Title.all), piece: each(Piece.all) }
+  desk.act([:save(:upper), :replace_file([in_file], :sound), each(keys_that_look)])
+}
+
+test "it counts as saved only if the whole file can be read" {
+  var desk = Desk.new(:six)
+  desk.act([:save(:upper), :spoil_file(each(Condition.all)), each(keys_that_look)])
+}
+
+test "the player is told the truth, whatever happens to the file" (piece: Piece, actions: Actions) {
+  var desk = Desk.new(piece)
+  desk.act([Action.save(:upper)] + actions)
+}
