@@ -10,8 +10,6 @@
   can be saved. It could ask as q does, or unfinished work could be kept.
 - **Should saving a composition that misses a goal say so?** Here the dialog closes, and the status
   line still only says that a goal was missed. It could add "Saved as …".
-- **What if the book is deleted or replaced during play?** Here the open composition still counts as
-  saved, so s is refused and q doesn't ask. Both could look at the file again.
 - **May book.json be a link to another folder?** Here the program refuses to start, though the
   folder changes/ may be a link. Allowing it would widen the files that the program can reach.
 
@@ -24,6 +22,8 @@
 6. A challenge is solved only when I'm home and have done all that it asks, and every challenge
    can be solved.
 7. Only a finished composition is saved. It comes back as I made it, and saving never loses another.
+8. Only saving changes the book, and it never overwrites a damaged file.
+9. Esc and q never drop my rows without asking, unless the book has them at that moment.
 
 ## Other rules
 - The opening row is row 0, and a length counts changes, so all six rows of three bells are 6 changes.
@@ -42,7 +42,11 @@
   program replaces or deletes a saved composition.
 - If the disk fails at the very end of a save, it says "Not saved" although the file may have the
   composition. Its name is then taken.
-- Esc and q ask before dropping rows that aren't saved. Ctrl-C doesn't.
+- When s, Esc or q is pressed on a saved composition, the file is read again. The composition stays
+  saved only if the file has it under that name, with the same bells, rows and blocks. Otherwise, or
+  if the file can't be read, it's unsaved until it's saved again.
+- The menu doesn't watch the file. It shows the book as it was last read or saved.
+- Ctrl-C doesn't ask before dropping rows that aren't saved.
 - A key that arrives within 50 ms of Esc is read as Alt with that key, so neither counts by itself.
 - A note beside a row ends in "…" if deeply nested blocks leave no room for all of it.
 - If the book is damaged or has a composition that breaks a rule, the program says so and leaves the

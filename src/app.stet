@@ -30,8 +30,30 @@ pub data App {
   has_quit: Bool = false,
 }
 
+// The file may have changed since the composition was saved or opened. If it can't be read, the
+// composition is unsaved, and a save will say why.
+fn App.recheck_saved(edit self) {
+  edit board = @board else return
+  name = board.saved_as.take() else return
+  @book = storage.load(@folder) catch _ { return }
+  if @book.has(name, board.composition.value) { board.saved_as = name }
+}
+
 // Asks first if rows would be lost.
 pub fn App.request_exit(edit self, exit: Exit) {
+  // **Nothing is dropped unasked.** It asks, or else it has just found the rows in the file.
+  claim if old @board is some(board) and board.composition.touch.length() > 0 {
+    (@dialog == :confirm_exit(exit)
+        and @board?.composition == board.composition
+        and @has_quit == old @has_quit)
+      or any storage.load(folder) returned book {
+        folder == @folder
+          and board.saved_as is some(name)
+          and book.has(name, board.composition.value)
+      }
+  }
+
+  @recheck_saved()
   if @board is some(board) and board.has_unsaved_rows() {
     @dialog = :confirm_exit(exit)
   } else {
@@ -48,6 +70,7 @@ pub fn App.exit(edit self, exit: Exit) {
 }
 
 pub fn App.begin_save(edit self) {
+  @recheck_saved()
   edit board = @board else return
   if not board.is_home() { return board.complain(explain_add(:not_finished)) }
   if board.saved_as is some(name) { return board.complain("It's already saved as {name}.") }

@@ -5,7 +5,7 @@ part proofs/book
 import json { Json }
 import ./composition { Composition, FoldRefusal, Times, cuts_a_block, has_repeat }
 import ./row { Change, Stage, max_bells }
-import ./touch { Refusal, can_continue, rows_follow_changes }
+import ./touch { Refusal, can_continue, changes_settle_all, rows_follow_changes }
 
 pub type Name = Text where not it.is_blank(), "a name can't be blank"
 
@@ -24,6 +24,21 @@ pub type AddRefusal = not_finished | name_taken
 pub fn Book.new() -> Book { Book {} }
 
 pub fn Book.has_name(self, name: Str) -> Bool { @entries.any(entry => entry.name == name) }
+
+// Returns whether the book has these very bells, rows and blocks under this name.
+pub fn Book.has(self, name: Str, composition: Composition) -> Bool {
+  claim result == any entry in @entries {
+    entry.name == name and entry.composition.is_same_as(composition)
+  }
+
+  prove every entry in @entries {
+    if entry.composition.is_same_as(composition) { entry.composition.value == composition }
+  } by {
+    changes_settle_all(entry.composition.touch, composition.touch)
+  }
+
+  @entries.any(entry => entry.name == name and entry.composition.value == composition)
+}
 
 pub fn Book.add(edit self, name: Name, composition: Frozen<Composition>) fails AddRefusal {
   claim succeeds == (composition.touch.is_home() and not (old self).has_name(name))

@@ -157,6 +157,16 @@ test "a composition whose book was replaced or damaged is unsaved" {
   expect Fs.files["data/book.json"] == "\{"
 }
 
+test "a composition that's opened from the menu is looked for in the file too" {
+  var app = app_after("{solve_first}s\r{escape}{solve_first}s\r{escape}{right}{right}{down}")
+  var shorter = Book.new()
+  shorter.add("Short", Frozen.of(composed(3, "1 1")))
+  Fs.files["data/book.json"] = shorter.encode().into_bytes()
+  expect status_of(edit app, "\r").ends_with("Saved as Look To 2.")
+  expect screen_of(edit app, escape).contains("Leave these rows?")
+  expect screen_of(edit app, "y").contains("2 changes of Singles.")
+}
+
 test "help fits on the screen, and closes without changing anything" {
   expect screen_after("?").contains("go to the menu, or quit")
   expect screen_after("\r1\r?2\r{escape}") == screen_after("\r1\r")
