@@ -16,6 +16,11 @@ fn screen_of(edit app: App, keys: Str, size: (Int, Int) = (80, 24)) -> Text {
   frame.text()
 }
 
+fn status_of(edit app: App, keys: Str) -> Text {
+  lines = screen_of(edit app, keys).lines().map(line => copy line.trim())
+  lines[lines.size - 2]
+}
+
 fn screen_after(keys: Str) -> Text {
   var app = App { folder: "data" }
   screen_of(edit app, keys)
@@ -85,6 +90,14 @@ test "a saved composition that misses a goal earns no tick" {
   expect screen_after("\r1\r1\rs\r{escape}").contains("○ Look To")
 }
 
+test "saving a composition that misses a goal says so, and leaving doesn't ask" {
+  var app = App { folder: "data" }
+  missed = "Home in 2 changes, but a goal was missed."
+  expect status_of(edit app, "\r1\r1\r") == "{missed} Backspace undoes."
+  expect status_of(edit app, "s\r") == "{missed} Saved as Look To."
+  expect screen_of(edit app, escape).contains("○ Look To") and app.board is none
+}
+
 test "only a finished composition with a new name is saved" {
   expect screen_after("\r1\rs").contains("Only a composition that has come home")
   expect screen_after("{solve_first}s{clear_name} \r").contains("Give it a name.")
@@ -122,11 +135,6 @@ test "a book that was damaged during play isn't overwritten" {
   Fs.files["data/book.json"] = copy damaged.bytes
   expect screen_after("{solve_first}s\r").contains("the book is damaged")
   expect Fs.files["data/book.json"] == damaged
-}
-
-fn status_of(edit app: App, keys: Str) -> Text {
-  lines = screen_of(edit app, keys).lines().map(line => copy line.trim())
-  lines[lines.size - 2]
 }
 
 test "a composition whose book was deleted is unsaved, and can be saved again" {
