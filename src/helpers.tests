@@ -13,6 +13,12 @@ pub const escape = "\x1b"
 pub const backspace = "\x7f"
 pub const clear_name = "\x15"  // Ctrl-U
 
+// Returns the line below a board's panels.
+pub fn status_line(screen: Str) -> Text {
+  lines = screen.lines()
+  copy lines[lines.size - 2].trim()
+}
+
 pub fn toggled(gaps: [Gap]) -> Change {
   var change = Change.empty()
   for gap in gaps { change.toggle(gap) }

@@ -5,8 +5,9 @@ import extra/term_ui as ui
 import ./app { App }
 import ./board { Board }
 import ./book { Book }
+import ./challenge { Challenge }
 import ./composition { Composition }
-import ./helpers { clear_name, composed, escape }
+import ./helpers { clear_name, composed, escape, status_line }
 import ./view
 
 with Fs, Disk, FileInfo, FileControl = FakeDisk.new()
@@ -33,19 +34,41 @@ table Title | text: Str {
 
 data Item { title: Title, piece: Piece }
 type Condition = sound | deleted | cut_short | with_bad_entry | denied
+type Verdict = free_ringing | solved | missed
 
 // `items` is what the file has, or would have if it were sound.
 data Desk {
   app: App,
   piece: Piece,
+  verdict: Verdict,
   saved_as: Title? = none,
   items: List<Item> = [],
   condition: Condition = :deleted,
 }
 
-fn Desk.new(piece: Piece) -> Desk {
-  board = Board { ..Board.new(piece.stage), composition: piece.composition() }
-  Desk { app: App { folder: "data", board }, piece }
+fn Desk.new(piece: Piece, verdict: Verdict = :free_ringing) -> Desk {
+  var board = Board { ..Board.new(piece.stage), composition: piece.composition() }
+  if verdict != :free_ringing {
+    length = board.composition.touch.length() + if verdict == :missed { 1 } else { 0 }
+    board.challenge = Challenge {
+      title: "T",
+      stage: piece.stage,
+      brief: "",
+      goals: [:length(length)],
+    }
+  }
+
+  Desk { app: App { folder: "data", board }, piece, verdict }
+}
+
+fn Desk.expected_status(self) -> Text {
+  home = "Home in {@piece.composition().touch.length()} changes"
+  saved = @saved_as.map(title => "Saved as {title.text}.")
+  match @verdict {
+    :free_ringing => "That's all! {home}. {saved else "Press s to save it."}"
+    :solved => "Solved! {home}. {saved else "Press s to save it."}"
+    :missed => "{home}, but a goal was missed. {saved else "Backspace undoes."}"
+  }
 }
 
 fn Desk.text(self) -> Text {
@@ -146,8 +169,7 @@ fn Desk.act(edit self, actions: [Action]) {
       :spoil_file(condition) => @replace_file(@items, condition)
     }
 
-    ending = if @saved_as is some(title) { "Saved as {title.text}." } else { "Press s to save it." }
-    expect @screen_after("").contains(ending)
+    expect status_line(@screen_after("")) == @expected_status()
     expect @app.board?.composition == @piece.composition()
   }
 }
@@ -161,11 +183,15 @@ test "it counts as saved only under the same name, with the same bells, rows and
 }
 
 test "it counts as saved only if the whole file can be read" {
-  var desk = Desk.new(:six)
+  var desk = Desk.new(:six, each(Verdict.all))
   desk.act([:save(:upper), :spoil_file(each(Condition.all)), each(keys_that_look)])
 }
 
-test "the player is told the truth, whatever happens to the file" (piece: Piece, actions: Actions) {
-  var desk = Desk.new(piece)
+test "the player is told the truth, whatever happens to the file" (
+  piece: Piece,
+  verdict: Verdict,
+  actions: Actions,
+) {
+  var desk = Desk.new(piece, verdict)
   desk.act([Action.save(:upper)] + actions)
 }

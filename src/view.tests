@@ -4,7 +4,7 @@ import ./board { Board }
 import ./book { Book }
 import ./challenge { challenges }
 import ./row { Stage }
-import ./helpers { backspace, clear_name, composed, down, escape, left, right }
+import ./helpers { backspace, clear_name, composed, down, escape, left, right, status_line }
 import ./storage
 
 with Fs, Disk, FileInfo, FileControl = FakeDisk.new()
@@ -16,10 +16,7 @@ fn screen_of(edit app: App, keys: Str, size: (Int, Int) = (80, 24)) -> Text {
   frame.text()
 }
 
-fn status_of(edit app: App, keys: Str) -> Text {
-  lines = screen_of(edit app, keys).lines().map(line => copy line.trim())
-  lines[lines.size - 2]
-}
+fn status_of(edit app: App, keys: Str) -> Text { status_line(screen_of(edit app, keys)) }
 
 fn screen_after(keys: Str) -> Text {
   var app = App { folder: "data" }
