@@ -8,8 +8,6 @@
 - **How many bells?** The spec doesn't say. Here it's three to eight, as in most towers.
 - **Should Ctrl-C ask before it drops unsaved rows?** Here it quits at once, and only finished work
   can be saved. It could ask as q does, or unfinished work could be kept.
-- **Should saving a composition that misses a goal say so?** Here the dialog closes, and the status
-  line still only says that a goal was missed. It could add "Saved as …".
 - **May book.json be a link to another folder?** Here the program refuses to start, though the
   folder changes/ may be a link. Allowing it would widen the files that the program can reach.
 
@@ -35,7 +33,8 @@
 - Beginning a fold drops the swaps that were chosen for the next row, even if it's then cancelled.
   Moving its first row sets its count back to 2, and the count stops at the first that's refused.
 - A fold is taken whole or not at all. Undoing it leaves its passage, rung once.
-- A goal that's missed doesn't stop the ringing, or the saving.
+- A goal that's missed doesn't stop the ringing, or the saving. At home the status line says that
+  it was missed, and ends "Saved as …" while the composition is saved, or else "Backspace undoes."
 - A challenge's tick comes from any saved composition that solves it, even one made in free ringing.
   A saved composition opens beside the last challenge in the list that it solves.
 - A saved name is trimmed, can't be blank, and can't be exactly the same as another. Nothing in the

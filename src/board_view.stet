@@ -77,10 +77,11 @@ fn changes(count: Size) -> Text { count.with_noun("change", "changes") }
 
 fn home_status(board: Board) -> (Text, Style) {
   home = "Home in {changes(board.composition.touch.length())}"
-  saving = if board.saved_as is some(name) { "Saved as {name}." } else { "Press s to save it." }
+  saved = board.saved_as.map(name => "Saved as {name}.")
+  saving = saved else "Press s to save it."
   challenge = board.challenge else return ("That's all! {home}. {saving}", good)
   if challenge.is_solved_by(board.composition.value) { return ("Solved! {home}. {saving}", good) }
-  ("{home}, but a goal was missed. Backspace undoes.", bad)
+  ("{home}, but a goal was missed. {saved else "Backspace undoes."}", bad)
 }
 
 fn status(board: Board) -> (Text, Style) {
