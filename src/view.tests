@@ -3,6 +3,7 @@ import system { FakeDisk }
 import ./board { Board }
 import ./book { Book }
 import ./challenge { challenges }
+import ./chart { down_left, down_right }
 import ./row { Stage }
 import ./helpers { backspace, clear_name, composed, down, escape, left, right, status_line }
 import ./storage
@@ -62,6 +63,18 @@ test "leaving asks first if rows would be lost" {
 
 test "Esc cancels a fold without leaving the board" {
   expect screen_after("\r1\rf{escape}") == screen_after("\r1\r")
+}
+
+test "cancelling a fold gives back the chosen swaps, and making it drops them" {
+  var app = app_after("{down}\r13\r")
+  row = "2  4{down_left}{down_right}1  3  2413"
+  expect screen_of(edit app, "2f{escape}").contains("next    {row}")
+  expect screen_of(edit app, "\r").contains("2    {row}")
+  expect screen_of(edit app, "1f").contains("Rows 0-2 ×2")
+
+  folded = screen_of(edit app, "\r")
+  expect folded.contains("4 ╰  4  3  2  1") and folded.contains("next    4  3  2  1")
+  expect status_of(edit app, "\r") == "Swap at least one pair, or the row would repeat."
 }
 
 fn saved_names() -> List<Text> { storage.load("data").entries.map(entry => copy entry.name) }
