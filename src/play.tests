@@ -8,7 +8,9 @@ import ./challenge { challenges }
 import ./composition { Composition }
 import ./helpers { solution }
 import ./model { model_of }
-import ./moves { Move, has_blocks_side_by_side, has_nested_blocks, passage_start, seeded_moves }
+import ./moves {
+  Gaps, Move, has_blocks_side_by_side, has_nested_blocks, passage_start, seeded_moves,
+}
 import ./player { Player, Press }
 import ./row { Stage }
 import ./screen { check_screen }
@@ -176,4 +178,30 @@ test "while a fold is being chosen, only Enter changes the composition" {
 
   game.press([:escape])
   expect game.board().composition == before and game.board().folding is none
+}
+
+type Presses = List<Press> where it.size <= 8
+
+test "backing out of a fold or a dialog keeps the rows, blocks and chosen swaps" (
+  stage: Stage,
+  actions: Actions,
+  gaps: Gaps,
+  in_fold: Presses,
+) {
+  var game = Game.new(Board.new(stage))
+  game.play_word("1")
+  game.act(actions + [Action.press(:escape)])
+  game.press(gaps.map(gap => Press.swap(gap % (stage - 1))))
+  before = game.board()
+
+  game.press([:nearly_save, :nearly_quit, :read_help, :fold])
+  for press in in_fold {
+    is_made = press == :enter and game.player.preview() is not none
+    if game.player.chosen_fold is not none and not is_made { game.press([press]) }
+  }
+
+  game.press([:escape])
+  after = game.board()
+  expect after.composition == before.composition and after.folding is none
+  expect after.draft == before.draft and after.cursor == before.cursor
 }

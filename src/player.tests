@@ -100,6 +100,7 @@ fn Player.press_in_fold(edit self, press: Press, chosen: ChosenFold) {
     }
     :enter => if @preview() is some(folded) {
       @history.push(folded)
+      @choose([])
       @chosen_fold = none
     }
     :escape => @chosen_fold = none
@@ -125,8 +126,7 @@ fn Player.press_in_row(edit self, press: Press) {
       @choose([])
     }
     :fold => if @now().length() > 0 and not @now().is_home() {
-      @choose([])
-      @chosen_fold = ChosenFold { start: 0 }
+      (@chosen_fold, @may_be_scrolled) = (ChosenFold { start: 0 }, false)
     }
     :left => (@cursor, @may_be_scrolled) = ((@cursor + gaps - 1) % gaps, false)
     :right => (@cursor, @may_be_scrolled) = ((@cursor + 1) % gaps, false)
