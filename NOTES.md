@@ -22,6 +22,7 @@
 7. Only a finished composition is saved. It comes back as I made it, and saving never loses another.
 8. Only saving changes the book, and it never overwrites a damaged file.
 9. Esc and q never drop my rows without asking, unless the book has them at that moment.
+10. A cancelled fold leaves my rows, blocks and chosen swaps as they were.
 
 ## Other rules
 - The opening row is row 0, and a length counts changes, so all six rows of three bells are 6 changes.
@@ -30,8 +31,8 @@
 - Choosing a swap drops any chosen swap that shares a bell with it.
 - A passage to fold always ends at the latest row. It may hold whole blocks, but not part of one.
   Its count includes the first time through, and is at least 2.
-- Beginning a fold drops the swaps that were chosen for the next row, even if it's then cancelled.
-  Moving its first row sets its count back to 2, and the count stops at the first that's refused.
+- Making a fold drops the swaps that were chosen for the next row.
+- Moving a fold's first row sets its count back to 2, and the count stops at the first that's refused.
 - A fold is taken whole or not at all. Undoing it leaves its passage, rung once.
 - A goal that's missed doesn't stop the ringing, or the saving. At home the status line says that
   it was missed, and ends "Saved as …" while the composition is saved, or else "Backspace undoes."

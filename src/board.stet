@@ -13,7 +13,7 @@ pub data Board {
   composition: Frozen<Composition>,
   // The name that the composition has in the book, until it's changed.
   saved_as: Text? = none,
-  // The swaps that have been chosen for the next row.
+  // The swaps that have been chosen for the next row. They wait while a fold is being chosen.
   draft: Change = Change.empty(),
   cursor: Gap = 0,
   folding: Folding? = none,
@@ -106,7 +106,7 @@ pub fn Board.begin_fold(edit self) {
   if @is_home() { return @complain(explain(:already_home)) }
   if @composition.touch.length() == 0 { return @complain(explain_fold(:no_passage)) }
 
-  @set_draft(Change.empty())
+  @scrolled_back = 0
   @folding = Folding.new(@composition.value)
 }
 
@@ -115,6 +115,7 @@ pub fn Board.finish_fold(edit self) {
   if @folding?.outcome is some(:folded(folded)) {
     @composition = folded
     @folding = none
+    @set_draft(Change.empty())
   }
 }
 
