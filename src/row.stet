@@ -73,16 +73,43 @@ pub fn Change.every_pair(stage: Stage, first: Gap) -> Change {
 
 // Returns every change that fits the stage, including the empty one.
 pub fn Change.all(stage: Stage) -> List<Change> {
+  claim every change: Change {
+    if change.fits(stage) { result.has(change) }
+  }
+
   var changes: List<Change> = [Change.empty()]
   for gap in 0..stage - 1 {
+    invariant every change: Change {
+      if change.stops_before(gap) { changes.has(change) }
+    }
+
+    spec earlier = changes
     for index in 0..changes.size {
-      var change = changes[index]
-      change.toggle(gap)
-      changes.push_unique(change)
+      invariant earlier.is_prefix_of(changes)
+      invariant every n in 0..index { changes.has(earlier[n].toggled(gap)) }
+
+      changes.push_unique(changes[index].toggled(gap))
+    }
+
+    // A change that swaps this pair was made from the one that doesn't.
+    prove every change: Change {
+      if change.stops_before(gap + 1) and change.swaps[gap] {
+        change.toggled(gap).stops_before(gap) and change.toggled(gap).toggled(gap) == change
+      }
     }
   }
 
   changes
+}
+
+spec fn Change.stops_before(self, gap: Size) -> Bool {
+  every later in gap..@swaps.size { not @swaps[later] }
+}
+
+fn Change.toggled(self, gap: Gap) -> Change {
+  var change = self
+  change.toggle(gap)
+  change
 }
 
 pub fn Change.is_empty(self) -> Bool {

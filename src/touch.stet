@@ -132,5 +132,7 @@ pub proof fn can_continue(part: Touch, whole: Touch) {
 
 // Returns whether the touch isn't home, and every possible next row has been rung.
 pub fn Touch.is_stuck(self) -> Bool {
+  claim result == (not @is_home() and every change: Change { not @allows(change) })
+
   not @is_home() and Change.all(@stage).all(change => @refusal(change) is not none)
 }
