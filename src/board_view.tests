@@ -1,7 +1,7 @@
 // A Session runs the view with no terminal.
 import colors { ColorSupport }
 import extra/tui { Color, Frame, Run }
-import ./helpers { backspace, down, escape, home, left, right, up }
+import ./helpers { backspace, down, escape, home, left, right, status_line, up }
 import ./row { Stage }
 
 fn frame_after(stage: Stage, keys: Str) -> Frame {
@@ -93,6 +93,22 @@ test "Backspace clears the swaps first, and then takes back a row" {
 test "the player is told when they're home, and when they're stuck" {
   expect screen_after(3, "1\r2\r".repeat(3)).contains("Home in 6 changes")
   expect screen_after(4, "1\r3\r2\r3\r2\r1\r3\r1\r").contains("Every row from here has been rung")
+}
+
+test "the player isn't stuck when the only way on is home" {
+  keys = "1\r2\r1\r2\r3\r1\r3\r"
+  expect chart_after(4, keys).contains("next    1  3  2  4")
+  expect status_line(screen_after(4, keys)) == ""
+  expect status_line(screen_after(4, "{keys}2\r"))
+    == "That's all! Home in 8 changes. Press s to save it."
+}
+
+test "the player isn't stuck when the only way on swaps two pairs" {
+  keys = "1\r3\r2\r3\r2\r13\r1\r"
+  expect chart_after(4, keys).contains("next    2  3  1  4")
+  expect status_line(screen_after(4, keys)) == ""
+  expect screen_after(4, "{keys}{each(1, 2, 3)}\r").contains("has been rung already")
+  expect chart_after(4, "{keys}13\r").contains(`8    3/\2  4/\1  3241`)
 }
 
 const plain_bob = "x\r2\rf{right}\rx\r3\rf{right}\r"

@@ -46,6 +46,16 @@ pub fn Model.after_swaps(self, gaps: [Int]) -> Model? {
   if next.is_true() { next } else { none }
 }
 
+// Returns each set of gaps that can be swapped next.
+pub fn Model.ways_on(self) -> List<List<Int>> {
+  var sets: List<List<Int>> = [[]]
+  for gap in 0..@stage() - 1 {
+    sets.append(sets.filter(gaps => not gaps.has(gap - 1)).map(gaps => gaps + [gap]))
+  }
+
+  sets.filter(gaps => @after_swaps(gaps) is not none)
+}
+
 // Returns the rows at which a passage can start.
 pub fn Model.passage_starts(self) -> List<Int> {
   List

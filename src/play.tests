@@ -1,5 +1,6 @@
 // Types into the whole interface, and after every step compares the composition and the screen with
 // a model of the player.
+import random
 import system { FakeDisk }
 import extra/term_ui as ui
 import ./app { App }
@@ -150,6 +151,25 @@ test "long compositions follow the keys, with others pressed between their moves
   }
 
   expect made.count(has_nested_blocks) >= 2 and made.count(has_blocks_side_by_side) >= 2
+}
+
+test "the status line is right all the way to a dead end, and back from it" {
+  var rng = random.new(1), dead_ends = 0, only_home = 0, only_several_pairs = 0
+  for stage in [3, 4, 4, 4, 4, 4, 4, 4, 4, 5, 5] {
+    var game = Game.new(Board.new(stage))
+    loop {
+      now = game.player.now()
+      ways = now.ways_on()
+      away = ways.filter(gaps => now.after_swaps(gaps) is some(next) and not next.is_home())
+      if ways.is_empty() { dead_ends += 1 } else if away.is_empty() { only_home += 1 }
+      if not ways.is_empty() and ways.all(gaps => gaps.size > 1) { only_several_pairs += 1 }
+      game.ring(rng.choice(away) else break)
+    }
+
+    game.act([:press(:swap(0)), :press(:enter), :press(:backspace), :press(:backspace)])
+  }
+
+  expect dead_ends >= 2 and only_home >= 2 and only_several_pairs >= 2
 }
 
 test "the chart is right at each depth of blocks, even where brackets crowd its notes" {

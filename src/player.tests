@@ -37,6 +37,8 @@ pub data Player {
   shows_repeats: Bool = false,
   followed: Int? = none,
   may_be_scrolled: Bool = false,
+  // Whether the status line is saying why the last key did nothing.
+  was_refused: Bool = false,
 }
 
 pub fn Player.new(stage: Int) -> Player { Player { history: [Model.new(stage)] } }
@@ -76,7 +78,22 @@ pub fn Player.keys_for(self, press: Press) -> Text {
   }
 }
 
+fn Player.is_refused(self, press: Press) -> Bool {
+  if @chosen_fold is not none { return false }
+
+  now = @now()
+  match press {
+    :swap(gap) => now.is_home() or gap + 1 >= now.stage()
+    :swap_at_cursor | :swap_all => now.is_home()
+    :enter => now.after_swaps(@draft) is none
+    :fold => now.is_home() or now.length() == 0
+    :nearly_save => not now.is_home()
+    else => false
+  }
+}
+
 pub fn Player.press(edit self, press: Press) {
+  if not @keys_for(press).is_empty() { @was_refused = @is_refused(press) }
   if press == :unfold { @shows_repeats = not @shows_repeats }
   if press == :follow {
     @followed = if @followed == @now().stage() { none } else { (@followed else 0) + 1 }

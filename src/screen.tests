@@ -241,7 +241,12 @@ fn Screen.check_status(self, player: Player, goals: [Goal]) {
     expect @status.starts_with("Rows {chosen.start}-{now.length()} ×{chosen.times}:")
     expect @status.contains("no row repeats") == (player.preview() is not none)
   } else if not now.is_home() {
-    expect not @status.contains("Home in")
+    stuck = "Every row from here has been rung. Backspace undoes."
+    if player.was_refused {
+      expect @status != "" and @status != stuck and not @status.contains("Home in")
+    } else {
+      expect @status == if now.ways_on().is_empty() { stuck } else { "" }
+    }
   } else if @status != "The bells are home, so no row can follow." {
     is_solved = not goals.is_empty() and goals.all(goal => mark_for(goal, now) == "✓")
     expect @status.contains("Home in {changes_in(now)}")
