@@ -126,7 +126,7 @@ fn steps_of(composition: Composition) -> List<Step> {
 }
 
 fn swap_step(change: Change) -> Step {
-  claim result is :swap(keys) and are_keys_of(keys, change)
+  claim result is :swap(keys) and are_keys_of(keys, change) and keys.is_sorted()
 
   var keys = List<SwapKey>()
   for gap, is_swapped in change.swaps {
@@ -150,6 +150,9 @@ pub fn Book.decode(bytes: [u8]) -> Book fails json.Error | BadEntry {
     if original.is_written_in(bytes) { succeeds and result.is_same_as(original) }
   }
 
+  // **Read as written.** Each entry and each step in the text is in the book, and nothing else is.
+  claim if succeeds { result.is_written_in(bytes) }
+
   file = json.decode_saved<SavedBook>(bytes)
   prove every original: Book {
     if original.is_written_in(bytes) { describes_book(file, original) }
@@ -158,6 +161,11 @@ pub fn Book.decode(bytes: [u8]) -> Book fails json.Error | BadEntry {
   var book = Book.new()
   for at, saved in file.compositions {
     invariant book.entries.size == at
+    invariant every n in 0..at {
+      file.compositions[n].name == book.entries[n].name
+        and describes(file.compositions[n], book.entries[n].composition.value)
+    }
+
     invariant every original: Book {
       if describes_book(file, original) { are_same_entries(book.entries, original.entries[..at]) }
     }
@@ -176,8 +184,12 @@ fn replay(saved: SavedEntry) -> Composition fails Fault {
     if describes(saved, original) { succeeds and result.is_same_as(original) }
   }
 
+  claim if succeeds { describes(saved, result) }
+
   var composition = Composition.new(saved.bells)
   for at, step in saved.steps {
+    invariant composition.touch.stage == saved.bells
+      and are_steps_of(saved.steps[..at], composition)
     invariant every original: Composition {
       if describes(saved, original) {
         is_start_of(composition, original)
@@ -191,7 +203,9 @@ fn replay(saved: SavedEntry) -> Composition fails Fault {
       reaches_on_the_way(saved.steps, original, at + 1)
     }
 
+    spec before = composition
     take_step(edit composition, step)
+    proof reaches_as_far(saved.steps[..at], before, composition)
   }
 
   prove every original: Composition {
@@ -211,6 +225,11 @@ fn take_step(edit composition: Composition, step: Step) fails Fault {
         and position_after(position_of(before), step, original) is some(next) {
       succeeds and is_start_of(composition, original) and position_of(composition) == next
     }
+  }
+
+  claim if succeeds {
+    is_start_of(before, composition)
+      and position_after(position_of(before), step, composition) == position_of(composition)
   }
 
   match step {

@@ -133,6 +133,31 @@ test "a file that was edited is held to the rules" {
   }
 }
 
+test "a step that can't be taken isn't skipped, wherever it is" {
+  var steps: List<Text> = [`{"swap":[1,3]}`, `{"swap":[2]}`, `{"fold":{"from_row":0,"times":4}}`]
+  bad = each(
+    `{"swap":[]}`,
+    `{"swap":[4]}`,
+    `{"swap":[1,2]}`,
+    `{"swap":[3,3,3]}`,
+    `{"fold":{"from_row":8,"times":2}}`,
+    `{"fold":{"from_row":0,"times":9}}`,
+  )
+  steps.insert(each(0..4), bad)
+  expect decoded(steps.join(",")) fails BadEntry { name: "A", .. }
+}
+
+test "a step's pairs can be in any order" {
+  expect decoded(`{"swap":[3,1]},{"swap":[1,3]}`) == book_of("A", composed(4, "13 13"))
+}
+
+test "a file that says two things in one place is refused" {
+  one = `{"swap":[1]}`
+  twice = each(`{"swap":[2],"swap":[1]}`, `{"swap":[1],"fold":{"from_row":0,"times":2}}`)
+  expect decoded("{one},{twice}") fails json.Error { .. }
+  expect decoded("{one},{one}],\"steps\":[{one},{one}") fails json.Error { .. }
+}
+
 test "a file whose fold cuts a block is refused" {
   fold = `{"fold":{"from_row":0,"times":2}},{"swap":[3]},{"fold":{"from_row":1,"times":2}}`
   expect decoded(`{"swap":[1,3]},{"swap":[2]},` + fold) fails BadEntry {

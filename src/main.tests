@@ -47,6 +47,16 @@ test "a book that breaks the rules is named, and left alone" {
   expect Log.lines.any(line => line.contains(`"Bad" isn't valid. 2134 has been rung already`))
 }
 
+test "a book with a step after the bells are home is refused, and left alone" {
+  run_as_written()
+  book =
+    `{"compositions":[{"name":"A","bells":4,"steps":[{"swap":[1]},{"swap":[1]},{"swap":[2]}]}]}`
+  Fs.files["/data/changes/book.json"] = copy book.bytes
+  expect main() == 1 and Fs.files["/data/changes/book.json"] == book
+  ending = `"A" isn't valid. The bells are home, so no row can follow.`
+  expect Log.lines.any(line => line.ends_with(ending))
+}
+
 test "a file that isn't a book is left alone" {
   run_as_written()
   contents = each("", "shopping list", `{"compositions":[],"from_a_later_version":1}`)

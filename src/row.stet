@@ -41,6 +41,8 @@ pub fn Change.of(gaps: [Gap]) -> Change? {
     if wanted.has_gaps(gaps) { result == wanted }
   }
 
+  claim if result is some(change) { change.has_gaps(gaps) }
+
   var change = Change.empty()
   for at, gap in gaps {
     invariant every wanted: Change {
@@ -51,16 +53,20 @@ pub fn Change.of(gaps: [Gap]) -> Change? {
       }
     }
 
+    // A gap that's given twice, or beside another, leaves too few swaps for good.
+    invariant change.swaps.count(is_swapped => is_swapped) <= at
+    invariant if change.swaps.count(is_swapped => is_swapped) == at { change.has_gaps(gaps[..at]) }
+
     change.toggle(gap)
   }
 
   if change.swaps.count(is_swapped => is_swapped) == gaps.size { change } else { none }
 }
 
-// Says that these are just the gaps that the change swaps, in order.
+// Says that these are just the gaps that the change swaps, each once, in any order.
 pub spec fn Change.has_gaps(self, gaps: [Gap]) -> Bool {
   (every gap in 0..@swaps.size { @swaps[gap] == gaps.has(gap) }) and every later in 0..gaps.size {
-    every earlier in 0..later { gaps[earlier] < gaps[later] }
+    every earlier in 0..later { gaps[earlier] != gaps[later] }
   }
 }
 

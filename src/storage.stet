@@ -17,6 +17,11 @@ pub fn find_folder() -> Path? {
 pub fn book_file(folder: Path) -> Path { "{folder}/book.json" }
 
 pub fn load(folder: Path) -> Book fails io.Error | json.Error | BadEntry {
+  claim if succeeds {
+    (any io.read(_, _) returned bytes { result.is_written_in(bytes) })
+      or (io.read failed io.Error { reason: :missing, .. } and result.entries.is_empty())
+  }
+
   bytes = io.read(book_file(folder)) catch io.Error { reason: :missing, .. } { return Book.new() }
   Book.decode(bytes)
 }

@@ -1,4 +1,4 @@
-// What the saved steps mean, and why a book reads back as it was written.
+// What the saved steps mean, and why a book is read just as it was written.
 part of book
 
 // How many of a composition's changes and blocks have been made.
@@ -34,7 +34,7 @@ spec fn position_after(from: Position, step: Step, composition: Composition) -> 
 spec fn are_keys_of(keys: [SwapKey], change: Change) -> Bool {
   (every gap in 0..change.swaps.size { change.swaps[gap] == keys.has(gap + 1) })
     and every later in 0..keys.size {
-      every earlier in 0..later { keys[earlier] < keys[later] }
+      every earlier in 0..later { keys[earlier] != keys[later] }
     }
 }
 
@@ -53,7 +53,7 @@ spec fn describes_book(saved: SavedBook, book: Book) -> Bool {
   }
 }
 
-spec fn Book.is_written_in(self, bytes: [u8]) -> Bool {
+pub spec fn Book.is_written_in(self, bytes: [u8]) -> Bool {
   text = json.unmarked(bytes)
   is_utf8(text) and any saved: SavedBook {
     json.means_as_saved(text, saved) and describes_book(saved, self)
@@ -74,4 +74,13 @@ proof fn reaches_on_the_way(steps: [Step], composition: Composition, count: Int)
   if count < steps.size {
     reaches_on_the_way(steps[..steps.size - 1], composition, count)
   }
+}
+
+// Steps that made part of a composition still make that part when more has been rung.
+proof fn reaches_as_far(steps: [Step], partial: Composition, longer: Composition) {
+  require is_start_of(partial, longer), reached(steps, partial) is not none
+
+  claim reached(steps, longer) == reached(steps, partial)
+
+  if steps.size > 0 { reaches_as_far(steps[..steps.size - 1], partial, longer) }
 }
