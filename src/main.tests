@@ -2,6 +2,8 @@
 import sockets { FakeSignals }
 import system { FakeDisk, FakeEnv, FakeLog, FakeStdin, FakeStdout }
 import unix { FakeTerminal }
+import extra/tui
+import ./helpers { backspace, escape }
 
 with Env = FakeEnv { vars: Map.of_pairs([("XDG_DATA_HOME", "/data")]), arguments: [] },
   Fs, Disk, FileInfo, FileControl = FakeDisk.new(),
@@ -24,6 +26,53 @@ test "Ctrl-C isn't a success" {
   run_as_written()
   Stdin.after(1s, "\x03")
   expect main() == 130
+}
+
+// Sends each of these a second after the one before, and returns the screen as it is at the end.
+// Only Ctrl-C may end the program.
+fn screen_after(bursts: [Text]) -> Text {
+  run_as_written()
+  for index, keys in bursts + ["\x03"] { Stdin.after(1s * (index + 1), keys) }
+  expect main() == 130
+
+  (drawn, _) = Stdout.out.cut_bytes("\x1b[?1049l")  // That puts the shell's screen back.
+  var pane = tui.Pane.new(80, 24, 0)
+  _ = pane.push(drawn)
+  pane.frame(0).text()
+}
+
+const question = "Leave these rows?"
+
+test "Alt-y isn't Esc and then y" {
+  screen = screen_after(["\r1\r", "{escape}y"])
+  expect screen.contains("1 change, 1 by hand") and not screen.contains(question)
+}
+
+// What a terminal sends for one keystroke, click or paste. Ctrl-C and Ctrl-Z are left out.
+fn gestures() -> List<Text> {
+  plain =
+    List.filled_by(128, code => "{Char(u8(code))}").filter(key => key != "\x03" and key != "\x1a")
+  named = ["A", "B", "C", "D", "H", "F", "Z", "2~", "3~", "5~", "6~", "15~", "1;3D", "<0;40;12M"]
+  pasted = ["y", "qy", "{escape}y"]
+  plain
+    + plain.map(key => "{escape}{key}")
+    + named.map(code => "{escape}[{code}")
+    + pasted.map(text => "{escape}[200~{text}{escape}[201~")
+}
+
+test "no keystroke leaves unsaved rows, and only Esc and q ask" {
+  keys = each(gestures())
+  closing = if keys == "?" { "?" } else { "" }  // Help would hide the count of rows.
+  screen = screen_after([each("\r1\r2\r", "\r1\r1\r"), keys, closing])
+  expect screen.contains(if keys == backspace { ", 1 by hand" } else { ", 2 by hand" })
+  expect screen.contains(question) == (keys == escape or keys == "q")
+}
+
+test "only y answers that the rows can be left" {
+  keys = each(gestures().filter(keys => keys != "y"))
+  screen = screen_after(["\r1\r", each(escape, "q"), keys])
+  expect screen.contains("1 change, 1 by hand")
+  expect screen.contains(question) == (keys != escape and keys != "n")
 }
 
 test "the terminal is put back after SIGTERM" {
@@ -49,6 +98,7 @@ test "a book that breaks the rules is named, and left alone" {
 
 test "a book with a step after the bells are home is refused, and left alone" {
   run_as_written()
+  Stdin.after(1s, "q")  // So that the test ends even if the book is accepted.
   book =
     `{"compositions":[{"name":"A","bells":4,"steps":[{"swap":[1]},{"swap":[1]},{"swap":[2]}]}]}`
   Fs.files["/data/changes/book.json"] = copy book.bytes

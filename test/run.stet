@@ -1,7 +1,7 @@
 // Types into the built program, PROGRAM, on a terminal of its own, and checks what it draws.
 //
-// It plays a challenge, finds it again in a second run, edits the longest composition there can be,
-// and then adds to large books.
+// It plays a challenge, finds it again in a second run, presses Alt-y over unsaved rows, edits the
+// longest composition there can be, and then adds to large books.
 import exec
 import io
 import net
@@ -111,6 +111,14 @@ fn main() {
     ("s\r", "Saved as Look To."),
   ])
   play([("", "✓ Look To")])
+
+  // Alt-y mustn't be read as Esc and then y. The swap after it shows that the board is still open.
+  play([
+    ("\r1\r", "1 change, 1 by hand"),
+    ("\x1by", "1 change, 1 by hand"),
+    ("2", "231"),
+    ("\x7f\x7f", "0 changes"),
+  ])
 
   write_book(plain_changes(8).map(swap_step))
   play([
