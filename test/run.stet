@@ -94,13 +94,15 @@ fn write_book(steps: [Text], copies: Size = 1) {
   io.save("data/changes/book.json", `{"compositions":[` + entries.join(",") + "]}")
 }
 
-// Both the start and a save read the whole book, and have to do that before `wait_for` gives up.
+// The start, a save, and s or Esc on a saved composition all read the whole book, and have to do
+// that before `wait_for` gives up.
 fn add_to_large_book(steps: [Text], copies: Size, length: Str) {
   write_book(steps, copies)
   play([
     ("\r1\r2\rf\x1b[C\rs\r", "Saved as Look To."),
     ("\x1b", "✓ Look To"),
     ("\x1b[C\x1b[C\r", "Home in {length} changes."),
+    ("s", "It's already saved as All."),
   ])
 }
 
