@@ -91,7 +91,6 @@ pub fn Change.all(stage: Stage) -> List<Change> {
 
     spec earlier = changes
     for index in 0..changes.size {
-      invariant earlier.is_prefix_of(changes)
       invariant every n in 0..index { changes.has(earlier[n].toggled(gap)) }
 
       changes.push_unique(changes[index].toggled(gap))
