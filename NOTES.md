@@ -1,15 +1,7 @@
 # Notes
 
 ## Open questions
-- **Is ringing the opening row twice in succession a composition?** The spec's words would allow
-  it. Here every change has to swap at least one pair, so the shortest composition has two changes.
-- **What's a "simple path"?** Here it's one of two: the novice's bell keeps to a few neighboring
-  places, or it plain hunts, going steadily to the back and the front with two rows at each end.
-- **How many bells?** The spec doesn't say. Here it's three to eight, as in most towers.
-- **Should Ctrl-C ask before it drops unsaved rows?** Here it quits at once, and only finished work
-  can be saved. It could ask as q does, or unfinished work could be kept.
-- **May book.json be a link to another folder?** Here the program refuses to start, though the
-  folder changes/ may be a link. Allowing it would widen the files that the program can reach.
+None.
 
 ## Rules that must always hold
 1. Every row has each of my bells exactly once.
@@ -25,14 +17,20 @@
 10. A cancelled fold leaves my rows, blocks and chosen swaps as they were.
 
 ## Other rules
+- There are three to eight bells.
+- Every change swaps at least one pair, so the shortest composition has two changes.
+- There are two kinds of simple path. The novice's bell keeps to a few neighboring places, or it
+  plain hunts, going steadily to the back and the front with two rows at each end.
 - The opening row is row 0, and a length counts changes, so all six rows of three bells are 6 changes.
 - Ringing the opening row again ends the composition. No row or fold can follow, and a block can't
   pass through it.
+- "Every row from here has been rung" shows exactly when the bells aren't home and no change can be
+  rung, though the status line gives way to a fold that's being chosen or a key that was refused.
 - Choosing a swap drops any chosen swap that shares a bell with it.
 - A passage to fold always ends at the latest row. It may hold whole blocks, but not part of one.
   Its count includes the first time through, and is at least 2.
 - Making a fold drops the swaps that were chosen for the next row.
-- Moving a fold's first row sets its count back to 2, and the count stops at the first that's refused.
+- Moving a fold's first row sets its count back to 2. The count stops at the first that's refused.
 - A fold is taken whole or not at all. Undoing it leaves its passage, rung once.
 - A goal that's missed doesn't stop the ringing, or the saving. At home the status line says that
   it was missed, and ends "Saved as …" while the composition is saved, or else "Backspace undoes."
@@ -46,8 +44,11 @@
   saved only if the file has it under that name, with the same bells, rows and blocks. Otherwise, or
   if the file can't be read, it's unsaved until it's saved again.
 - The menu doesn't watch the file. It shows the book as it was last read or saved.
-- Ctrl-C doesn't ask before dropping rows that aren't saved.
+- Ctrl-C quits at once. It's the only key that leaves unsaved rows without asking.
 - A key that arrives within 50 ms of Esc is read as Alt with that key, so neither counts by itself.
 - A note beside a row ends in "…" if deeply nested blocks leave no room for all of it.
+- book.json may not be a link out of its folder, though the folder changes/ may be a link.
+- Every step in the book is read as written, or the book is refused. A step can list its pairs in
+  any order.
 - If the book is damaged or has a composition that breaks a rule, the program says so and leaves the
   file alone. At the start it then exits with 1, and during play the save is refused.

@@ -26,23 +26,25 @@ It needs a color terminal of at least 80 by 24.
 | x | Swaps every pair. Pressed again, it leaves the first bell still |
 | Enter | Rings the row |
 | Backspace | Clears the swaps, or takes back a row or a fold |
-| f | Folds the latest rows into a block. ↑ ↓ choose its first row, and ← → how many times it's rung |
+| f | Folds the latest rows into a block. ↑ ↓ choose its first row, and ← → how many times it's rung. Esc cancels |
 | v | Shows or hides the rows that blocks repeat |
 | b | Follows one bell's trail, and then the next |
 | ↑ ↓, Page Up, Page Down, Home, End | Scrolls |
 | s | Saves a finished composition. A saved solution ticks its challenge |
-| ?, Esc, q | Shows help, goes to the menu, quits |
+| ?, Esc, q | Shows help, goes to the menu, quits. Esc and q ask first if the rows aren't saved |
+| Ctrl-C | Quits at once, even if the rows aren't saved |
 
 To make the block above, open Upside Down and press `x` Enter `2` Enter `f` → → Enter.
 
 Compositions are saved in changes/book.json, under `$XDG_DATA_HOME`, `$LOCALAPPDATA` or
-`~/.local/share`.
+`~/.local/share`. book.json may not be a link out of its folder, or the program won't start.
 
 ## What's proved
 These hold for every composition, whether its rows were made by hand, by a fold or from a file.
 - Every row has each bell exactly once, and no bell moves more than one place between rows.
 - No row is rung twice, except the opening row at the very end.
 - Until the bells are home, swapping any pairs that give a new row, or the opening one, is accepted.
+- The bells count as stuck exactly when they aren't home and no change can be rung.
 - A fold adds just its passage's changes, as many times as was asked. It's accepted whenever its
   rows keep those rules and it doesn't start inside a block.
 - A block is a whole number of passages, and that number is its count. No block cuts another.
@@ -55,6 +57,12 @@ These hold for every composition, whether its rows were made by hand, by a fold 
   others as they were.
 - The text that's written for a book is accepted when it's read, and gives the same names, bells,
   rows and blocks, in the same order.
+- Any file that's accepted is read as written. The book has just the file's compositions, in order,
+  and each has just the rows and blocks of its steps, with none skipped.
+
+It's also proved that a request to leave a board that has rows either asks first, or has just read
+the book and found the same bells, rows and blocks under their saved name. That Esc and q make that
+request is only tested.
 
 The compiler also checks that saving is the only way that the program changes a file.
 
@@ -65,11 +73,16 @@ don't rule out a panic: indexes and arithmetic that aren't proved are checked as
 - That every challenge can be solved, by a solution that's typed in with the keys. The goals that
   each one sets, and the names of rows, are only checked against those solutions and a few examples.
 - That the keys make the rows and folds that they should, and that a refused key, a cancelled fold
-  or a dialog leaves the composition alone. Drawn keys on three to eight bells are compared with a
-  plain model.
+  or a dialog leaves the composition and the chosen swaps alone. Drawn keys on three to eight bells
+  are compared with a plain model.
+- That no key but Ctrl-C leaves unsaved rows without asking. The whole program is sent every ASCII
+  key except Ctrl-Z, with and without Alt, and some other keys, clicks and pastes.
+- That the status line, s, Esc and q say truly what's saved, while the file is deleted, replaced,
+  damaged or made unreadable.
 - That the board shows the composition. The same tests read back its rows, trails, colors, brackets,
   counts, goal marks and verdict, on screens 80 wide and 24 to 50 high. That includes whether a goal
-  is open, met or missed before the bells are home. Other sizes are only tested not to panic.
+  is open, met or missed before the bells are home, and the message that they're stuck. Other sizes
+  are only tested not to panic.
 - That the bells' trails have different colors, on terminals of 16 colors or more.
 - The menu and its ticks, the dialogs and the wording of refusals, by examples.
 - That a save writes the old book and the new composition, and that those already saved survive a
@@ -90,3 +103,4 @@ don't rule out a panic: indexes and arithmetic that aren't proved are checked as
 | proofs/ | Lemmas, the rules about undo, and what the saved steps mean |
 | model, player (.tests) | Plain versions of the rules and the keys, for tests to compare with |
 | play, screen, moves (.tests) | Typing at a board, reading its screen back, and moves to try |
+| saving (.tests) | Saving and leaving while something else changes the file |
