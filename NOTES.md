@@ -1,7 +1,9 @@
 # Notes
 
 ## Open questions
-None.
+- Should a saved composition that solves a challenge show its calling? It opens beside that
+  challenge, even if it was made in free ringing, and a challenge's panel has no calling. On four
+  bells, `.P` is such a composition. The book doesn't record where a composition was made.
 
 ## Rules that must always hold
 1. Every row has each of my bells exactly once.
@@ -14,7 +16,12 @@ None.
 7. Only a finished composition is saved. It comes back as I made it, and saving never loses another.
 8. Only saving changes the book, and it never overwrites a damaged file.
 9. Esc and q never drop my rows without asking, unless the book has them at that moment.
-10. A cancelled fold leaves my rows, blocks and chosen swaps as they were.
+10. A cancelled fold leaves my rows, leads, blocks and chosen swaps as they were.
+11. Every lead is exactly what its method and call say, up to home, even after a fold, a change of
+    method or a save.
+12. Leads are checked as strictly as rows made by hand, and one that breaks no rule is never refused.
+13. A refused lead, or a refused or cancelled method, leaves my rows, leads, blocks, method and
+    chosen swaps alone.
 
 ## Other rules
 - There are three to eight bells.
@@ -27,11 +34,21 @@ None.
 - "Every row from here has been rung" shows exactly when the bells aren't home and no change can be
   rung, though the status line gives way to a fold that's being chosen or a key that was refused.
 - Choosing a swap drops any chosen swap that shares a bell with it.
-- A passage to fold always ends at the latest row. It may hold whole blocks, but not part of one.
-  Its count includes the first time through, and is at least 2.
+- A passage to fold always ends at the latest row. It may hold whole blocks and leads, but not part
+  of one. Its count includes the first time through, and is at least 2.
 - Making a fold drops the swaps that were chosen for the next row.
 - Moving a fold's first row sets its count back to 2. The count stops at the first that's refused.
 - A fold is taken whole or not at all. Undoing it leaves its passage, rung once.
+- A lead that reaches home partway stops there, keeping its letter. A fold's repeat of a lead can't
+  do that, since a block is whole passages (rule 5), so that fold is refused.
+- A lead's changes count as by hand, except where a fold repeats them.
+- Ringing a lead drops the chosen swaps. Accepting a method keeps them.
+- At home, P, B, S and m are refused as a swap is. While a fold is being chosen, they do nothing.
+- In place notation, spare spaces are ignored, but a dot has to have a change on each side of it. A
+  capital X isn't a change. A call can have a comma, as a lead can.
+- A method can change in any way that leaves the changes of the composition's leads as they are.
+  Backspace doesn't take back a change of method.
+- A lead's mark follows its last row's note. If there's no room there, it's above the row's number.
 - A goal that's missed doesn't stop the ringing, or the saving. At home the status line says that
   it was missed, and ends "Saved as …" while the composition is saved, or else "Backspace undoes."
 - A challenge's tick comes from any saved composition that solves it, even one made in free ringing.
@@ -41,8 +58,11 @@ None.
 - If the disk fails at the very end of a save, it says "Not saved" although the file may have the
   composition. Its name is then taken.
 - When s, Esc or q is pressed on a saved composition, the file is read again. The composition stays
-  saved only if the file has it under that name, with the same bells, rows and blocks. Otherwise, or
-  if the file can't be read, it's unsaved until it's saved again.
+  saved only if the file has it under that name, with the same bells, rows, blocks and leads, and the
+  same method as it was typed. Otherwise, or if the file can't be read, it's unsaved until it's saved
+  again.
+- A composition is saved with its method, unless it has no leads and still has the method that its
+  board began with. A book is damaged if it has a bad method, a bad lead, or leads with no method.
 - The menu doesn't watch the file. It shows the book as it was last read or saved.
 - Ctrl-C quits at once. It's the only key that leaves unsaved rows without asking.
 - A key that arrives within 50 ms of Esc is read as Alt with that key, so neither counts by itself.
