@@ -46,14 +46,70 @@ pub fn Model.after_swaps(self, gaps: [Int]) -> Model? {
   if next.is_true() { next } else { none }
 }
 
-// Returns each set of gaps that can be swapped next.
-pub fn Model.ways_on(self) -> List<List<Int>> {
+// Returns each set of gaps that can be swapped together.
+fn gap_sets(stage: Int) -> List<List<Int>> {
   var sets: List<List<Int>> = [[]]
-  for gap in 0..@stage() - 1 {
+  for gap in 0..stage - 1 {
     sets.append(sets.filter(gaps => not gaps.has(gap - 1)).map(gaps => gaps + [gap]))
   }
 
-  sets.filter(gaps => @after_swaps(gaps) is not none)
+  sets
+}
+
+// Returns each set of gaps that can be swapped next.
+pub fn Model.ways_on(self) -> List<List<Int>> {
+  gap_sets(@stage()).filter(gaps => @after_swaps(gaps) is not none)
+}
+
+// Returns every way to write a change in place notation.
+fn spellings(gaps: [Int], stage: Int) -> List<Text> {
+  still = List.filled_by(stage, n => n + 1).filter(n => not gaps.has(n - 1) and not gaps.has(n - 2))
+  if still.is_empty() { return ["x", "-"] }
+
+  full = still.map(place => "{place}").join("")
+  inner = full.trim_prefix("1").trim_suffix("{stage}")
+  short = [full.trim_prefix("1"), full.trim_suffix("{stage}"), inner]
+  [full] + short.filter(text => not text.is_empty()).map(text => copy text)
+}
+
+// Returns the gaps that each change swaps, or none if this isn't place notation.
+pub fn gaps_written(text: Str, stage: Int) -> List<List<Int>>? {
+  sides = text.split(',').list()
+  if sides.size == 1 { return gaps_listed(text, stage) }
+  if sides.size > 2 { return none }
+
+  var changes = List<List<Int>>()
+  for side in sides {
+    forwards = try gaps_listed(side, stage)
+    if forwards.is_empty() { return none }
+    changes.append(forwards + forwards.reversed()[1..])
+  }
+
+  changes
+}
+
+fn gaps_listed(text: Str, stage: Int) -> List<List<Int>>? {
+  packed = text.replace(" ", "")
+  if packed.starts_with(".") or packed.ends_with(".") or packed.contains("..") { return none }
+
+  var words = List<Text>(), is_in_number = false
+  for char in text.chars {
+    if char is '0'..='9' and is_in_number {
+      words[words.size - 1].push_char(char)
+    } else if char is not ' ' | '.' {
+      words.push("{char}")
+    }
+
+    is_in_number = char is '0'..='9'
+  }
+
+  sets = gap_sets(stage).filter(gaps => not gaps.is_empty())
+  var changes = List<List<Int>>()
+  for word in words {
+    changes.push(try sets.first_where(gaps => spellings(gaps, stage).has(word)))
+  }
+
+  changes
 }
 
 // Returns the rows at which a passage can start.
