@@ -1,0 +1,86 @@
+// A method is a lead of changes, and the calls that can replace its last few.
+import ./notation { NotationFault, read_changes }
+import ./row { Change, Stage }
+
+// `field` is the part of a method that's written for this kind of lead.
+pub table Call | letter: Char | field: Str {
+  plain        | 'P'          | "Lead"
+  bob          | 'B'          | "Bob"
+  single       | 'S'          | "Single"
+}
+
+// A method's place notation, as it was typed.
+pub data MethodText { lead: Text, bob: Text = "", single: Text = "" }
+
+pub type MethodFault = bad_notation(NotationFault) | empty_lead | longer_than_lead
+
+pub data BadMethod { call: Call, fault: MethodFault }
+
+// A call that's blank has no changes.
+pub type Method {
+  pub readonly stage: Stage,
+  pub readonly text: MethodText,
+  pub readonly lead: List<Change>,
+  pub readonly bob: List<Change>,
+  pub readonly single: List<Change>,
+}
+  claim @lead.size > 0 and @bob.size <= @lead.size and @single.size <= @lead.size
+
+pub fn Method.of(stage: Stage, text: MethodText) -> Method fails BadMethod {
+  lead = read_field(:plain, text.lead, stage)
+  if lead.is_empty() { fail BadMethod { call: :plain, fault: :empty_lead } }
+
+  bob = read_field(:bob, text.bob, stage)
+  if bob.size > lead.size { fail BadMethod { call: :bob, fault: :longer_than_lead } }
+
+  single = read_field(:single, text.single, stage)
+  if single.size > lead.size { fail BadMethod { call: :single, fault: :longer_than_lead } }
+
+  Method { stage, text, lead, bob, single }
+}
+
+fn read_field(call: Call, text: Str, stage: Stage) -> List<Change> fails BadMethod {
+  read_changes(text, stage) catch fault { fail BadMethod { call, fault: :bad_notation(fault) } }
+}
+
+table standard_text(stage: Stage) -> MethodText {
+  3    => MethodText { lead: "3.1" }
+  4    => MethodText { lead: "x14x14,12", bob: "14" }
+  5    => MethodText { lead: "5.1.5.1.5,125", bob: "145", single: "123" }
+  6    => MethodText { lead: "x16x16x16,12", bob: "14", single: "1234" }
+  7    => MethodText { lead: "7.1.7.1.7.1.7,127", bob: "147", single: "12347" }
+  else => MethodText { lead: "x18x18x18x18,12", bob: "14", single: "1234" }
+}
+
+// The method that a new board starts with.
+pub fn Method.standard(stage: Stage) -> Method {
+  Method.of(stage, standard_text(stage)) catch _ { panic("the standard methods are valid") }
+}
+
+// Every lead has this many changes, whatever its call.
+pub fn Method.length(self) -> Size { @lead.size }
+
+// Returns the changes that take the place of the lead's last ones.
+fn Method.ending(self, call: Call) -> [Change] {
+  match call {
+    :plain => []
+    :bob => @bob
+    :single => @single
+  }
+}
+
+pub fn Method.has(self, call: Call) -> Bool { call == :plain or not @ending(call).is_empty() }
+
+// Returns one change of a lead that has this call.
+pub fn Method.change(self, call: Call, at: Size) -> Change {
+  require at < @length()
+
+  ending = @ending(call)
+  kept = @lead.size - ending.size
+  if at < kept { @lead[at] } else { ending[at - kept] }
+}
+
+// Returns a whole lead that has this call.
+pub fn Method.changes(self, call: Call) -> List<Change> {
+  List.filled_by(@length(), at => @change(call, at))
+}
