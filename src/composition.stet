@@ -1,6 +1,8 @@
-// A composition is a touch, together with the passages in it that were folded into blocks.
-part proofs/composition
+// A composition is a touch, together with the passages in it that were folded into blocks, and the
+// leads of a method that it has.
+part leads, proofs/composition
 
+import ./method { Call, Method }
 import ./row { Change, Stage }
 import ./touch { Refusal, Touch, can_continue, changes_settle_all, rows_follow_changes }
 
@@ -24,7 +26,13 @@ pub fn Block.times(self) -> Size {
 }
 
 // Blocks are in the order that they were folded, so one that's inside another comes before it.
-pub type Composition { pub readonly touch: Touch, pub readonly blocks: List<Block> }
+// `in_lead` has an item for each change, even one that a fold repeats. It's none outside a lead.
+pub type Composition {
+  pub readonly touch: Touch,
+  pub readonly blocks: List<Block>,
+  pub readonly method: Method,
+  pub readonly in_lead: List<InLead?>,
+}
   claim every block in @blocks { block.end <= @touch.changes.size }
   claim every later in 0..@blocks.size {
     every earlier in 0..later { @blocks[earlier].end <= @blocks[later].passage_end }
@@ -47,13 +55,14 @@ pub type Composition { pub readonly touch: Touch, pub readonly blocks: List<Bloc
 pub type FoldRefusal =
   | no_passage
   | starts_inside_block
+  | starts_inside_lead
   // The passage breaks a rule when it's rung for this time.
   | broken(time: Int, reason: Refusal)
 
 pub fn Composition.new(stage: Stage) -> Composition {
   claim result.touch.stage == stage and result.touch.changes.is_empty()
 
-  Composition { touch: Touch.new(stage), blocks: [] }
+  Composition { touch: Touch.new(stage), blocks: [], method: Method.standard(stage), in_lead: [] }
 }
 
 pub fn Composition.ring(edit self, change: Change) fails Refusal {
@@ -67,6 +76,7 @@ pub fn Composition.ring(edit self, change: Change) fails Refusal {
   claim if fails { identical(self, old self) }
 
   @touch.ring(change)
+  @in_lead.push(none)
 }
 
 // A passage can hold whole blocks, but not part of one.
@@ -99,6 +109,7 @@ pub fn Composition.fold(edit self, start: Size, times: Times) fails FoldRefusal 
 
   if start >= @touch.length() { fail FoldRefusal.no_passage }
   if @is_inside_block(start) { fail FoldRefusal.starts_inside_block }
+  if @is_inside_lead(start) { fail FoldRefusal.starts_inside_lead }
 
   // Reading a book makes every fold again, so copying the touch here would make that very slow.
   length = @touch.length()
@@ -108,6 +119,7 @@ pub fn Composition.fold(edit self, start: Size, times: Times) fails FoldRefusal 
     fail reason
   }
 
+  for n in length..@touch.length() { @in_lead.push(@in_lead[n - (length - start)]) }
   @blocks.push(Block { start, passage_end: length, end: @touch.length() })
 }
 
@@ -176,7 +188,7 @@ spec fn repeats_passage(longer: [Change], original: [Change], start: Int) -> Boo
     and every n in original.size..longer.size { longer[n] == longer[n - (original.size - start)] }
 }
 
-// Takes back the last change or fold. Undoing a fold leaves its passage, rung once.
+// Takes back the last change, lead or fold. Undoing a fold leaves its passage, rung once.
 pub fn Composition.undo(edit self) {
   spec was = old self
 
@@ -195,9 +207,12 @@ pub fn Composition.undo(edit self) {
   if @blocks.last() is some(block) and block.end == @touch.length() {
     length = block.passage_end
     _ = @blocks.pop()
+  } else if @in_lead[length] is some(last) {
+    length -= last.at
   }
 
   @touch.shorten_to(length)
+  @in_lead.truncate(length)
 }
 
 // The same bells, rows, changes and blocks.

@@ -47,6 +47,48 @@ test "undo takes back a change or a fold at a time" {
   }
 }
 
+test "a lead makes the same rows as ringing it by hand, and they count as by hand" {
+  lead = composed(4, "P")
+  expect lead.touch == composed(4, "13 2 13 2 13 2 13 3").touch and lead.changes_by_hand() == 8
+}
+
+test "a lead that would repeat a row is refused whole, and names the first" {
+  var composition = composed(6, "B P P P P")
+  expect composition.ring_lead(:plain) fails :bad_change(:repeat(Repeat {
+    number: 72,
+    earlier: 12,
+    ..,
+  }))
+
+  expect composition == composed(6, "B P P P P")
+  expect composed(4, "13 2 13 P") fails :bad_change(:repeat(Repeat { number: 4, earlier: 2, .. }))
+}
+
+test "a lead needs its call, and can't follow home" {
+  expect composed(4, "S") fails :blank_call(:single)
+  expect composed(4, "1 1 {each("P", "S")}") fails :bad_change(:already_home)
+}
+
+test "a lead that reaches home partway stops there" {
+  composition = composed(4, "2 P")
+  expect composition.touch.is_home() and composition.touch.length() == 8
+  expect composition.lead_ending_at(8) == :plain
+}
+
+test "a passage can hold whole leads, but not part of one" {
+  folded = composed(6, "P P 12x4")
+  expect folded.in_lead == composed(6, "P P P P P").in_lead and folded.changes_by_hand() == 24
+  expect composed(6, "P P {each(1, 11, 13, 23)}x2") fails :starts_inside_lead
+}
+
+test "undo takes back a whole lead, or the fold that repeats it" {
+  var composition = composed(6, "1 B 2 P 14x2")
+  for earlier in ["1 B 2 P", "1 B 2", "1 B", "1", ""] {
+    composition.undo()
+    expect composition == composed(6, earlier)
+  }
+}
+
 fn gaps_of(change: Change) -> List<Int> {
   List.filled_by(change.swaps.size, gap => gap).filter(gap => change.swaps[gap])
 }
@@ -83,7 +125,7 @@ test "long compositions on four to eight bells agree with the model" {
   expect made.count(has_nested_blocks) >= 5 and made.count(has_blocks_side_by_side) >= 5
 }
 
-// Tries every change and every fold from here, and undoes each.
+// Tries every change, lead and fold from here, and undoes each.
 fn compare_every_move(edit composition: Composition, model: Model, moves_left: Size) {
   expect model_of(composition) == model
   if moves_left == 0 { return }
@@ -95,6 +137,16 @@ fn compare_every_move(edit composition: Composition, model: Model, moves_left: S
       composition.undo()
     } else {
       expect composition.ring(change) fails _
+    }
+  }
+
+  for call in Call.all {
+    if model.after_lead(call) is some(next) {
+      composition.ring_lead(call)
+      compare_every_move(edit composition, next, moves_left - 1)
+      composition.undo()
+    } else {
+      expect composition.ring_lead(call) fails _
     }
   }
 

@@ -23,7 +23,7 @@ pub fn Folding.new(composition: Composition, start: Size = 0, times: Times = 2) 
 pub fn Folding.move_start(edit self, composition: Composition, step: Int) {
   var start = @start + step
   while 0 <= start < composition.touch.length() {
-    if not composition.is_inside_block(start) {
+    if not composition.is_inside_block(start) and not composition.is_inside_lead(start) {
       self = Folding.new(composition, start)
       return
     }

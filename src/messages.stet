@@ -16,6 +16,7 @@ pub fn explain_fold(reason: FoldRefusal) -> Text {
   match reason {
     :no_passage => "Ring a passage first, and then fold it."
     :starts_inside_block => "A passage can't start inside a block."
+    :starts_inside_lead => "A passage can't start inside a lead."
     :broken(time, :repeat(repeat)) => {
       "On time {time}, row {repeat.number} would repeat {repeat.row.digits()} from row {repeat.earlier}."
     }

@@ -1,13 +1,32 @@
 // A slow, plain version of the rules, in the spec's words. It keeps whole rows, and judges the
 // finished list of them. It mustn't call the code that it's compared with.
 import ./composition { Composition }
+import ./method { Call, MethodText }
 
 pub data Folded { start: Int, passage_end: Int, end: Int, times: Int }
 
-pub data Model { rows: List<List<Int>>, blocks: List<Folded> = [], by_hand: Int = 0 }
+// A lead from row `start` to row `end`.
+pub data Lead { call: Call, start: Int, end: Int }
+
+pub data Model {
+  rows: List<List<Int>>,
+  method: MethodText,
+  blocks: List<Folded> = [],
+  leads: List<Lead> = [],
+  by_hand: Int = 0,
+}
+
+const first_methods: List<MethodText> = [
+  MethodText { lead: "3.1", bob: "", single: "" },
+  MethodText { lead: "x14x14,12", bob: "14", single: "" },
+  MethodText { lead: "5.1.5.1.5,125", bob: "145", single: "123" },
+  MethodText { lead: "x16x16x16,12", bob: "14", single: "1234" },
+  MethodText { lead: "7.1.7.1.7.1.7,127", bob: "147", single: "12347" },
+  MethodText { lead: "x18x18x18x18,12", bob: "14", single: "1234" },
+]
 
 pub fn Model.new(stage: Int) -> Model {
-  Model { rows: [List.filled_by(stage, place => place + 1)] }
+  Model { rows: [List.filled_by(stage, place => place + 1)], method: first_methods[stage - 3] }
 }
 
 pub fn Model.length(self) -> Int { @rows.size - 1 }
@@ -112,11 +131,46 @@ fn gaps_listed(text: Str, stage: Int) -> List<List<Int>>? {
   changes
 }
 
+// Returns the gaps that each change of a lead swaps, or none if the method has no such lead.
+pub fn Model.lead_gaps(self, call: Call) -> List<List<Int>>? {
+  var lead = try gaps_written(@method.lead, @stage())
+  if call != :plain {
+    ending = try gaps_written(if call == :bob { @method.bob } else { @method.single }, @stage())
+    if ending.is_empty() or ending.size > lead.size { return none }
+    lead.truncate(lead.size - ending.size)
+    lead.append(ending)
+  }
+
+  if lead.is_empty() { none } else { lead }
+}
+
+// Returns the model with a lead's rows, whether or not they're true.
+pub fn Model.with_lead(self, call: Call) -> Model? {
+  var next = copy self
+  for gaps in try @lead_gaps(call) {
+    var row = next.rows[next.length()]
+    for gap in gaps { row.swap(gap, gap + 1) }
+    next.rows.push(row)
+    next.by_hand += 1
+    if row == @rows[0] { break }
+  }
+
+  next.leads.push(Lead { call, start: @length(), end: next.length() })
+  next
+}
+
+// Returns the model after a lead, or none if the rules forbid it.
+pub fn Model.after_lead(self, call: Call) -> Model? {
+  next = try @with_lead(call)
+  if next.is_true() { next } else { none }
+}
+
 // Returns the rows at which a passage can start.
 pub fn Model.passage_starts(self) -> List<Int> {
   List
     .filled_by(@length(), start => start)
     .filter(start => not @blocks.any(block => block.start < start < block.end))
+    .filter(start => not @leads.any(lead => lead.start < start < lead.end))
 }
 
 // Returns the model after a fold, or none if the rules forbid it.
@@ -125,6 +179,11 @@ pub fn Model.after_fold(self, start: Int, times: Int) -> Model? {
 
   var next = copy self
   for _ in 1..times {
+    later = next.length() - start
+    for lead in @leads.filter(lead => lead.start >= start) {
+      next.leads.push(Lead { ..lead, start: lead.start + later, end: lead.end + later })
+    }
+
     for n in start..@length() { next.imitate(@rows[n], @rows[n + 1]) }
   }
 
@@ -156,10 +215,22 @@ pub fn Model.hunts(self, bell: Int) -> Bool {
   [-1, 1].any(direction => is_taught_path(@path(bell), @stage() - 1, direction))
 }
 
+fn leads_of(composition: Composition) -> List<Lead> {
+  var leads = List<Lead>(), start = 0
+  for end in 1..=composition.touch.length() {
+    if composition.lead_ending_at(end) is some(call) { leads.push(Lead { call, start, end }) }
+    if not composition.is_inside_lead(end) { start = end }
+  }
+
+  leads
+}
+
 // Copies a real composition into a model, to compare the two.
 pub fn model_of(composition: Composition) -> Model {
   Model {
     rows: composition.touch.rows.map(row => row.bells.map(bell => Int(bell))),
+    method: composition.method.text,
+    leads: leads_of(composition),
     blocks: composition.blocks.map(block => Folded {
       start: block.start,
       passage_end: block.passage_end,

@@ -89,6 +89,19 @@ pub fn Touch.ring(edit self, change: Change) fails Refusal {
   @changes.push(change)
 }
 
+// Rings these changes, and stops early if the bells come home. If one is refused, none is rung.
+pub fn Touch.ring_until_home(edit self, changes: [Change]) fails Refusal {
+  length = @length()
+  for change in changes {
+    @ring(change) catch reason {
+      @shorten_to(length)
+      fail reason
+    }
+
+    if @is_home() { return }
+  }
+}
+
 // Takes back every row after this one.
 pub fn Touch.shorten_to(edit self, length: Size) {
   require length <= @length()
