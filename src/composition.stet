@@ -2,7 +2,7 @@
 // leads of a method that it has.
 part leads, proofs/composition
 
-import ./method { Call, Method }
+import ./method { BadMethod, Call, Method, MethodText }
 import ./row { Change, Stage }
 import ./touch { Refusal, Touch, can_continue, changes_settle_all, rows_follow_changes }
 

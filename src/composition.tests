@@ -89,6 +89,39 @@ test "undo takes back a whole lead, or the fold that repeats it" {
   }
 }
 
+test "a method is accepted just when the leads that were rung are still its leads" {
+  var composition = composed(6, each("", "1", "P", "B", "S", "B 2 S", "B P 0x2"))
+  before = copy composition
+  text = MethodText {
+    lead: each("x16x16x16,12", "-1-1-1,2", "x16x16x16,14", "x16x16x14,12", "x16x16x16,12.14", "3x"),
+    bob: each("14", "4", "x14", "16", "12", "", "13"),
+    single: each("1234", "", "x16x"),
+  }
+
+  if model_of(before).after_method(text) is some(expected) {
+    composition.set_method(text)
+    expect model_of(composition) == expected
+  } else {
+    expect composition.set_method(text) fails _
+    expect composition == before
+  }
+}
+
+test "a method that would alter a lead names the field that does it" {
+  var composition = composed(6, "B")
+  for (lead, bob, field) in [
+    ("x16x16x14,12", "14", Call.plain),
+    ("x16x16x16,12.14", "14", Call.plain),
+    ("x16x16x16,12", "", Call.bob),
+    ("x16x16x16,16", "16", Call.bob),
+  ] {
+    expect composition.set_method(MethodText { lead, bob }) fails BadMethod {
+      call: field,
+      fault: :alters_lead(:bob),
+    }
+  }
+}
+
 fn gaps_of(change: Change) -> List<Int> {
   List.filled_by(change.swaps.size, gap => gap).filter(gap => change.swaps[gap])
 }

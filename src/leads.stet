@@ -7,6 +7,19 @@ pub data InLead { call: Call, at: Size }
 
 pub type LeadRefusal = blank_call(Call) | bad_change(Refusal)
 
+pub fn Composition.set_method(edit self, text: MethodText) fails BadMethod {
+  method = Method.of(@touch.stage, text)
+  for call in Call.all {
+    if @has_lead(call) and @method.altered_field(method, call) is some(field) {
+      fail BadMethod { call: field, fault: :alters_lead(call) }
+    }
+  }
+
+  @method = method
+}
+
+pub fn Composition.has_lead(self, call: Call) -> Bool { @in_lead.any(mark => mark?.call == call) }
+
 // Returns the changes that this lead would ring, unless home cuts it short.
 fn Composition.lead_changes(self, call: Call) -> List<Change> fails LeadRefusal {
   if @touch.is_home() { fail LeadRefusal.bad_change(:already_home) }

@@ -12,7 +12,12 @@ pub table Call | letter: Char | field: Str {
 // A method's place notation, as it was typed.
 pub data MethodText { lead: Text, bob: Text = "", single: Text = "" }
 
-pub type MethodFault = bad_notation(NotationFault) | empty_lead | longer_than_lead
+pub type MethodFault =
+  | bad_notation(NotationFault)
+  | empty_lead
+  | longer_than_lead
+  // A lead with this call has been rung, and would be different.
+  | alters_lead(Call)
 
 pub data BadMethod { call: Call, fault: MethodFault }
 
@@ -83,4 +88,12 @@ pub fn Method.change(self, call: Call, at: Size) -> Change {
 // Returns a whole lead that has this call.
 pub fn Method.changes(self, call: Call) -> List<Change> {
   List.filled_by(@length(), at => @change(call, at))
+}
+
+// Returns the field of `other` that makes this call's lead different, or none if it's the same.
+pub fn Method.altered_field(self, other: Method, call: Call) -> Call? {
+  if other.has(call) and other.changes(call) == @changes(call) { return none }
+
+  kept = @lead.size - @ending(call).size
+  if other.length() == @length() and other.lead[..kept] == @lead[..kept] { call } else { :plain }
 }

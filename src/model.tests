@@ -165,6 +165,22 @@ pub fn Model.after_lead(self, call: Call) -> Model? {
   if next.is_true() { next } else { none }
 }
 
+// Returns the model with another method, or none if that's no method or a lead wouldn't be its.
+pub fn Model.after_method(self, method: MethodText) -> Model? {
+  next = Model { ..self, method }
+  for (call, text) in [(Call.bob, method.bob), (Call.single, method.single)] {
+    if text.replace(" ", "") != "" and next.lead_gaps(call) is none { return none }
+  }
+
+  for lead in @leads {
+    before = Model { rows: @rows[..lead.start + 1], method }
+    again = try before.with_lead(lead.call)
+    if again.rows != @rows[..lead.end + 1] { return none }
+  }
+
+  if next.lead_gaps(:plain) is none { none } else { next }
+}
+
 // Returns the rows at which a passage can start.
 pub fn Model.passage_starts(self) -> List<Int> {
   List
