@@ -3,7 +3,8 @@
 part proofs/book
 
 import json { Json }
-import ./composition { Composition, FoldRefusal, Times, cuts_a_block, has_repeat }
+import ./composition { Composition, FoldRefusal, LeadRefusal, Times, cuts_a_block, has_repeat }
+import ./method { BadMethod, Call, MethodText }
 import ./row { Change, Stage, max_bells }
 import ./touch { Refusal, can_continue, changes_settle_all, rows_follow_changes }
 
@@ -25,7 +26,7 @@ pub fn Book.new() -> Book { Book {} }
 
 pub fn Book.has_name(self, name: Str) -> Bool { @entries.any(entry => entry.name == name) }
 
-// Returns whether the book has these very bells, rows and blocks under this name.
+// Returns whether the book has these very bells, rows, blocks, leads and method under this name.
 pub fn Book.has(self, name: Str, composition: Composition) -> Bool {
   claim result == any entry in @entries {
     entry.name == name and entry.composition.is_same_as(composition)
@@ -68,8 +69,8 @@ pub fn Book.unused_name(self, title: Str) -> Text {
 type SwapKey = Int where 1 <= it < max_bells
 
 data SavedFold { from_row: Size, times: Times }
-type Step = swap(List<SwapKey>) | fold(SavedFold)
-data SavedEntry { name: Name, bells: Stage, steps: List<Step> }
+type Step = swap(List<SwapKey>) | fold(SavedFold) | lead(Call)
+data SavedEntry { name: Name, bells: Stage, method: MethodText?, steps: List<Step> }
 data SavedBook { compositions: List<SavedEntry> }
 
 SavedBook is Json { is_saved = true }
@@ -91,35 +92,36 @@ pub fn Book.encode(self) -> Text {
   compositions = @entries.map(entry => SavedEntry {
     name: entry.name,
     bells: entry.composition.touch.stage,
+    method: method_to_save(entry.composition.value),
     steps: steps_of(entry.composition.value),
   })
 
   json.encode(SavedBook { compositions }) + "\n"
 }
 
+// A composition that has nothing to do with methods is saved without one.
+fn method_to_save(composition: Composition) -> MethodText? {
+  method = composition.method
+  if composition.has_leads() or not method.is_standard() { method.text } else { none }
+}
+
 fn steps_of(composition: Composition) -> List<Step> {
   claim are_steps_of(result, composition)
 
   changes = composition.touch.changes
-  var steps = List<Step>(), next = 0
-  for index, block in composition.blocks {
-    invariant reached(steps, composition) == Position { length: next, blocks: index }
-
-    for at, change in changes[next..block.passage_end] {
-      invariant reached(steps, composition) == Position { length: next + at, blocks: index }
-
-      steps.push(swap_step(change))
+  var steps = List<Step>(), length = 0, blocks = 0
+  while length < changes.size {
+    if composition.blocks.get(blocks) is some(block) and block.passage_end == length {
+      steps.push(:fold(SavedFold { from_row: block.start, times: block.times() }))
+      length = block.end
+      blocks += 1
+    } else if composition.in_lead[length] is some(first) {
+      steps.push(:lead(first.call))
+      length = min(length + composition.method.length(), changes.size)
+    } else {
+      steps.push(swap_step(changes[length]))
+      length += 1
     }
-
-    steps.push(:fold(SavedFold { from_row: block.start, times: block.times() }))
-    next = block.end
-  }
-
-  for at, change in changes[next..] {
-    invariant reached(steps, composition)
-      == Position { length: next + at, blocks: composition.blocks.size }
-
-    steps.push(swap_step(change))
   }
 
   steps
@@ -140,6 +142,9 @@ pub type Fault =
   | bell_in_two_swaps
   | bad_change(Refusal)
   | bad_fold(FoldRefusal)
+  | bad_lead(LeadRefusal)
+  | bad_method(BadMethod)
+  | leads_without_method
   | not_added(AddRefusal)
 
 pub data BadEntry { name: Text, fault: Fault }
@@ -187,6 +192,10 @@ fn replay(saved: SavedEntry) -> Composition fails Fault {
   claim if succeeds { describes(saved, result) }
 
   var composition = Composition.new(saved.bells)
+  if saved.method is some(text) {
+    composition.set_method(text) catch reason { fail Fault.bad_method(reason) }
+  }
+
   for at, step in saved.steps {
     invariant composition.touch.stage == saved.bells
       and are_steps_of(saved.steps[..at], composition)
@@ -214,6 +223,7 @@ fn replay(saved: SavedEntry) -> Composition fails Fault {
     rows_follow_changes(composition.touch, original.touch)
   }
 
+  if saved.method is none and composition.has_leads() { fail Fault.leads_without_method }
   composition
 }
 
@@ -259,5 +269,6 @@ fn take_step(edit composition: Composition, step: Step) fails Fault {
 
       composition.fold(fold.from_row, fold.times) catch reason { fail Fault.bad_fold(reason) }
     }
+    :lead(call) => composition.ring_lead(call) catch reason { fail Fault.bad_lead(reason) }
   }
 }

@@ -19,6 +19,22 @@ test "the file has the steps that were taken" {
       + "\n"
 }
 
+test "a composition with leads is saved with them and its method" {
+  book = book_of("A", composed(4, "2 P"))
+  expect book.encode()
+    == `{"compositions":[{"name":"A","bells":4,"method":{"lead":"x14x14,12","bob":"14","single":""},`
+      + `"steps":[{"swap":[2]},{"lead":"plain"}]}]}`
+      + "\n"
+  expect Book.decode(book.encode()) == book
+}
+
+test "a method reads back as it was typed, with leads or without" {
+  var composition = composed(4, each("P 0x3", "1 1"))
+  composition.set_method(MethodText { lead: " -4 -4, 2", bob: " ", single: "x.34" })
+  book = book_of("A", composition)
+  expect Book.decode(book.encode()) == book
+}
+
 test "nested blocks read back as they were" {
   book = book_of("Extent", composed(5, "13 24 0x4 13 3 0x3 13 24 30x4 13 2 0x3"))
   expect Book.decode(book.encode()) == book
@@ -172,6 +188,37 @@ test "one bad entry among good ones makes the whole file unreadable" {
   expect Book.decode(`{"compositions":[` + "{good},{unfinished}]}") fails BadEntry { name: "B", .. }
   expect Book.decode(`{"compositions":[` + "{good},{good}]}") fails BadEntry {
     fault: :not_added(:name_taken),
+    ..,
+  }
+}
+
+fn decoded_with(method: Str, steps: Str) -> Book {
+  entry = `{"name":"A","bells":4,"method":` + method + `,"steps":[` + steps + "]}"
+  Book.decode(`{"compositions":[` + entry + "]}")
+}
+
+test "a file with a bad method is refused, even if no lead uses it" {
+  method =
+    each(`{"lead":""}`, `{"lead":"13"}`, `{"lead":"x","bob":"5"}`, `{"lead":"x","single":"x14"}`)
+  expect decoded_with(method, `{"swap":[1]},{"swap":[1]}`) fails BadEntry {
+    fault: :bad_method(_),
+    ..,
+  }
+}
+
+test "a file with a bad lead is refused" {
+  method = `{"lead":"x14x14,12","bob":"14"}`
+  (plain, bob) = (`{"lead":"plain"}`, `{"lead":"bob"}`)
+  expect decoded_with(method, bob).entries.size == 1
+  expect decoded(bob) fails BadEntry { fault: :leads_without_method, .. }
+  expect decoded_with(method, `{"lead":"double"}`) fails json.Error { .. }
+  expect decoded_with(method, plain) fails BadEntry { fault: :not_added(:not_finished), .. }
+  for steps in [`{"lead":"single"}`, "{bob},{plain}", "{plain},{bob}"] {
+    expect decoded_with(method, steps) fails BadEntry { fault: :bad_lead(_), .. }
+  }
+
+  expect decoded_with(method, plain + `,{"fold":{"from_row":1,"times":2}}`) fails BadEntry {
+    fault: :bad_fold(:starts_inside_lead),
     ..,
   }
 }

@@ -215,12 +215,14 @@ pub fn Composition.undo(edit self) {
   @in_lead.truncate(length)
 }
 
-// The same bells, rows, changes and blocks.
+// The same bells, rows, changes, blocks, leads and method.
 pub spec fn Composition.is_same_as(self, other: Composition) -> Bool {
   @touch.stage == other.touch.stage
     and @touch.rows == other.touch.rows
     and @touch.changes == other.touch.changes
     and @blocks == other.blocks
+    and @in_lead == other.in_lead
+    and @method == other.method
 }
 
 // Counts the changes that the player made one at a time, and not by a fold.

@@ -1,5 +1,5 @@
 import ./composition { Composition }
-import ./method { Call }
+import ./method { Call, MethodText }
 import ./row { Change, Gap, Stage }
 
 // What a terminal sends for these keys.
@@ -31,8 +31,9 @@ pub fn swapping(keys: Str) -> Change { toggled(keys.bytes.map(key => Int(key - '
 
 // Each word is a change, as for `swapping`, a lead's letter, or a fold. "4x3" folds the passage
 // from row 4 on, to be rung 3 times.
-pub fn composed(stage: Stage, words: Str) -> Composition {
+pub fn composed(stage: Stage, words: Str, method: MethodText? = none) -> Composition {
   var composition = Composition.new(stage)
+  if method is some(text) { composition.set_method(text) }
   for word in words.words() {
     if word.cut('x') is (start, some(times)) {
       composition.fold(start.to_int() else panic("no start"), times.to_int() else panic("no count"))

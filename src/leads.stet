@@ -18,7 +18,9 @@ pub fn Composition.set_method(edit self, text: MethodText) fails BadMethod {
   @method = method
 }
 
-pub fn Composition.has_lead(self, call: Call) -> Bool { @in_lead.any(mark => mark?.call == call) }
+pub fn Composition.has_leads(self) -> Bool { @in_lead.any(mark => mark is not none) }
+
+fn Composition.has_lead(self, call: Call) -> Bool { @in_lead.any(mark => mark?.call == call) }
 
 // Returns the changes that this lead would ring, unless home cuts it short.
 fn Composition.lead_changes(self, call: Call) -> List<Change> fails LeadRefusal {

@@ -107,6 +107,22 @@ test "a book with a step after the bells are home is refused, and left alone" {
   expect Log.lines.any(line => line.ends_with(ending))
 }
 
+test "a book with a bad method or lead is named, and left alone" {
+  run_as_written()
+  Stdin.after(1s, "q")
+  (lead, call, reason) = each(
+    ("13", "plain", "Lead: The bells between places 1 and 3 don't pair up."),
+    ("x", "bob", "This method has no bob."),
+    ("x14.14", "plain", "In this lead, row 3 would repeat 2143 from row 1."),
+  )
+
+  entry = `"name":"A","bells":4,"method":{"lead":"` + lead + `"},"steps":[{"lead":"` + call + `"}]`
+  book = `{"compositions":[{` + entry + "}]}"
+  Fs.files["/data/changes/book.json"] = copy book.bytes
+  expect main() == 1 and Fs.files["/data/changes/book.json"] == book
+  expect Log.lines.any(line => line.ends_with(`"A" isn't valid. ` + reason))
+}
+
 test "a file that isn't a book is left alone" {
   run_as_written()
   contents = each("", "shopping list", `{"compositions":[],"from_a_later_version":1}`)

@@ -62,6 +62,8 @@ pub fn Method.standard(stage: Stage) -> Method {
   Method.of(stage, standard_text(stage)) catch _ { panic("the standard methods are valid") }
 }
 
+pub fn Method.is_standard(self) -> Bool { @text == standard_text(@stage) }
+
 // Every lead has this many changes, whatever its call.
 pub fn Method.length(self) -> Size { @lead.size }
 

@@ -8,24 +8,30 @@ import ./book { Book }
 import ./challenge { Challenge }
 import ./composition { Composition }
 import ./helpers { clear_name, composed, escape, status_line }
+import ./method { MethodText }
 import ./view
 
 with Fs, Disk, FileInfo, FileControl = FakeDisk.new()
 
 const path = "data/book.json"
 
-// Each of these differs from another only in its bells, its rows or its blocks.
-table Piece     | stage: Int | words: Str {
-  short         | 3          | "1 1"
-  short_on_four | 4          | "1 1"
-  six           | 3          | "1 2 1 2 1 2"
-  six_backwards | 3          | "2 1 2 1 2 1"
-  six_folded    | 3          | "1 2 0x3"
-  hunt          | 4          | "13 2 0x4"
-  hunt_nested   | 4          | "13 2 0x2 0x2"
+// Each of these differs from another only in its bells, rows, blocks, leads or method.
+table Piece     | stage: Int | words: Str     | method: MethodText? {
+  short         | 3          | "1 1"          | none
+  short_on_four | 4          | "1 1"          | none
+  six           | 3          | "1 2 1 2 1 2"  | none
+  six_backwards | 3          | "2 1 2 1 2 1"  | none
+  six_folded    | 3          | "1 2 0x3"      | none
+  six_in_leads  | 3          | "P P P"        | none
+  six_one_lead  | 3          | "P 1 2 1 2"    | none
+  six_with_bob  | 3          | "P P P"        | MethodText { lead: "3.1", bob: "1" }
+  six_bobbed    | 3          | "P P B"        | MethodText { lead: "3.1", bob: "1" }
+  six_retyped   | 3          | "P P P"        | MethodText { lead: "3 1" }
+  hunt          | 4          | "13 2 0x4"     | none
+  hunt_nested   | 4          | "13 2 0x2 0x2" | none
 }
 
-fn Piece.composition(self) -> Frozen<Composition> { Frozen.of(composed(@stage, @words)) }
+fn Piece.composition(self) -> Frozen<Composition> { Frozen.of(composed(@stage, @words, @method)) }
 
 table Title | text: Str {
   upper     | "Mine"
@@ -176,7 +182,7 @@ fn Desk.act(edit self, actions: [Action]) {
 
 const keys_that_look: List<Action> = [:save(:lower), :to_menu, :quit]
 
-test "it counts as saved only under the same name, with the same bells, rows and blocks" {
+test "it counts as saved only under the same name, with the same rows, blocks, leads and method" {
   var desk = Desk.new(each(Piece.all))
   in_file = Item { title: each(Title.all), piece: each(Piece.all) }
   desk.act([:save(:upper), :replace_file([in_file], :sound), each(keys_that_look)])

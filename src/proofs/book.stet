@@ -14,12 +14,15 @@ spec fn reached(steps: [Step], composition: Composition) -> Position? {
   position_after(try reached(steps[..steps.size - 1], composition), step, composition)
 }
 
-// Returns none unless this step makes the composition's next change, or its next block.
+// Returns none unless this step makes the composition's next change, lead or block.
 spec fn position_after(from: Position, step: Step, composition: Composition) -> Position? {
   match step {
     :swap(keys) => {
       change = try composition.touch.changes.get(from.length)
-      if not are_keys_of(keys, change) { return none }
+      if not are_keys_of(keys, change) or composition.in_lead[from.length] is not none {
+        return none
+      }
+
       Position { length: from.length + 1, blocks: from.blocks }
     }
     :fold(fold) => {
@@ -27,6 +30,12 @@ spec fn position_after(from: Position, step: Step, composition: Composition) -> 
       if block.start != fold.from_row or block.passage_end != from.length { return none }
       if block.end != block.start + (block.passage_end - block.start) * fold.times { return none }
       Position { length: block.end, blocks: from.blocks + 1 }
+    }
+    :lead(call) => {
+      first = try try composition.in_lead.get(from.length)
+      if first.call != call or first.at != 0 { return none }
+      length = min(from.length + composition.method.length(), composition.touch.changes.size)
+      Position { length, blocks: from.blocks }
     }
   }
 }
@@ -43,7 +52,14 @@ spec fn are_steps_of(steps: [Step], composition: Composition) -> Bool {
 }
 
 spec fn describes(saved: SavedEntry, composition: Composition) -> Bool {
-  saved.bells == composition.touch.stage and are_steps_of(saved.steps, composition)
+  saved.bells == composition.touch.stage
+    and is_method_of(saved.method, composition)
+    and are_steps_of(saved.steps, composition)
+}
+
+spec fn is_method_of(saved: MethodText?, composition: Composition) -> Bool {
+  if saved is some(text) { return composition.method.text == text }
+  composition.method.is_standard() and not composition.has_leads()
 }
 
 spec fn describes_book(saved: SavedBook, book: Book) -> Bool {
@@ -64,6 +80,8 @@ spec fn is_start_of(partial: Composition, original: Composition) -> Bool {
   partial.touch.stage == original.touch.stage
     and partial.touch.changes.is_prefix_of(original.touch.changes)
     and partial.blocks.is_prefix_of(original.blocks)
+    and partial.in_lead.is_prefix_of(original.in_lead)
+    and partial.method == original.method
 }
 
 proof fn reaches_on_the_way(steps: [Step], composition: Composition, count: Int) {
