@@ -3,7 +3,8 @@ import ./book { Entry }
 import ./challenge { Challenge, solved_by }
 import ./composition { Composition }
 import ./folding { Folding }
-import ./messages { explain, explain_fold }
+import ./messages { explain, explain_fold, explain_lead }
+import ./method { Call }
 import ./row { Bell, Change, Gap, Stage, stage_name }
 
 pub data Board {
@@ -17,8 +18,8 @@ pub data Board {
   draft: Change = Change.empty(),
   cursor: Gap = 0,
   folding: Folding? = none,
-  // Whether blocks are drawn with all of their rows, or with only the first time through.
-  shows_repeats: Bool = false,
+  // Whether the chart has every row, or leaves out those inside leads and those that blocks repeat.
+  shows_every_row: Bool = false,
   // How many rows the chart has been scrolled up from its end.
   scrolled_back: Size = 0,
   // This bell's trail stands out from the others.
@@ -95,7 +96,15 @@ pub fn Board.ring(edit self) {
   @set_draft(Change.empty())
 }
 
-// Clears the chosen swaps if there are any, and otherwise takes back a row or a fold.
+pub fn Board.ring_lead(edit self, call: Call) {
+  @composition.edit_value(composition => composition.ring_lead(call)) catch reason {
+    return @complain(explain_lead(reason))
+  }
+
+  @set_draft(Change.empty())
+}
+
+// Clears the chosen swaps if there are any, and otherwise takes back a row, a lead or a fold.
 pub fn Board.undo(edit self) {
   if @draft.is_empty() { @composition.edit_value(composition => composition.undo()) }
   @saved_as = none

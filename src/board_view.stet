@@ -5,6 +5,7 @@ import ./board { Board }
 import ./chart
 import ./goal { Progress }
 import ./messages { explain_fold }
+import ./method { Call }
 import ./ribbon
 import ./row { max_bells }
 import ./styles { bad, good, muted }
@@ -31,7 +32,7 @@ pub fn show(edit board: Board) {
   ui.label(message, style: style)
   ui.label(key_hints(board), style: muted)
 
-  if ui.is_pressed(:char('v')) { board.shows_repeats = not board.shows_repeats }
+  if ui.is_pressed(:char('v')) { board.shows_every_row = not board.shows_every_row }
   if ui.is_pressed(:char('b')) { board.follow_next_bell() }
   if board.folding is none { ringing_keys(edit board) } else { folding_keys(edit board) }
 }
@@ -151,6 +152,10 @@ fn folding_keys(edit board: Board) {
 fn ringing_keys(edit board: Board) {
   for gap in 0..max_bells - 1 {
     if ui.is_pressed(:char(Char(u8('1' + gap)))) { board.toggle(gap) }
+  }
+
+  for call in Call.all {
+    if ui.is_pressed(:char(call.letter)) { board.ring_lead(call) }
   }
 
   if ui.is_pressed(:left) { board.move_cursor(-1) }

@@ -1,7 +1,8 @@
 // A Session runs the view with no terminal.
 import colors { ColorSupport }
 import extra/tui { Color, Frame, Run }
-import ./helpers { backspace, down, escape, home, left, right, status_line, up }
+import ./helpers { backspace, composed, down, escape, home, left, right, status_line, up }
+import ./method { MethodText }
 import ./row { Stage }
 
 fn frame_after(stage: Stage, keys: Str) -> Frame {
@@ -174,4 +175,25 @@ test "a row's number isn't cut to another number when nine brackets leave it no 
   frame = session.render((edit provider) => with ui.View = edit provider { show(edit board) })
   expect frame.text().contains("has been rung already, at row 1533.")
   expect frame.text().contains("✗ row 1…│")
+}
+
+test "a lead shows only its last row and its call, and a bracket opens above that" {
+  expect chart_after(4, "Pf\r") == `
+        0    1  2  3  4  1234
+          ╭  ┄┄┄┄┄┄┄┄┄┄
+        8 │  1  3  4  2  1342 plain
+          │  ┄┄┄┄┄┄┄┄┄┄  ×2 in all
+       16 ╰  1  4  2  3  1423 plain
+             │  │  │  │
+     next    1  4  2  3
+     swap     1↔ 2↔ 3↔
+    `
+}
+
+test "a call that doesn't fit after its row's name is above the row's number" {
+  text = MethodText { lead: "x18x18x18x18", single: "18" }
+  composition = Frozen.of(composed(8, "S", text))
+  var board = Board { ..Board.new(8), composition }, session = ui.Session.new((80, 24))
+  frame = session.render((edit provider) => with ui.View = edit provider { show(edit board) })
+  expect frame.text().contains("│single   ┄┄") and frame.text().contains("♪ Back rounds  │")
 }

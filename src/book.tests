@@ -1,5 +1,7 @@
 import ./helpers { composed }
-import ./moves { Move, has_blocks_side_by_side, has_nested_blocks, make_move, seeded_moves }
+import ./moves {
+  Move, has_blocks_side_by_side, has_nested_blocks, has_repeated_lead, make_move, seeded_moves,
+}
 import ./row { Row }
 
 fn book_of(name: Name, composition: Composition) -> Book {
@@ -116,6 +118,17 @@ test "a book with many nested blocks, and many side by side, reads back as it wa
   expect made.count(has_nested_blocks) >= 40 and made.count(has_blocks_side_by_side) >= 40
   expect made.any(one => one.blocks.last()?.end == one.touch.length())
   expect made.any(one => one.blocks.last() is some(block) and block.end < one.touch.length())
+}
+
+test "a book with many folded leads reads back as it was" {
+  book = book_from(List.filled_by(60, seed => {
+    stage = 3 + seed % 6
+    moves = seeded_moves(seed, stage, has_leads: true)
+    Recipe { name: "Seeded", stage, moves, prefers_fold: seed % 4 == 0 }
+  }))
+
+  expect Book.decode(book.encode()) == book
+  expect book.entries.count(entry => has_repeated_lead(entry.composition.value)) >= 20
 }
 
 test "a name reads back as it was, whatever is in it" {

@@ -8,9 +8,9 @@ import unicode
 import extra/tui { Frame, Style }
 import ./board { Board }
 import ./composition { Composition }
+import ./method { Call }
 import ./row { Bell, Change, Row }
 import ./styles { bad, bell_color, muted, strong }
-import ./touch { Touch }
 import ./tunes
 
 const number_columns = 6
@@ -27,6 +27,7 @@ pub const down_left = "\u{2571}"
 
 const tune_style = Style { color: :yellow, bold: true }
 const block_style = Style { color: :cyan }
+const lead_style = Style { color: :cyan, bold: true }
 
 // What every part of one drawing has in common.
 data Pen { first_place_column: Int, note_column: Int, followed: Bell? }
@@ -51,12 +52,26 @@ fn Pen.note(self, edit frame: Frame, line: Int, text: Str, style: Style) {
   frame.put(@note_column, line, unicode.truncate(text, frame.columns - @note_column), style)
 }
 
-// Writes a row's name beside it, or its bells side by side if it has no name.
-fn Pen.caption(self, edit frame: Frame, line: Int, row: Row, plain_style: Style) {
-  if tunes.name_of(row) is some(name) {
-    @note(edit frame, line, "♪ {name}", tune_style)
+// Writes a row's name beside it, or its bells side by side if it has no name. A lead's last row has
+// its call next, or above its number if there's no room for both.
+fn Pen.caption(
+  self,
+  edit frame: Frame,
+  line: Int,
+  row: Row,
+  plain_style: Style,
+  lead: Call? = none,
+) {
+  name = tunes.name_of(row)
+  text = if name is some(tune) { "♪ {tune}" } else { row.digits() }
+  @note(edit frame, line, text, if name is none { plain_style } else { tune_style })
+
+  call = lead else return
+  column = @note_column + text.char_count() + 1
+  if column + call.name.size <= frame.columns {
+    frame.put(column, line, call.name, lead_style)
   } else {
-    @note(edit frame, line, row.digits(), plain_style)
+    frame.put(0, line - 1, call.name.pad_start(number_columns - 1), lead_style)
   }
 }
 
@@ -71,11 +86,12 @@ fn Pen.trails(self, edit frame: Frame, line: Int, before: Row, change: Change) {
   }
 }
 
-// Returns the numbers of the rows to draw. A folded block has only its passage and its last row.
+// Returns the numbers of the rows to draw. A folded block has only its passage and its last row,
+// and a lead has only its last row.
 fn listed_rows(board: Board) -> List<Size> {
   composition = board.shown()
   var numbers = List<Size>(), next = 0
-  if not board.shows_repeats {
+  if not board.shows_every_row {
     for block in composition.blocks {
       for number in next..=block.passage_end { numbers.push(number) }
       next = block.end
@@ -83,6 +99,10 @@ fn listed_rows(board: Board) -> List<Size> {
   }
 
   for number in next..=composition.touch.length() { numbers.push(number) }
+  if not board.shows_every_row {
+    numbers.retain(number => not composition.is_inside_lead(number))
+  }
+
   numbers
 }
 
@@ -117,7 +137,7 @@ pub fn draw(edit frame: Frame, board: Board) {
 
   for index, number in visible {
     line = index * lines_per_row
-    draw_row(edit frame, pen, line, composition.touch, number)
+    draw_row(edit frame, pen, line, composition.value, number)
     if index > 0 {
       draw_join(edit frame, pen, line, composition.value, visible[index - 1], number)
     }
@@ -134,7 +154,7 @@ pub fn draw(edit frame: Frame, board: Board) {
   }
 }
 
-// Joins two rows that are listed together, which a fold's repeats may lie between.
+// Joins two rows that are listed together, which a fold's repeats or a lead may lie between.
 fn draw_join(
   edit frame: Frame,
   pen: Pen,
@@ -189,16 +209,17 @@ fn draw_bracket(edit frame: Frame, column: Int, visible: [Size], bracket: Bracke
     if not (bracket.start < number <= bracket.end) { continue }
 
     line = index * lines_per_row
-    frame.put(column, line - 1, if number == bracket.start + 1 { "╭" } else { "│" }, bracket.style)
+    is_first = index > 0 and visible[index - 1] == bracket.start
+    frame.put(column, line - 1, if is_first { "╭" } else { "│" }, bracket.style)
     frame.put(column, line, if number == bracket.end { "╰" } else { "│" }, bracket.style)
   }
 }
 
-fn draw_row(edit frame: Frame, pen: Pen, line: Int, touch: Touch, number: Size) {
-  row = touch.rows[number]
+fn draw_row(edit frame: Frame, pen: Pen, line: Int, composition: Composition, number: Size) {
+  row = composition.touch.rows[number]
   frame.put(0, line, "{number}".pad_start(number_columns - 1), muted)
   pen.row(edit frame, line, row)
-  pen.caption(edit frame, line, row, muted)
+  pen.caption(edit frame, line, row, muted, composition.lead_ending_at(number))
 }
 
 // Draws the row that Enter would ring, and warns if it's a repeat.

@@ -1,8 +1,8 @@
 import ./helpers { composed }
 import ./model { Model, model_of }
 import ./moves {
-  Move, change_on, has_blocks_side_by_side, has_nested_blocks, make_move, passage_start,
-  seeded_moves,
+  Move, change_on, has_blocks_side_by_side, has_nested_blocks, has_repeated_lead, make_move,
+  passage_start, seeded_moves,
 }
 import ./touch { Repeat }
 
@@ -133,6 +133,7 @@ fn compare_with_model(stage: Stage, moves: [Move]) -> Composition {
     model = history[history.size - 1]
     expected = match move {
       :ring(gaps) => model.after_swaps(gaps_of(change_on(stage, gaps)))
+      :lead(call) => model.after_lead(call)
       :fold(back, extra) => model.after_fold(passage_start(model.length(), back), 2 + extra)
       :undo => {
         history.truncate(max(history.size - 1, 1))
@@ -148,7 +149,7 @@ fn compare_with_model(stage: Stage, moves: [Move]) -> Composition {
   composition
 }
 
-test "changes, folds and undo agree with a model" (stage: Stage, moves: List<Move>) {
+test "changes, leads, folds and undo agree with a model" (stage: Stage, moves: List<Move>) {
   _ = compare_with_model(stage, moves)
 }
 
@@ -156,6 +157,15 @@ test "long compositions on four to eight bells agree with the model" {
   stage = each(4..=8)
   made = List.filled_by(40, seed => compare_with_model(stage, seeded_moves(seed, stage)))
   expect made.count(has_nested_blocks) >= 5 and made.count(has_blocks_side_by_side) >= 5
+}
+
+test "long compositions with leads agree with the model" {
+  stage = each(5..=8)
+  made = List.filled_by(20, seed => {
+    compare_with_model(stage, seeded_moves(seed, stage, has_leads: true))
+  })
+
+  expect made.count(has_repeated_lead) >= 5
 }
 
 // Tries every change, lead and fold from here, and undoes each.

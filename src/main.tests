@@ -63,8 +63,10 @@ fn gestures() -> List<Text> {
 test "no keystroke leaves unsaved rows, and only Esc and q ask" {
   keys = each(gestures())
   closing = if keys == "?" { "?" } else { "" }  // Help would hide the count of rows.
-  screen = screen_after([each("\r1\r2\r", "\r1\r1\r"), keys, closing])
-  expect screen.contains(if keys == backspace { ", 1 by hand" } else { ", 2 by hand" })
+  (rows, after_lead) = each(("\r1\r2\r", 4), ("\r1\r1\r", 2))
+  screen = screen_after([rows, keys, closing])
+  by_hand = if keys == backspace { 1 } else if keys == "P" { after_lead } else { 2 }
+  expect screen.contains(", {by_hand} by hand")
   expect screen.contains(question) == (keys == escape or keys == "q")
 }
 

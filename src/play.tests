@@ -8,9 +8,11 @@ import ./board { Board }
 import ./challenge { challenges }
 import ./composition { Composition }
 import ./helpers { solution }
+import ./method { Call }
 import ./model { model_of }
 import ./moves {
-  Gaps, Move, has_blocks_side_by_side, has_nested_blocks, passage_start, seeded_moves,
+  Gaps, Move, has_blocks_side_by_side, has_nested_blocks, has_repeated_lead, passage_start,
+  seeded_moves,
 }
 import ./player { Player, Press }
 import ./row { Stage }
@@ -78,6 +80,7 @@ fn Game.play_word(edit self, word: Str) {
 fn Game.make(edit self, move: Move) {
   match move {
     :ring(gaps) => @ring(gaps.map(gap => gap % @player.now().stage()))
+    :lead(call) => @press([:lead(call)])
     :fold(back, extra) => @fold(passage_start(@player.now().length(), back), 2 + extra)
     :undo => @press([:backspace])
   }
@@ -153,6 +156,21 @@ test "long compositions follow the keys, with others pressed between their moves
   expect made.count(has_nested_blocks) >= 2 and made.count(has_blocks_side_by_side) >= 2
 }
 
+test "long compositions with leads follow the keys" {
+  stage = each(5..=8)
+  var has_folded_a_lead = false
+  for seed in 0..3 {
+    var game = Game.new(Board.new(stage))
+    for index, move in seeded_moves(seed, stage, has_leads: true) {
+      game.make(move)
+      game.press([other_presses[index % other_presses.size]])
+      if has_repeated_lead(game.board().composition.value) { has_folded_a_lead = true }
+    }
+  }
+
+  expect has_folded_a_lead
+}
+
 test "the status line is right all the way to a dead end, and back from it" {
   var rng = random.new(1), dead_ends = 0, only_home = 0, only_several_pairs = 0
   for stage in [3, 4, 4, 4, 4, 4, 4, 4, 4, 5, 5] {
@@ -196,6 +214,7 @@ test "while a fold is being chosen, only Enter changes the composition" {
     game.press([press])
   }
 
+  game.press(Call.all.map(call => Press.lead(call)))
   game.press([:escape])
   expect game.board().composition == before and game.board().folding is none
 }

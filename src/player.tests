@@ -1,5 +1,6 @@
 // A plain version of what the keys do on a board, as README.md and NOTES.md describe them.
 import ./helpers
+import ./method { Call }
 import ./model { Model }
 import ./row { Gap }
 
@@ -8,6 +9,7 @@ pub type Press =
   | swap_at_cursor
   | swap_all
   | enter
+  | lead(Call)
   | backspace
   | fold
   | escape
@@ -28,13 +30,13 @@ pub type Press =
 pub data ChosenFold { start: Int, times: Int = 2 }
 
 pub data Player {
-  // The composition as it was before each row and fold, and then as it is.
+  // The composition as it was before each row, lead and fold, and then as it is.
   history: List<Model>,
   // The gaps to swap for the next row, in order.
   draft: List<Int> = [],
   cursor: Int = 0,
   chosen_fold: ChosenFold? = none,
-  shows_repeats: Bool = false,
+  shows_every_row: Bool = false,
   followed: Int? = none,
   may_be_scrolled: Bool = false,
   // Whether the status line is saying why the last key did nothing.
@@ -59,6 +61,7 @@ pub fn Player.keys_for(self, press: Press) -> Text {
     :swap_at_cursor => " "
     :swap_all => "x"
     :enter => "\r"
+    :lead(call) => call.name[..1].upper_ascii()
     :backspace => helpers.backspace
     :fold => "f"
     :escape if @chosen_fold is not none => helpers.escape
@@ -86,6 +89,7 @@ fn Player.is_refused(self, press: Press) -> Bool {
     :swap(gap) => now.is_home() or gap + 1 >= now.stage()
     :swap_at_cursor | :swap_all => now.is_home()
     :enter => now.after_swaps(@draft) is none
+    :lead(call) => now.after_lead(call) is none
     :fold => now.is_home() or now.length() == 0
     :nearly_save => not now.is_home()
     else => false
@@ -94,7 +98,7 @@ fn Player.is_refused(self, press: Press) -> Bool {
 
 pub fn Player.press(edit self, press: Press) {
   if not @keys_for(press).is_empty() { @was_refused = @is_refused(press) }
-  if press == :unfold { @shows_repeats = not @shows_repeats }
+  if press == :unfold { @shows_every_row = not @shows_every_row }
   if press == :follow {
     @followed = if @followed == @now().stage() { none } else { (@followed else 0) + 1 }
   }
@@ -135,6 +139,10 @@ fn Player.press_in_row(edit self, press: Press) {
       @choose(if @draft == from_front { [1, 3, 5].filter(gap => gap < gaps) } else { from_front })
     }
     :enter => if @now().after_swaps(@draft) is some(next) {
+      @history.push(next)
+      @choose([])
+    }
+    :lead(call) => if @now().after_lead(call) is some(next) {
       @history.push(next)
       @choose([])
     }

@@ -2,6 +2,7 @@
 import extra/tui { Color, Frame, Style }
 import ./chart { down_left, down_right }
 import ./goal { Goal }
+import ./method { Call }
 import ./model { Model }
 import ./player { Player }
 import ./styles { bell_color }
@@ -47,10 +48,12 @@ pub fn check_screen(frame: Frame, player: Player, goals: [Goal]) {
   screen.check_status(player, goals)
 }
 
-// Returns the numbers of the rows that no folded block hides.
+// Returns the numbers of the rows that no folded block or lead hides.
 fn unhidden_rows(player: Player, shown: Model) -> List<Int> {
   List.filled_by(shown.rows.size, number => number).filter(number => {
-    player.shows_repeats or not shown.blocks.any(block => block.passage_end < number < block.end)
+    is_repeat = shown.blocks.any(block => block.passage_end < number < block.end)
+    player.shows_every_row
+      or not (is_repeat or shown.leads.any(lead => lead.start < number < lead.end))
   })
 }
 
@@ -58,7 +61,10 @@ fn has_draft(player: Player) -> Bool { player.chosen_fold is none and not player
 
 // Checks which rows are in view, and returns their numbers and those of the rows below them.
 fn Screen.check_labels(self, player: Player, shown: Model) -> List<Int> {
-  labels = @chart.map(line => text_of(line[..label_columns]))
+  // `check_caption` checks the calls that are among these.
+  labels = @chart
+    .map(line => text_of(line[..label_columns]))
+    .map(label => if Call.from_name(label) is none { copy label } else { "" })
   listed = unhidden_rows(player, shown)
   first = listed.find_where(number => "{number}" == labels[0]) else panic("it's not a listed row")
 
@@ -90,10 +96,10 @@ fn Screen.check_chart(self, player: Player, shown: Model) {
     if line >= @chart.size { return }
 
     view.check_row(line, shown.rows[number])
-    view.check_note(line, caption(shown.rows[number]))
+    view.check_caption(line, shown, number)
     if index > 0 {
       view.check_join(line, shown, numbers[index - 1], number)
-      view.check_brackets(line, brackets(player, shown), number)
+      view.check_brackets(line, brackets(player, shown), numbers[index - 1], number)
     }
   }
 
@@ -144,6 +150,18 @@ fn ChartView.check_note(self, line: Int, note: Str) {
   }
 }
 
+// A lead's call follows the caption if there's room, and is otherwise above the row's number.
+fn ChartView.check_caption(self, line: Int, shown: Model, number: Int) {
+  plain = caption(shown.rows[number])
+  call = shown.leads.filter(lead => lead.end == number).map(lead => lead.call.name).join("")
+  marked = copy "{plain} {call}".trim()
+  has_room = marked.char_count() <= @lines[line][@column(@stage)..].size
+  @check_note(line, if has_room { marked } else { plain })
+  if line > 0 {
+    expect text_of(@lines[line - 1][..label_columns]) == if has_room { "" } else { call }
+  }
+}
+
 fn ChartView.count_marks(self, line: Int) -> Int { @places(line).count(cell => cell.text != " ") }
 
 // Each bell's trail leads from its place in one row to its place in the next, and there's no other.
@@ -174,10 +192,10 @@ fn ChartView.check_join(self, line: Int, shown: Model, from: Int, to: Int) {
 }
 
 // The outermost bracket is on the left.
-fn ChartView.check_brackets(self, line: Int, spans: [(Int, Int)], number: Int) {
+fn ChartView.check_brackets(self, line: Int, spans: [(Int, Int)], previous: Int, number: Int) {
   var above = "", beside = ""
   for (start, end) in spans.filter(((from, to)) => from < number <= to).reversed() {
-    above.add(if number == start + 1 { "╭" } else { "│" })
+    above.add(if previous == start { "╭" } else { "│" })
     beside.add(if number == end { "╰" } else { "│" })
   }
 

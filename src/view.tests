@@ -207,6 +207,9 @@ table Press  | keys: Text {
   cross      | "x\r"
   enter      | "\r"
   undo       | "\x7f"
+  plain      | "P"
+  bob        | "B"
+  single     | "S"
   fold       | "f"
   fold_twice | "f\r"
   unfold     | "v"
