@@ -190,6 +190,15 @@ test "a lead shows only its last row and its call, and a bracket opens above tha
     `
 }
 
+test "the calling has a letter for each lead and a dot for each other change" {
+  expect screen_after(6, "1\rB2\rPf{down.repeat(3)}\r").contains("│ .B.PP  ")
+}
+
+test "a calling that's too long shows its end" {
+  screen = screen_after(8, "1\r257\rf\r137\rf\r16\rf\r24\rf\r357\rf\r247\rf\rB")
+  expect screen.contains("│ ….....") and screen.contains(".....B │\n╰")
+}
+
 test "a call that doesn't fit after its row's name is above the row's number" {
   text = MethodText { lead: "x18x18x18x18", single: "18" }
   composition = Frozen.of(composed(8, "S", text))

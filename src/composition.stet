@@ -3,7 +3,7 @@
 part leads, proofs/composition
 
 import ./method { BadMethod, Call, Method, MethodText }
-import ./row { Change, Stage }
+import ./row { Change, Row, Stage }
 import ./touch { Refusal, Touch, can_continue, changes_settle_all, rows_follow_changes }
 
 // How often a passage is rung in all, counting the first time.

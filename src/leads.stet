@@ -37,6 +37,12 @@ pub fn Composition.ring_lead(edit self, call: Call) fails LeadRefusal {
   for at in 0..@touch.length() - start { @in_lead.push(InLead { call, at }) }
 }
 
+// Returns the row that `ring_lead` would end at.
+pub fn Composition.next_lead_end(self, call: Call) -> Row fails LeadRefusal {
+  changes = @lead_changes(call)
+  @touch.look_ahead(changes) catch reason { fail LeadRefusal.bad_change(reason) }
+}
+
 // Returns whether this row has changes of one lead both before it and after it.
 pub fn Composition.is_inside_lead(self, number: Size) -> Bool {
   number < @in_lead.size and @in_lead[number] is some(next) and next.at > 0
@@ -45,4 +51,17 @@ pub fn Composition.is_inside_lead(self, number: Size) -> Bool {
 // Returns the call of the lead whose last row this is.
 pub fn Composition.lead_ending_at(self, number: Size) -> Call? {
   if number == 0 or @is_inside_lead(number) { none } else { @in_lead[number - 1]?.call }
+}
+
+// Returns a letter for each lead, and a dot for each other change.
+pub fn Composition.calling(self) -> Text {
+  var calling = ""
+  for item in @in_lead {
+    match item {
+      none => calling.push('.')
+      some(mark) => if mark.at == 0 { calling.push_char(mark.call.letter) }
+    }
+  }
+
+  calling
 }

@@ -45,6 +45,7 @@ pub fn check_screen(frame: Frame, player: Player, goals: [Goal]) {
   shown = player.preview() else player.now()
   screen.check_chart(player, shown)
   screen.check_side(player, shown, goals)
+  screen.check_leads(shown, is_free: goals.is_empty())
   screen.check_status(player, goals)
 }
 
@@ -233,6 +234,44 @@ fn Screen.check_side(self, player: Player, shown: Model, goals: [Goal]) {
   for place, bell in shown.rows[shown.length()] {
     expect (colors[place] == bell_color(bell)) == ((player.followed else bell) == bell)
   }
+}
+
+// Returns what the panel should say of this lead, or none if the method doesn't have it.
+fn lead_preview(model: Model, call: Call) -> Text? {
+  rows = (try model.with_lead(call)).rows
+  letter = call.name[..1].upper_ascii()
+  for number in model.rows.size..rows.size {
+    if rows[1..number].find(rows[number]) is some(n) { return "{letter} ✗ row {n + 1}" }
+  }
+
+  last = rows[rows.size - 1]
+  if last == rows[0] { "{letter} home" } else { "{letter} {digits_of(last)}" }
+}
+
+fn calling_of(model: Model) -> Text {
+  var calling = "", next = 0
+  for lead in model.leads {
+    calling.add(".".repeat(lead.start - next) + lead.call.name[..1].upper_ascii())
+    next = lead.end
+  }
+
+  calling + ".".repeat(model.length() - next)
+}
+
+fn Screen.check_leads(self, shown: Model, is_free: Bool) {
+  lines = @side.map(line => text_of(line))
+  previews = lines.filter(line => ["P ", "B ", "S "].any(start => line.starts_with(start)))
+  if is_free and not shown.is_home() {
+    expect previews == Call.all.filter_map(call => lead_preview(shown, call))
+  } else {
+    expect previews.is_empty()
+  }
+
+  expect lines.has("Calling") == (is_free and not shown.leads.is_empty())
+  below = lines[(lines.find("Calling") else return) + 1..]
+  (calling, room) = (calling_of(shown), below.size * @side[0].size)
+  expect below.join("")
+    == if calling.size <= room { calling } else { "…{calling.last_bytes(room - 1)}" }
 }
 
 fn mark_for(goal: Goal, model: Model) -> Text {

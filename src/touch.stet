@@ -102,6 +102,27 @@ pub fn Touch.ring_until_home(edit self, changes: [Change]) fails Refusal {
   }
 }
 
+// Says where `ring_until_home` would end, or why it would be refused. The screen asks this for
+// every key, so it doesn't copy the touch.
+pub fn Touch.look_ahead(self, changes: [Change]) -> Row fails Refusal {
+  require not @is_home()
+
+  var row = copy @last_row(), ahead = Map<Row, Size>()
+  for at, change in changes {
+    row = row.after(change)
+    if row == @rows[0] { break }
+
+    number = @rows.size + at
+    if (@numbers.get(row) else ahead.get(row)) is some(earlier) {
+      fail Refusal.repeat(Repeat { number, earlier, row })
+    }
+
+    ahead[row] = number
+  }
+
+  row
+}
+
 // Takes back every row after this one.
 pub fn Touch.shorten_to(edit self, length: Size) {
   require length <= @length()
