@@ -4,7 +4,8 @@ import json
 import unicode
 import ./board { Board }
 import ./book { AddRefusal, BadEntry, Book, Name }
-import ./messages { explain_add, explain_entry }
+import ./messages { explain, explain_add, explain_entry, explain_method }
+import ./method { MethodText }
 import ./storage
 
 pub table Page | title: Str {
@@ -17,7 +18,9 @@ pub type Exit = to_menu | quit
 
 pub data SaveForm { name: Text, problem: Text = "" }
 
-pub type Dialog = confirm_exit(Exit) | save(SaveForm) | help
+pub data MethodForm { text: MethodText, problem: Text = "" }
+
+pub type Dialog = confirm_exit(Exit) | save(SaveForm) | method(MethodForm) | help
 
 pub data App {
   // Where the book is kept.
@@ -98,3 +101,23 @@ pub fn App.finish_save(edit self) {
 }
 
 fn SaveForm.refuse(edit self, problem: Str) { @problem = problem }
+
+pub fn App.begin_method(edit self) {
+  edit board = @board else return
+  if board.is_home() { return board.complain(explain(:already_home)) }
+
+  @dialog = :method(MethodForm { text: board.composition.method.text })
+}
+
+// If the method is refused, the dialog stays open and says why.
+pub fn App.finish_method(edit self) {
+  edit board = @board else return
+  if edit @dialog is some(:method(form)) {
+    board.composition.edit_value(composition => composition.set_method(form.text)) catch bad {
+      form.problem = explain_method(bad)
+      return
+    }
+
+    @dialog = none
+  }
+}

@@ -62,8 +62,10 @@ fn gestures() -> List<Text> {
 
 test "no keystroke leaves unsaved rows, and only Esc and q ask" {
   keys = each(gestures())
-  closing = if keys == "?" { "?" } else { "" }  // Help would hide the count of rows.
   (rows, after_lead) = each(("\r1\r2\r", 4), ("\r1\r1\r", 2))
+
+  // Help or the method's dialog would hide the count of rows.
+  closing = if keys == "?" { "?" } else if keys == "m" { "\r" } else { "" }
   screen = screen_after([rows, keys, closing])
   by_hand = if keys == backspace { 1 } else if keys == "P" { after_lead } else { 2 }
   expect screen.contains(", {by_hand} by hand")

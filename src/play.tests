@@ -14,7 +14,7 @@ import ./moves {
   Gaps, Move, has_blocks_side_by_side, has_nested_blocks, has_repeated_lead, passage_start,
   seeded_moves,
 }
-import ./player { Player, Press }
+import ./player { Field, Player, Press, Typed }
 import ./row { Stage }
 import ./screen { check_screen }
 import ./view
@@ -171,6 +171,31 @@ test "long compositions with leads follow the keys" {
   expect has_folded_a_lead
 }
 
+test "leads of any method follow the keys, and so does changing it under them" {
+  stage = each(3..=8)
+  var rng = random.new(stage), game = Game.new(Board.new(stage)), changed = 0, refused = 0
+  for move in [Move.lead(:plain)] + seeded_moves(0, stage, has_leads: true) {
+    game.make(move)
+    if game.player.now().is_home() { game.press([:backspace]) }
+    game.press([:swap(rng.below(2))])
+    for _ in 0..3 {
+      fields = List.filled_by(3, _ => {
+        if rng.below(2) == 0 { Field.unchanged } else { Field.all[rng.below(Field.all.size)] }
+      })
+
+      before = copy game.player.now()
+      game.press([:change_method(Typed { lead: fields[0], bob: fields[1], single: fields[2] })])
+      if not before.leads.is_empty() and fields.any(field => field != :unchanged) {
+        if game.player.now() == before { refused += 1 } else { changed += 1 }
+      }
+    }
+
+    if not game.player.draft.is_empty() { game.press([:backspace]) }
+  }
+
+  expect changed >= 3 and refused >= 3
+}
+
 test "the status line is right all the way to a dead end, and back from it" {
   var rng = random.new(1), dead_ends = 0, only_home = 0, only_several_pairs = 0
   for stage in [3, 4, 4, 4, 4, 4, 4, 4, 4, 5, 5] {
@@ -214,7 +239,7 @@ test "while a fold is being chosen, only Enter changes the composition" {
     game.press([press])
   }
 
-  game.press(Call.all.map(call => Press.lead(call)))
+  game.press(Call.all.map(call => Press.lead(call)) + [Press.nearly_change_method])
   game.press([:escape])
   expect game.board().composition == before and game.board().folding is none
 }
@@ -233,7 +258,7 @@ test "backing out of a fold or a dialog keeps the rows, blocks and chosen swaps"
   game.press(gaps.map(gap => Press.swap(gap % (stage - 1))))
   before = game.board()
 
-  game.press([:nearly_save, :nearly_quit, :read_help, :fold])
+  game.press([:nearly_save, :nearly_quit, :read_help, :nearly_change_method, :fold])
   for press in in_fold {
     is_made = press == :enter and game.player.preview() is not none
     if game.player.chosen_fold is not none and not is_made { game.press([press]) }

@@ -1,8 +1,40 @@
 // A plain version of what the keys do on a board, as README.md and NOTES.md describe them.
 import ./helpers
-import ./method { Call }
+import ./method { Call, MethodText }
 import ./model { Model }
 import ./row { Gap }
+
+// Notation to type, which may or may not suit the stage and the leads that have been rung.
+pub table Field | text: Str? {
+  unchanged     | none
+  blank         | ""
+  cross         | "x"
+  one_change    | "1"
+  hunt          | "-1"
+  odd_hunt      | "3 1"
+  fourths       | "4"
+  seconds       | "12"
+  two_changes   | "3.123"
+  grandsire     | "3,1.5.1.5.1"
+  cambridge     | "-3-4-2-3-4-5,2"
+  unpaired      | "13"
+}
+
+pub data Typed { lead: Field, bob: Field, single: Field }
+
+fn Typed.keys(self) -> Text {
+  [@lead, @bob, @single]
+    .map(field => field.text.map(text => helpers.clear_name + text) else "")
+    .join("\t")
+}
+
+fn Typed.over(self, method: MethodText) -> MethodText {
+  MethodText {
+    lead: @lead.text else method.lead,
+    bob: @bob.text else method.bob,
+    single: @single.text else method.single,
+  }
+}
 
 pub type Press =
   | swap(Gap)
@@ -26,6 +58,9 @@ pub type Press =
   | nearly_save
   | nearly_quit
   | read_help
+  | nearly_change_method
+  // This fills in the dialog and presses Enter, and then backs out if it's refused.
+  | change_method(Typed)
 
 pub data ChosenFold { start: Int, times: Int = 2 }
 
@@ -78,6 +113,12 @@ pub fn Player.keys_for(self, press: Press) -> Text {
     :nearly_save => if @now().is_home() { "sx1{helpers.backspace}{helpers.escape}" } else { "s" }
     :nearly_quit => if has_rows { "q1\r{helpers.backspace}n" } else { "" }
     :read_help => "?1\r{helpers.backspace}{helpers.escape}"
+    :nearly_change_method | :change_method(_) if @chosen_fold is not none or @now().is_home() => "m"
+    :nearly_change_method => "mx\tPq{helpers.backspace}{helpers.escape}"
+    :change_method(typed) => {
+      is_accepted = @now().after_method(typed.over(@now().method)) is not none
+      "m{typed.keys()}\r{if is_accepted { "" } else { helpers.escape }}"
+    }
   }
 }
 
@@ -87,7 +128,7 @@ fn Player.is_refused(self, press: Press) -> Bool {
   now = @now()
   match press {
     :swap(gap) => now.is_home() or gap + 1 >= now.stage()
-    :swap_at_cursor | :swap_all => now.is_home()
+    :swap_at_cursor | :swap_all | :nearly_change_method | :change_method(_) => now.is_home()
     :enter => now.after_swaps(@draft) is none
     :lead(call) => now.after_lead(call) is none
     :fold => now.is_home() or now.length() == 0
@@ -145,6 +186,12 @@ fn Player.press_in_row(edit self, press: Press) {
     :lead(call) => if @now().after_lead(call) is some(next) {
       @history.push(next)
       @choose([])
+    }
+    :change_method(typed) => {
+      method = typed.over(@now().method)
+      if not @now().is_home() and @now().after_method(method) is not none {
+        for edit model in @history { model.method = method }
+      }
     }
     :backspace => {
       if @draft.is_empty() and @history.size > 1 { _ = @history.pop() }

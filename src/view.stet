@@ -4,6 +4,7 @@ import ./app { App, Exit }
 import ./board_view
 import ./help
 import ./menu_view
+import ./method { Call }
 import ./styles { bad, muted }
 
 pub fn show(edit app: App) {
@@ -12,6 +13,7 @@ pub fn show(edit app: App) {
     if board.folding is none {
       if ui.is_pressed(:escape) { app.request_exit(:to_menu) }
       if ui.is_pressed(:char('s')) { app.begin_save() }
+      if ui.is_pressed(:char('m')) { app.begin_method() }
     }
   } else {
     menu_view.show(edit app)
@@ -23,6 +25,7 @@ pub fn show(edit app: App) {
   match app.dialog {
     some(:confirm_exit(exit)) => exit_dialog(edit app, exit)
     some(:save(_)) => save_dialog(edit app)
+    some(:method(_)) => method_dialog(edit app)
     some(:help) => help_dialog(edit app)
     none => {}
   }
@@ -51,6 +54,36 @@ fn save_dialog(edit app: App) {
     if is_submitted { app.finish_save() }
     if ui.is_pressed(:escape) { app.dialog = none }
   })
+}
+
+fn method_dialog(edit app: App) {
+  ui.dialog("method", "Method", width: :fixed(72), gap: 1, () => {
+    var is_submitted = false
+    if edit app.dialog is some(:method(form)) {
+      ui.column(() => {
+        if method_field(:plain, edit form.text.lead) { is_submitted = true }
+        if method_field(:bob, edit form.text.bob) { is_submitted = true }
+        if method_field(:single, edit form.text.single) { is_submitted = true }
+      })
+
+      if not form.problem.is_empty() { ui.text(form.problem, style: bad) }
+    }
+
+    ui.label("Enter accept  Tab ↑↓ field  Ctrl-U clear  Esc cancel", style: muted)
+    if is_submitted { app.finish_method() }
+    if ui.is_pressed(:escape) { app.dialog = none }
+  })
+}
+
+// Returns true at Enter.
+fn method_field(call: Call, edit text: Text) -> Bool {
+  var is_submitted = false
+  ui.row(() => {
+    ui.label(call.field, width: :fixed(8))
+    is_submitted = ui.text_input(call.name, edit text)
+  })
+
+  is_submitted
 }
 
 fn help_dialog(edit app: App) {

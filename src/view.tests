@@ -185,6 +185,28 @@ test "a composition that's opened from the menu is looked for in the file too" {
   expect screen_of(edit app, "y").contains("2 changes of Singles.")
 }
 
+test "a refused method stays in its dialog, which names the field and the fault" {
+  (keys, problem) = each(
+    ("{clear_name}13", "Lead: The bells between places 1 and 3 don't pair up."),
+    ("{clear_name}41", "Lead: Places have to rise, but 1 follows 4."),
+    ("{clear_name}", "Lead: It can't be empty."),
+    ("{clear_name}3", "Lead: This would alter a plain lead that's in the composition."),
+    (",1", "Lead: There can be only one comma."),
+    ("\t{clear_name}7", "Bob: There's no place 7."),
+    ("\t{clear_name}x", "Bob: x and - need an even number of bells."),
+    ("\t,", "Bob: A comma needs a change on each side."),
+    ("\t.", "Bob: A dot needs a change on each side."),
+    ("{down}{down}45", "Single: The change 12345 swaps nothing."),
+    ("{down}{down}q", `Single: "q" isn't part of place notation.`),
+    ("\t\t{".1".repeat(10)}", "Single: It's longer than the lead."),
+  )
+
+  var app = App { folder: "data", board: Board.new(5) }
+  before = screen_of(edit app, "P2")
+  expect screen_of(edit app, "m{keys}\r").contains(problem)
+  expect screen_of(edit app, escape) == before
+}
+
 test "help fits on the screen, and closes without changing anything" {
   expect screen_after("?").contains("go to the menu, or quit")
   expect screen_after("\r1\r?2\r{escape}") == screen_after("\r1\r")
@@ -210,6 +232,8 @@ table Press  | keys: Text {
   plain      | "P"
   bob        | "B"
   single     | "S"
+  method     | "m"
+  next_field | "\t"
   fold       | "f"
   fold_twice | "f\r"
   unfold     | "v"
