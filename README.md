@@ -12,7 +12,8 @@ opening row without ringing any other twice. Every bell leaves a trail in its ow
         8 ╰  1  2  3  4  1234
 
 Twelve challenges ask for pleasing rows such as Queens, an exact length or a simple path for a
-novice. You can also ring freely on three to eight bells.
+novice. You can also ring freely on three to eight bells, and ring a method a lead at a time on any
+board.
 
 ## Playing
 It needs a color terminal of at least 80 by 24.
@@ -25,9 +26,11 @@ It needs a color terminal of at least 80 by 24.
 | 1 to 7, or ← → and Space | Swaps a pair for the next row. Several pairs can swap at once |
 | x | Swaps every pair. Pressed again, it leaves the first bell still |
 | Enter | Rings the row |
-| Backspace | Clears the swaps, or takes back a row or a fold |
+| P, B, S | Rings a plain, bob or single lead of the method. These are capitals |
+| m | Sets the method. Tab or ↑ ↓ move between its fields, Enter accepts and Esc cancels |
+| Backspace | Clears the swaps, or takes back a row, a whole lead or a fold |
 | f | Folds the latest rows into a block. ↑ ↓ choose its first row, and ← → how many times it's rung. Esc cancels |
-| v | Shows or hides the rows that blocks repeat |
+| v | Shows or hides the rows inside leads and those that blocks repeat |
 | b | Follows one bell's trail, and then the next |
 | ↑ ↓, Page Up, Page Down, Home, End | Scrolls |
 | s | Saves a finished composition. A saved solution ticks its challenge |
@@ -38,6 +41,38 @@ To make the block above, open Upside Down and press `x` Enter `2` Enter `f` → 
 
 Compositions are saved in changes/book.json, under `$XDG_DATA_HOME`, `$LOCALAPPDATA` or
 `~/.local/share`. book.json may not be a link out of its folder, or the program won't start.
+
+## Methods
+A method has a Lead, which is a run of changes, and two calls, Bob and Single. A call replaces as
+many of the lead's last changes as it has, and may be blank. A new board starts with:
+
+| Bells | Lead | Bob | Single |
+|-|-|-|-|
+| 3 | 3.1 | | |
+| 4 | x14x14,12 | 14 | |
+| 5 | 5.1.5.1.5,125 | 145 | 123 |
+| 6 | x16x16x16,12 | 14 | 1234 |
+| 7 | 7.1.7.1.7.1.7,127 | 147 | 12347 |
+| 8 | x18x18x18x18,12 | 14 | 1234 |
+
+All three are written in place notation.
+- A change lists, in rising order, the places that stay, and the rest swap in pairs. The first and
+  last place are supplied where pairing needs them: on six bells, 4 means 14, and 3 means 36.
+- x or - swaps every pair, on an even number of bells only.
+- Dots or spaces separate changes, and are optional beside x or -.
+- With one comma, each side is rung forwards and then backwards, without repeating its last change:
+  x14,12 is x.14.x.12.
+
+Anything else is refused, as is an empty lead, a change that swaps nothing, a call longer than the
+lead, and a method that would alter a lead that's in the composition.
+
+A lead that would repeat a row is refused whole. The chart shows only a lead's last row, marked
+plain, bob or single, until you press v. In free ringing, the side panel shows where each kind of
+lead would end, as in "P 135264", "B home", or "S ✗ row 12" for the row that it would repeat. Below
+that is the calling, which has a letter for each lead and a dot for each other change. If it's too
+long, it shows "…" and its end.
+
+To ring all 720 rows of six bells, type `BPPPBBPPPP` `f` Enter `BPPPBBPPPS` `f` Enter.
 
 ## What's proved
 These hold for every composition, whether its rows were made by hand, by a fold or from a file.

@@ -69,6 +69,7 @@ fn method_dialog(edit app: App) {
       if not form.problem.is_empty() { ui.text(form.problem, style: bad) }
     }
 
+    ui.text(help.notation)
     ui.label("Enter accept  Tab ↑↓ field  Ctrl-U clear  Esc cancel", style: muted)
     if is_submitted { app.finish_method() }
     if ui.is_pressed(:escape) { app.dialog = none }
@@ -87,8 +88,8 @@ fn method_field(call: Call, edit text: Text) -> Bool {
 }
 
 fn help_dialog(edit app: App) {
-  ui.dialog("help", "How to ring", width: :fixed(72), gap: 1, () => {
-    help.show()
+  ui.dialog("help", "How to ring", width: :fixed(80), () => {
+    ui.column(gap: 1, () => help.show())
     if ui.is_pressed(:escape, help: "close") or ui.is_pressed(:char('?')) { app.dialog = none }
     ui.key_help()
   })

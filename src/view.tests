@@ -208,7 +208,11 @@ test "a refused method stays in its dialog, which names the field and the fault"
 }
 
 test "help fits on the screen, and closes without changing anything" {
-  expect screen_after("?").contains("go to the menu, or quit")
+  for part in ["Make each row", "P  B  S", "go to the menu, or quit", "last changes.", "close"] {
+    expect screen_after("?").contains(part)
+  }
+
+  expect not screen_after("?").contains("…")
   expect screen_after("\r1\r?2\r{escape}") == screen_after("\r1\r")
 }
 
