@@ -1,0 +1,220 @@
+// Examples of ringing methods, typed into the whole interface and read from its screen.
+import system { FakeDisk }
+import extra/term_ui as ui
+import ./app { App }
+import ./helpers { backspace, clear_name, down, escape, right, status_line }
+import ./storage
+import ./view
+
+with Fs, Disk, FileInfo, FileControl = FakeDisk.new()
+
+// The program, and what it last showed.
+data Run { app: App, screen: Text = "" }
+
+// Starts the program, with whatever book is on the disk.
+fn Run.new(keys: Str) -> Run {
+  var run = Run { app: App { folder: "data", book: storage.load("data") } }
+  run.press(keys)
+  run
+}
+
+fn free_ringing(bells: Int) -> Run { Run.new("{right}{down.repeat(bells - 3)}\r") }
+
+fn first_saved() -> Run { Run.new("{right}{right}\r") }
+
+fn Run.press(edit self, keys: Str) {
+  var session = ui.Session.new((80, 24))
+  session.send_keys(keys, uses_alt: false)
+  edit app = @app
+  frame = session.render((edit provider) => with ui.View = edit provider { view.show(edit app) })
+  @screen = frame.text()
+}
+
+fn Run.status_after(edit self, keys: Str) -> Text {
+  @press(keys)
+  status_line(@screen)
+}
+
+fn Run.shows(self, parts: [Str]) -> Bool { parts.all(part => @screen.contains(part)) }
+
+// Returns what's between these two columns on each line of the panels.
+fn Run.columns(self, first: Size, end: Size) -> List<Text> {
+  @screen.lines()[1..21].map(line => line.char_list()[first..end].map(char => "{char}").join(""))
+}
+
+// Returns the chart's rows, such as "12 135264", and then the one that Enter would ring.
+fn Run.rows(self) -> List<Text> {
+  bells = @app.board?.stage() else panic("no board is open")
+  @columns(1, 10 + 3 * bells).filter_map(line => {
+    label = line.first_bytes(5).trim()
+    if label != "next" and label.to_int() is none { return none }
+    digits = line[5..].char_list().filter(char => char.is_digit()).map(char => "{char}")
+    "{label} {digits.join("")}"
+  })
+}
+
+fn Run.last_row(self) -> Text {
+  @rows().last_where(row => not row.starts_with("next")) else panic("no row is in view")
+}
+
+fn Run.calling(self) -> Text {
+  lines = @columns(52, 78).map(line => copy line.trim())
+  lines[(lines.find("Calling") else return "") + 1..].join("")
+}
+
+fn method_keys(lead: Str, bob: Str, single: Str) -> Text {
+  "m{clear_name}{lead}\t{clear_name}{bob}\t{clear_name}{single}\r"
+}
+
+const cambridge = "x36x14x12x36x14x56,12"
+
+test "a plain course of Plain Bob Minor takes five keys" {
+  var run = free_ringing(6)
+  expect run.shows(["P 135264", "B 123564", "S 132564"]) and run.calling() == ""
+
+  run.press("PPPP")
+  expect run.rows()
+    == ["0 123456", "12 135264", "24 156342", "36 164523", "48 142635", "next 142635"]
+  expect run.shows(["P home", "B 142356", "S 124356"]) and run.calling() == "PPPP"
+
+  run.press("v")
+  expect run.rows().has("47 146253")
+  expect run.status_after("P") == "That's all! Home in 60 changes. Press s to save it."
+  expect run.status_after(each("P", "B", "S", "m")) == "The bells are home, so no row can follow."
+}
+
+test "a false lead is flagged and refused, and costs nothing" {
+  var run = free_ringing(6)
+  run.press("BPPPP")
+  expect run.last_row() == "60 152436" and run.shows(["P ✗ row 12"])
+  expect run.status_after("2P") == "In this lead, row 72 would repeat 123564 from row 12."
+  expect run.shows(["60 changes"]) and run.rows().has("next 125436")
+
+  run.press("B")
+  expect run.last_row() == "72 152364" and run.rows().has("next 152364")
+  run.press(backspace)
+  expect run.last_row() == "60 152436"
+  run.press(backspace)
+  expect run.last_row() == "48 145623"
+}
+
+test "folded leads ring all 720 rows, and the calling has them all" {
+  var run = free_ringing(6)
+  expect run.status_after("BPPPBBPPPPf\rBPPPBBPPPSf\r").contains("Home in 720 changes.")
+  expect run.shows(["720 changes, 240 by hand"])
+  expect run.calling() == "BPPPBBPPPPBPPPBBPPPPBPPPBBPPPS".repeat(2)
+}
+
+test "a fold's first row moves a lead at a time" {
+  var run = free_ringing(6)
+  expect run.status_after("PPf{down}") == "Rows 12-24 ×2: no row repeats, but not home at row 36."
+  expect run.status_after("{right}{right}\r").contains("Home in 60 changes.")
+  expect run.calling() == "PPPPP"
+}
+
+test "Grandsire is saved with its leads and its method, and undoes as before" {
+  var run = free_ringing(5)
+  run.press(method_keys("3,1.5.1.5.1", "3.1", "3.123") + "PBPBPS")
+  expect run.rows()[1..7]
+    == ["10 12534", "20 13425", "30 13542", "40 14235", "50 14523", "60 13245"]
+  expect run.status_after("f\r").contains("Home in 120 changes.")
+
+  run.press("s{clear_name}Doubles\r")
+  before = run.screen
+  run.press("q")
+  expect run.app.has_quit
+
+  run = first_saved()
+  expect run.screen == before
+  run.press(backspace)
+  expect run.shows(["60 changes"])
+  run.press(backspace)
+  expect run.shows(["50 changes"]) and run.last_row() == "50 14523"
+  run.press("m")
+  expect run.shows(["Lead    3,1.5.1.5.1 ", "Bob     3.1 ", "Single  3.123 "])
+  run.press("{escape}S")
+  expect run.last_row() == "60 13245"
+}
+
+test "bad notation is refused, and the dialog stays open" {
+  var run = free_ringing(6)
+  for lead in ["13", "41", "7", "123456", "x1y", "x16,12,14", "x16,", ""] {
+    run.press("m{clear_name}{lead}\r")
+    expect run.shows(["Lead: ", "Esc cancel"])
+    run.press(escape)
+  }
+
+  run.press(method_keys("x16", "14.12.14", "1234"))
+  expect run.shows(["Bob: It's longer than the lead."])
+
+  run = free_ringing(5)
+  run.press("m{clear_name}x1\r")
+  expect run.shows(["Lead: x and - need an even number of bells."])
+}
+
+test "Cambridge can be written short or in full" {
+  var run = free_ringing(6)
+  run.press("m{clear_name}{each("-3-4-2-3-4-5,2", cambridge)}\rP")
+  expect run.last_row() == "24 156342"
+  expect run.status_after("PPPP").contains("Home in 120 changes.")
+}
+
+test "a method can change under its leads only if it leaves them alone" {
+  var run = free_ringing(6)
+  run.press("Pm{clear_name}{cambridge}\r")
+  expect run.shows(["Lead: This would alter a plain lead"])
+  run.press(escape)
+  expect run.shows(["P 156342"])
+
+  run.press("m\t{clear_name}16\t{clear_name}\r")
+  expect run.status_after("B") == "In this lead, row 24 would repeat 135264 from row 12."
+  expect run.status_after("S") == "This method has no single."
+
+  run.press(backspace)
+  expect run.shows(["0 changes, 0 by hand"])
+  run.press("m{clear_name}{cambridge}\rP")
+  expect run.last_row() == "24 156342"
+}
+
+test "a lead that reaches home partway keeps its letter, and is taken back whole" {
+  var run = free_ringing(4)
+  expect run.status_after("2\rP").contains("Home in 8 changes.") and run.calling() == ".P"
+
+  run.press("s\r")
+  run = first_saved()
+  run.press(backspace)
+  expect run.rows() == ["0 1234", "1 1324", "next 1324"]
+}
+
+test "a lead can't repeat a row that was made by hand" {
+  var run = free_ringing(4)
+  expect run.status_after("13\r2\r13\rP") == "In this lead, row 4 would repeat 2413 from row 2."
+}
+
+test "a lead can't repeat one of its own rows" {
+  var run = free_ringing(6)
+  run.press(method_keys("x16.14.14", "", ""))
+  expect run.shows(["P ✗ row 2"])
+  expect run.status_after("P") == "In this lead, row 4 would repeat 241635 from row 2."
+}
+
+test "a fold can't stop partway through a lead, though the lead itself can" {
+  var run = free_ringing(3)
+  run.press(method_keys("3.1.3.1", "", ""))
+  expect run.status_after("Pf") == "Rows 0-4 ×2: The bells would be home before time 2 is over."
+  expect run.status_after("{escape}P").contains("Home in 6 changes.") and run.calling() == "PP"
+}
+
+test "leads count as by hand in a challenge, and are saved beside an older composition" {
+  entry = `{"name":"Old","bells":4,"steps":[{"swap":[1,3]},{"swap":[2]},{"fold":{"from_row":0,"times":4}}]}`
+  Fs.files["data/book.json"] = (`{"compositions":[` + entry + "]}").into_bytes()
+  var run = Run.new("")
+  expect run.shows(["✓ Upside Down"])
+
+  expect run.status_after("{down.repeat(10)}\rPf{right}\r")
+    == "Home in 24 changes, but a goal was missed. Backspace undoes."
+  expect run.shows(["24 changes, 8 by hand"])
+
+  expect run.status_after("s\r").ends_with("Saved as Plain Bob.")
+  expect Fs.files["data/book.json"].starts_with(`{"compositions":[` + entry + ",")
+}
