@@ -1,7 +1,7 @@
 // Types into the built program, PROGRAM, on a terminal of its own, and checks what it draws.
 //
 // It plays a challenge, finds it again in a second run, presses Alt-y over unsaved rows, edits the
-// longest composition there can be, and then adds to large books.
+// longest composition there can be, rings 5,040 changes in leads, and then adds to large books.
 import exec
 import io
 import net
@@ -68,16 +68,27 @@ fn plain_changes(bells: Int) -> List<Int> {
 
 fn swap_step(key: Int) -> Text { "\{\"swap\":[{key}]}" }
 
+// Each lead of this method is one change, which swaps pair 1, 2 or 3.
+const short_method = `{"lead":"345678","bob":"145678","single":"125678"}`
+
+fn short_lead_step(key: Int) -> Text {
+  call = ["plain", "bob", "single"].get(key - 1) else return swap_step(key)
+  "\{\"lead\":\"{call}\"}"
+}
+
+// Returns the place notation that swaps just this pair of eight bells.
+fn places_for(key: Int) -> Text { "12345678".replace("{key}{key + 1}", "") }
+
 // Returns the steps that ring these swaps, with a fold wherever two of them are rung again at once.
-fn folded_steps(keys: [Int]) -> List<Text> {
+fn folded_steps(keys: [Int], step: fn(Int) -> Text) -> List<Text> {
   var steps = List<Text>(), at = 0
   while at < keys.size {
     if at + 4 <= keys.size and keys[at..at + 2] == keys[at + 2..at + 4] {
-      steps.append(keys[at..at + 2].map(swap_step))
+      steps.append(keys[at..at + 2].map(step))
       steps.push("\{\"fold\":\{\"from_row\":{at},\"times\":2}}")
       at += 4
     } else {
-      steps.push(swap_step(keys[at]))
+      steps.push(step(keys[at]))
       at += 1
     }
   }
@@ -85,10 +96,11 @@ fn folded_steps(keys: [Int]) -> List<Text> {
   steps
 }
 
-fn write_book(steps: [Text], copies: Size = 1) {
+fn write_book(steps: [Text], copies: Size = 1, method: Str? = none) {
+  fields = `"bells":8` + (method.map(text => ",\"method\":{text}") else "")
   entries = List.filled_by(copies, index => {
     name = if index == 0 { "All" } else { "Copy {index}" }
-    "\{\"name\":\"{name}\",\"bells\":8,\"steps\":[{steps.join(",")}]}"
+    "\{\"name\":\"{name}\",{fields},\"steps\":[{steps.join(",")}]}"
   })
 
   io.save("data/changes/book.json", `{"compositions":[` + entries.join(",") + "]}")
@@ -96,13 +108,46 @@ fn write_book(steps: [Text], copies: Size = 1) {
 
 // The start, a save, and s or Esc on a saved composition all read the whole book, and have to do
 // that before `wait_for` gives up.
-fn add_to_large_book(steps: [Text], copies: Size, length: Str) {
-  write_book(steps, copies)
+fn add_to_large_book(steps: [Text], copies: Size, length: Str, method: Str? = none) {
+  write_book(steps, copies, method)
   play([
     ("\r1\r2\rf\x1b[C\rs\r", "Saved as Look To."),
     ("\x1b", "✓ Look To"),
     ("\x1b[C\x1b[C\r", "Home in {length} changes."),
     ("s", "It's already saved as All."),
+  ])
+}
+
+// Five of these ring every row of seven bells, in Plain Bob.
+const peal_part = "SPPPPPBPPPPBPPPPPBPPSPPBPPPPPBPPPPPBPPSBPPSPPSBPPBPSPPSPSPBSSPPSSPSBPSPB"
+
+fn ring_a_peal() {
+  play([
+    ("\x1b[C\x1b[B\x1b[B\x1b[B\x1b[B\r", "P 1352746"),
+    (peal_part.repeat(5), "Home in 5,040 changes."),
+    ("\x7f", "B home"),
+    ("P", "In this lead, row 5040 would repeat"),
+    ("f\x1b[B", "Rows 14-5026"),
+    ("\x1b", "next"),
+    ("m\x15x\r", "Lead: x and - need an even number of bells."),
+    ("\x157.1.7.1.7.1.7,12\rv", " 5025 "),
+    ("B", "Home in 5,040 changes."),
+    ("s\r", "Saved as Triples."),
+  ])
+}
+
+// One lead has all 40,320 rows, so the side panel looks that far ahead for each kind of lead.
+fn ring_the_longest_lead() {
+  lead = plain_changes(8).map(places_for).join(".")
+  method = "\{\"lead\":\"{lead}\",\"bob\":\"18\",\"single\":\"x\"}"
+  write_book([`{"lead":"plain"}`], method: method)
+  play([
+    ("\x1b[C\x1b[C\r", "Home in 40,320 changes."),
+    ("\x7f", "P home"),
+    ("B", "In this lead, row 40320 would repeat"),
+    ("m", "Esc cancel"),
+    ("\rP", "Home in 40,320 changes."),
+    ("s\r", "Saved as All 2."),
   ])
 }
 
@@ -128,7 +173,7 @@ fn main() {
     ("\r", "Home in 40,320 changes."),
     ("\x1b[H", "    1    1  2"),
     ("\x7f", "40,319 changes"),
-    ("2", "✗ row"),
+    ("2", "  ✗ row"),  // The two spaces tell the chart's warning from the side panel's.
     ("f", "Rows 0-40319 ×2: On time 2, row 40320 would repeat"),
     ("\x1b[B", "Rows 1-40319"),
     ("\x1b", "next"),
@@ -136,9 +181,13 @@ fn main() {
     ("s\r", "Saved as All 2."),
   ])
 
-  many_folds = folded_steps(keys_in_sixes())
+  ring_a_peal()
+  ring_the_longest_lead()
+
+  many_folds = folded_steps(keys_in_sixes(), swap_step)
   if many_folds.count(step => step.contains("fold")) < 5000 { panic("it has too few folds") }
   add_to_large_book(many_folds, 5, "40,320")
+  add_to_large_book(folded_steps(keys_in_sixes(), short_lead_step), 5, "40,320", short_method)
   add_to_large_book(plain_changes(8).map(swap_step), 5, "40,320")
-  add_to_large_book(folded_steps([1, 2, 1, 2, 1, 2]), 5000, "6")
+  add_to_large_book(folded_steps([1, 2, 1, 2, 1, 2], swap_step), 5000, "6")
 }
