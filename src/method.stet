@@ -30,8 +30,21 @@ pub type Method {
   pub readonly single: List<Change>,
 }
   claim @lead.size > 0 and @bob.size <= @lead.size and @single.size <= @lead.size
+  // The changes are what the text says, so the text is all that has to be saved.
+  claim changes_written(@text.lead, @stage) == @lead
+  claim changes_written(@text.bob, @stage) == @bob
+  claim changes_written(@text.single, @stage) == @single
+
+fn changes_written(text: Str, stage: Stage) -> List<Change>? {
+  read_changes(text, stage) catch _ { none }
+}
 
 pub fn Method.of(stage: Stage, text: MethodText) -> Method fails BadMethod {
+  claim if succeeds { result.stage == stage and result.text == text }
+  claim every wanted: Method {
+    if wanted.stage == stage and wanted.text == text { succeeds and result == wanted }
+  }
+
   lead = read_field(:plain, text.lead, stage)
   if lead.is_empty() { fail BadMethod { call: :plain, fault: :empty_lead } }
 
@@ -59,6 +72,8 @@ table standard_text(stage: Stage) -> MethodText {
 
 // The method that a new board starts with.
 pub fn Method.standard(stage: Stage) -> Method {
+  claim result.stage == stage and result.is_standard()
+
   Method.of(stage, standard_text(stage)) catch _ { panic("the standard methods are valid") }
 }
 
@@ -89,13 +104,30 @@ pub fn Method.change(self, call: Call, at: Size) -> Change {
 
 // Returns a whole lead that has this call.
 pub fn Method.changes(self, call: Call) -> List<Change> {
+  // **Calls.** A call replaces as many of the lead's last changes as it has.
+  claim result == match call {
+    :plain => @lead
+    :bob => @lead[..@lead.size - @bob.size] + @bob
+    :single => @lead[..@lead.size - @single.size] + @single
+  }
+
+  claim result.size == @length() and every at in 0..result.size { result[at] == @change(call, at) }
+
   List.filled_by(@length(), at => @change(call, at))
 }
 
 // Returns the field of `other` that makes this call's lead different, or none if it's the same.
 pub fn Method.altered_field(self, other: Method, call: Call) -> Call? {
+  claim (result is none) == @has_same_lead(other, call)
+
   if other.has(call) and other.changes(call) == @changes(call) { return none }
 
   kept = @lead.size - @ending(call).size
   if other.length() == @length() and other.lead[..kept] == @lead[..kept] { call } else { :plain }
+}
+
+pub spec fn Method.has_same_lead(self, other: Method, call: Call) -> Bool {
+  other.has(call)
+    and other.length() == @length()
+    and every at in 0..@length() { other.change(call, at) == @change(call, at) }
 }

@@ -91,15 +91,59 @@ pub fn Touch.ring(edit self, change: Change) fails Refusal {
 
 // Rings these changes, and stops early if the bells come home. If one is refused, none is rung.
 pub fn Touch.ring_until_home(edit self, changes: [Change]) fails Refusal {
+  spec before = old self
+
+  claim @stage == before.stage
+  claim if succeeds {
+    @changes == before.changes + changes[..@changes.size - before.changes.size]
+      and (@changes.size == before.changes.size + changes.size
+        or (@changes.size > before.changes.size and @is_home()))
+  }
+
+  claim if fails { self == before }
+  claim every wanted: Touch {
+    if wanted.goes_on_from(before, changes) { succeeds and @changes.is_prefix_of(wanted.changes) }
+  }
+
   length = @length()
-  for change in changes {
+  for at, change in changes {
+    invariant @stage == before.stage and @changes == before.changes + changes[..at]
+    invariant at == 0 or not @is_home()
+    invariant every wanted: Touch {
+      if wanted.goes_on_from(before, changes) { @changes.is_prefix_of(wanted.changes) }
+    }
+
+    prove every wanted: Touch {
+      if wanted.goes_on_from(before, changes) {
+        @changes.size < wanted.changes.size and @allows(change)
+      }
+    } by {
+      rows_follow_changes(self, wanted)
+      prove @changes.size < wanted.changes.size
+      can_continue(self, wanted)
+    }
+
     @ring(change) catch reason {
       @shorten_to(length)
+      proof changes_settle_all(self, before)
       fail reason
     }
 
     if @is_home() { return }
   }
+}
+
+// Says that this touch begins as `start` does, and then has these changes: all of them, or as many
+// as bring it home.
+pub spec fn Touch.goes_on_from(self, start: Touch, changes: [Change]) -> Bool {
+  end = start.changes.size + changes.size
+  @stage == start.stage
+    and start.changes.size < @changes.size
+    and start.changes.is_prefix_of(@changes)
+    and (end <= @changes.size or @is_home())
+    and every n in start.changes.size..min(end, @changes.size) {
+      @changes[n] == changes[n - start.changes.size]
+    }
 }
 
 // Says where `ring_until_home` would end, or why it would be refused. The screen asks this for
