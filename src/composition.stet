@@ -51,6 +51,29 @@ pub type Composition {
       @touch.changes[n] == @touch.changes[n - (block.passage_end - block.start)]
     }
   }
+  claim @method.stage == @touch.stage and @in_lead.size == @touch.changes.size
+  // **Honest leads.** Each change in a lead is the one that the method has there for its call.
+  claim every n in 0..@in_lead.size {
+    if @in_lead[n] is some(mark) {
+      @method.has(mark.call)
+        and mark.at < @method.length()
+        and @touch.changes[n] == @method.change(mark.call, mark.at)
+    }
+  }
+  // **Whole leads.** A lead goes from its first change to its last, unless the bells come home.
+  claim are_leads_in_order(@in_lead, @method.length())
+  claim @touch.is_home() or not is_partway(@in_lead, @method.length(), @in_lead.size)
+  // **Folded leads.** A block cuts no lead, and repeats the leads that its passage has.
+  claim every block in @blocks {
+    not is_partway(@in_lead, @method.length(), block.start)
+      and not is_partway(@in_lead, @method.length(), block.passage_end)
+      and not is_partway(@in_lead, @method.length(), block.end)
+  }
+  claim every block in @blocks {
+    every n in block.passage_end..block.end {
+      @in_lead[n] == @in_lead[n - (block.passage_end - block.start)]
+    }
+  }
 
 pub type FoldRefusal =
   | no_passage
@@ -61,15 +84,18 @@ pub type FoldRefusal =
 
 pub fn Composition.new(stage: Stage) -> Composition {
   claim result.touch.stage == stage and result.touch.changes.is_empty()
+  claim result.method.is_standard()
 
   Composition { touch: Touch.new(stage), blocks: [], method: Method.standard(stage), in_lead: [] }
 }
 
 pub fn Composition.ring(edit self, change: Change) fails Refusal {
   claim succeeds == (old @touch).allows(change)
-  claim @touch.stage == old @touch.stage
+  claim @touch.stage == old @touch.stage and @method == old @method
   claim if succeeds {
-    @touch.changes == old @touch.changes + [change] and @blocks == old @blocks
+    @touch.changes == old @touch.changes + [change]
+      and @blocks == old @blocks
+      and @in_lead == old @in_lead + [none]
   }
 
   claim if succeeds { @changes_by_hand() == (old self).changes_by_hand() + 1 }
@@ -96,13 +122,16 @@ pub fn Composition.fold(edit self, start: Size, times: Times) fails FoldRefusal 
 
   claim if succeeds { @blocks[@blocks.size - 1].times() == times }
   claim @changes_by_hand() == (old self).changes_by_hand()
-  claim @touch.stage == old @touch.stage
+  claim @touch.stage == old @touch.stage and @method == old @method
+  claim if succeeds { (old @in_lead).is_prefix_of(@in_lead) }
   claim if fails { self == old self }
 
   // **True folds.** A touch is any rows that keep the rules. If there's one that has this passage
-  // this often, the fold is accepted and makes its changes, unless it would cut a block.
+  // this often, the fold is accepted and makes its changes, unless it would cut a block or a lead.
   claim every wanted: Touch {
-    if has_repeat(wanted, old @touch, start, times) and not cuts_a_block(old @blocks, start) {
+    if has_repeat(wanted, old @touch, start, times)
+        and not cuts_a_block(old @blocks, start)
+        and not (old self).is_inside_lead(start) {
       succeeds and @touch.changes.is_prefix_of(wanted.changes)
     }
   }
@@ -119,7 +148,8 @@ pub fn Composition.fold(edit self, start: Size, times: Times) fails FoldRefusal 
     fail reason
   }
 
-  for n in length..@touch.length() { @in_lead.push(@in_lead[n - (length - start)]) }
+  repeat_marks(edit @in_lead, start, times)
+  proof repeats_keep_leads(old self, @touch.changes, @in_lead, start)
   @blocks.push(Block { start, passage_end: length, end: @touch.length() })
 }
 
@@ -192,10 +222,14 @@ spec fn repeats_passage(longer: [Change], original: [Change], start: Int) -> Boo
 pub fn Composition.undo(edit self) {
   spec was = old self
 
-  claim @touch.stage == was.touch.stage
+  claim @touch.stage == was.touch.stage and @method == was.method
+  claim @in_lead == was.in_lead[..@touch.changes.size]
   claim @touch.rows.is_prefix_of(was.touch.rows)
   claim if was.blocks.first_where(block => block.end == was.touch.changes.size) is some(block) {
     @touch.changes == was.touch.changes[..block.passage_end] and @blocks + [block] == was.blocks
+  } else if was.in_lead.last() is some(some(last)) {
+    @touch.changes == was.touch.changes[..was.touch.changes.size - 1 - last.at]
+      and @blocks == was.blocks
   } else {
     @touch.changes == was.touch.changes[..max(was.touch.changes.size - 1, 0)]
       and @blocks == was.blocks
@@ -208,6 +242,7 @@ pub fn Composition.undo(edit self) {
     length = block.passage_end
     _ = @blocks.pop()
   } else if @in_lead[length] is some(last) {
+    proof lead_runs_up_to(@in_lead, @method.length(), length)
     length -= last.at
   }
 

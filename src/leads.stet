@@ -7,7 +7,37 @@ pub data InLead { call: Call, at: Size }
 
 pub type LeadRefusal = blank_call(Call) | bad_change(Refusal)
 
+// Says that row `number` comes before the end of a lead that has begun, if leads have this length.
+spec fn is_partway(marks: [InLead?], length: Int, number: Int) -> Bool {
+  0 < number <= marks.size and marks[number - 1] is some(last) and last.at + 1 < length
+}
+
+spec fn are_leads_in_order(marks: [InLead?], length: Int) -> Bool {
+  every n in 0..marks.size {
+    if is_partway(marks, length, n) {
+      marks[n - 1] is some(last)
+        and marks[n] is some(next)
+        and next.call == last.call
+        and next.at == last.at + 1
+    } else {
+      (marks[n]?.at else 0) == 0
+    }
+  }
+}
+
 pub fn Composition.set_method(edit self, text: MethodText) fails BadMethod {
+  claim identical(@touch, old @touch) and @blocks == old @blocks and @in_lead == old @in_lead
+  claim if succeeds { @method.text == text } else { @method == old @method }
+
+  // Any method is accepted if it has the leads that were rung.
+  claim every wanted: Method {
+    if wanted.stage == @touch.stage and wanted.text == text and every call: Call {
+      if @has_lead(call) { (old @method).has_same_lead(wanted, call) }
+    } {
+      succeeds and @method == wanted
+    }
+  }
+
   method = Method.of(@touch.stage, text)
   for call in Call.all {
     if @has_lead(call) and @method.altered_field(method, call) is some(field) {
@@ -31,10 +61,62 @@ fn Composition.lead_changes(self, call: Call) -> List<Change> fails LeadRefusal 
 
 // Rings a whole lead, or as much of it as brings the bells home.
 pub fn Composition.ring_lead(edit self, call: Call) fails LeadRefusal {
+  spec before = old self
+
+  claim @touch.stage == before.touch.stage and @blocks == before.blocks and @method == before.method
+  claim if succeeds {
+    before.touch.changes.is_prefix_of(@touch.changes)
+      and before.in_lead.is_prefix_of(@in_lead)
+      and before.in_lead.size < @in_lead.size <= before.in_lead.size + @method.length()
+      and every n in before.in_lead.size..@in_lead.size {
+        @in_lead[n] is some(mark) and mark.call == call and mark.at == n - before.in_lead.size
+      }
+  }
+
+  claim @changes_by_hand() == before.changes_by_hand() + @touch.length() - before.touch.length()
+  claim if fails { self == before }
+
+  // **True leads.** A touch is any rows that keep the rules. If there's one that goes on with this
+  // lead, whole or as far as home, the lead is accepted and makes its changes.
+  claim every wanted: Touch {
+    if @method.has(call) and has_lead_next(wanted, before, call) {
+      succeeds and @touch.changes.is_prefix_of(wanted.changes)
+    }
+  }
+
+  prove every wanted: Touch {
+    if has_lead_next(wanted, before, call) { not @touch.is_home() }
+  } by {
+    can_continue(@touch, wanted)
+  }
+
   changes = @lead_changes(call)
   start = @touch.length()
   @touch.ring_until_home(changes) catch reason { fail LeadRefusal.bad_change(reason) }
-  for at in 0..@touch.length() - start { @in_lead.push(InLead { call, at }) }
+  @in_lead.append(List.filled_by(@touch.length() - start, at => some(InLead { call, at })))
+}
+
+pub spec fn has_lead_next(longer: Touch, original: Composition, call: Call) -> Bool {
+  longer.goes_on_from(original.touch, original.method.changes(call))
+}
+
+// Gives a fold's repeats the leads that its passage has.
+fn repeat_marks(edit marks: List<InLead?>, start: Size, times: Times) {
+  require start < marks.size
+
+  spec before = old marks
+  claim marks.size == start + (before.size - start) * times and before.is_prefix_of(marks)
+  claim every n in before.size..marks.size { marks[n] == marks[n - (before.size - start)] }
+  claim marks[marks.size - 1] == before[before.size - 1]
+
+  passage = copy marks[start..]
+  for done in 1..times {
+    invariant marks.size == start + passage.size * done and before.is_prefix_of(marks)
+    invariant marks[marks.size - passage.size..] == passage
+    invariant every n in before.size..marks.size { marks[n] == marks[n - passage.size] }
+
+    marks.extend(passage)
+  }
 }
 
 // Returns the row that `ring_lead` would end at.

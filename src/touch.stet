@@ -95,9 +95,12 @@ pub fn Touch.ring_until_home(edit self, changes: [Change]) fails Refusal {
 
   claim @stage == before.stage
   claim if succeeds {
-    @changes == before.changes + changes[..@changes.size - before.changes.size]
-      and (@changes.size == before.changes.size + changes.size
-        or (@changes.size > before.changes.size and @is_home()))
+    rung = @changes.size - before.changes.size
+    (rung == changes.size or (0 < rung < changes.size and @is_home()))
+      and before.changes.is_prefix_of(@changes)
+      and every n in before.changes.size..@changes.size {
+        @changes[n] == changes[n - before.changes.size]
+      }
   }
 
   claim if fails { self == before }
