@@ -3,10 +3,13 @@
 part proofs/book
 
 import json { Json }
-import ./composition { Composition, FoldRefusal, LeadRefusal, Times, cuts_a_block, has_repeat }
+import ./composition {
+  Composition, FoldRefusal, LeadRefusal, Times, cuts_a_block, has_lead_next, has_repeat,
+  lead_runs_on_from, repeats_agree,
+}
 import ./method { BadMethod, Call, MethodText }
 import ./row { Change, Stage, max_bells }
-import ./touch { Refusal, can_continue, changes_settle_all, rows_follow_changes }
+import ./touch { Refusal, can_continue, changes_settle_all, home_is_the_end, rows_follow_changes }
 
 pub type Name = Text where not it.is_blank(), "a name can't be blank"
 
@@ -111,11 +114,17 @@ fn steps_of(composition: Composition) -> List<Step> {
   changes = composition.touch.changes
   var steps = List<Step>(), length = 0, blocks = 0
   while length < changes.size {
+    invariant reached(steps, composition) == Position { length, blocks }
+    invariant 0 <= length <= changes.size and 0 <= blocks <= composition.blocks.size
+    invariant not composition.is_inside_lead(length)
+    invariant every block in composition.blocks[blocks..] { length <= block.passage_end }
+
     if composition.blocks.get(blocks) is some(block) and block.passage_end == length {
       steps.push(:fold(SavedFold { from_row: block.start, times: block.times() }))
       length = block.end
       blocks += 1
     } else if composition.in_lead[length] is some(first) {
+      proof lead_runs_on_from(composition, length)
       steps.push(:lead(first.call))
       length = min(length + composition.method.length(), changes.size)
     } else {
@@ -264,11 +273,41 @@ fn take_step(edit composition: Composition, step: Step) fails Fault {
             and position_after(position_of(before), step, original) is not none {
           has_repeat(original.touch, before.touch, fold.from_row, fold.times)
             and not cuts_a_block(before.blocks, fold.from_row)
+            and not before.is_inside_lead(fold.from_row)
         }
       }
 
       composition.fold(fold.from_row, fold.times) catch reason { fail Fault.bad_fold(reason) }
+      prove every original: Composition {
+        if is_start_of(before, original)
+            and position_after(position_of(before), step, original) is not none {
+          composition.in_lead.is_prefix_of(original.in_lead)
+        }
+      } by {
+        repeats_agree(composition, original, before.blocks.size)
+      }
     }
-    :lead(call) => composition.ring_lead(call) catch reason { fail Fault.bad_lead(reason) }
+    :lead(call) => {
+      // The original has this very lead, which shows that it keeps the rules.
+      prove every original: Composition {
+        if is_start_of(before, original)
+            and position_after(position_of(before), step, original) is not none {
+          before.method.has(call) and has_lead_next(original.touch, before, call)
+        }
+      } by {
+        lead_runs_on_from(original, before.touch.changes.size)
+      }
+
+      composition.ring_lead(call) catch reason { fail Fault.bad_lead(reason) }
+      prove every original: Composition {
+        if is_start_of(before, original)
+            and position_after(position_of(before), step, original) is some(next) {
+          composition.in_lead.is_prefix_of(original.in_lead) and position_of(composition) == next
+        }
+      } by {
+        lead_runs_on_from(original, before.touch.changes.size)
+        home_is_the_end(composition.touch, original.touch)
+      }
+    }
   }
 }

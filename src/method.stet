@@ -1,6 +1,6 @@
 // A method is a lead of changes, and the calls that can replace its last few.
 import ./notation { NotationFault, read_changes }
-import ./row { Change, Stage }
+import ./row { Change, Stage, max_bells, min_bells }
 
 // `field` is the part of a method that's written for this kind of lead.
 pub table Call | letter: Char | field: Str {
@@ -70,11 +70,17 @@ table standard_text(stage: Stage) -> MethodText {
   else => MethodText { lead: "x18x18x18x18,12", bob: "14", single: "1234" }
 }
 
+const standard_methods: List<Method> = List.filled_by(max_bells - min_bells + 1, index => {
+  stage = min_bells + index
+  Method.of(stage, standard_text(stage)) catch _ { panic("the standard methods are valid") }
+})
+
 // The method that a new board starts with.
 pub fn Method.standard(stage: Stage) -> Method {
+  claim never panics
   claim result.stage == stage and result.is_standard()
 
-  Method.of(stage, standard_text(stage)) catch _ { panic("the standard methods are valid") }
+  standard_methods[stage - min_bells]
 }
 
 pub fn Method.is_standard(self) -> Bool { @text == standard_text(@stage) }

@@ -16,6 +16,8 @@ pub type NotationFault =
 
 // Returns no changes if the text is blank.
 pub fn read_changes(text: Str, stage: Stage) -> List<Change> fails NotationFault {
+  claim never panics
+
   (first, some(second)) = text.cut(',') else return read_sequence(text, stage)
   if second.contains(",") { fail NotationFault.second_comma }
   there_and_back(read_sequence(first, stage)) + there_and_back(read_sequence(second, stage))
@@ -39,6 +41,8 @@ fn read_sequence(text: Str, stage: Stage) -> List<Change> fails NotationFault {
 }
 
 fn read_change(word: Str, stage: Stage) -> Change fails NotationFault {
+  require not word.is_empty()
+
   if word == "x" {
     if stage % 2 == 1 { fail NotationFault.cross_on_odd_stage }
     return Change.every_pair(stage, 0)
@@ -59,6 +63,10 @@ fn read_change(word: Str, stage: Stage) -> Change fails NotationFault {
 }
 
 fn read_places(word: Str, stage: Stage) -> List<Int> fails NotationFault {
+  claim if succeeds {
+    (word.is_empty() or not result.is_empty()) and every place in result { 1 <= place <= stage }
+  }
+
   var places = List<Int>()
   for char in word.chars {
     place = Int(char.to_digit(10) else fail NotationFault.unexpected(char))

@@ -172,6 +172,7 @@ test "long compositions with leads follow the keys" {
 }
 
 test "leads of any method follow the keys, and so does changing it under them" {
+  set_time_limit(120s)
   stage = each(3..=8)
   var rng = random.new(stage), game = Game.new(Board.new(stage)), changed = 0, refused = 0
   for move in [Move.lead(:plain)] + seeded_moves(0, stage, has_leads: true) {

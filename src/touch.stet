@@ -211,6 +211,14 @@ pub proof fn can_continue(part: Touch, whole: Touch) {
   rows_follow_changes(part, whole)
 }
 
+pub proof fn home_is_the_end(part: Touch, whole: Touch) {
+  require part.stage == whole.stage, part.changes.is_prefix_of(whole.changes)
+
+  claim if part.is_home() { part.changes.size == whole.changes.size }
+
+  rows_follow_changes(part, whole)
+}
+
 // Returns whether the touch isn't home, and every possible next row has been rung.
 pub fn Touch.is_stuck(self) -> Bool {
   claim result == (not @is_home() and every change: Change { not @allows(change) })

@@ -100,5 +100,14 @@ proof fn reaches_as_far(steps: [Step], partial: Composition, longer: Composition
 
   claim reached(steps, longer) == reached(steps, partial)
 
-  if steps.size > 0 { reaches_as_far(steps[..steps.size - 1], partial, longer) }
+  if steps.size == 0 { return }
+
+  earlier = steps[..steps.size - 1]
+  reaches_as_far(earlier, partial, longer)
+
+  // A lead that stops early has come home, so nothing more can have been rung.
+  if steps.last() is some(:lead(_)) and reached(earlier, partial) is some(from) {
+    lead_runs_on_from(partial, from.length)
+    home_is_the_end(partial.touch, longer.touch)
+  }
 }

@@ -99,6 +99,19 @@ proof fn repeats_keep_leads(before: Composition, changes: [Change], marks: [InLe
   }
 }
 
+// Two compositions that have the same leads before a block's repeats have the same leads in them.
+pub proof fn repeats_agree(this: Composition, that: Composition, index: Size) {
+  require index < this.blocks.size,
+    index < that.blocks.size,
+    this.blocks[index] == that.blocks[index]
+
+  spec block = this.blocks[index]
+
+  require this.in_lead[..block.passage_end] == that.in_lead[..block.passage_end]
+
+  claim every n in 0..block.end { this.in_lead[n] == that.in_lead[n] }
+}
+
 // No change is among the repeats of two blocks, so the repeats can be added up a block at a time.
 proof fn repeats_add_up(blocks: [Block], length: Int) {
   require length >= 0, every block in blocks { block.end <= length }
