@@ -75,29 +75,38 @@ long, it shows "…" and its end.
 To ring all 720 rows of six bells, type `BPPPBBPPPP` `f` Enter `BPPPBBPPPS` `f` Enter.
 
 ## What's proved
-These hold for every composition, whether its rows were made by hand, by a fold or from a file.
+These hold for every composition, whether its rows were made by hand, by a lead, by a fold or
+from a file.
 - Every row has each bell exactly once, and no bell moves more than one place between rows.
 - No row is rung twice, except the opening row at the very end.
 - Until the bells are home, swapping any pairs that give a new row, or the opening one, is accepted.
 - The bells count as stuck exactly when they aren't home and no change can be rung.
 - A fold adds just its passage's changes, as many times as was asked. It's accepted whenever its
-  rows keep those rules and it doesn't start inside a block.
+  rows keep those rules and it doesn't start inside a block or a lead.
 - A block is a whole number of passages, and that number is its count. No block cuts another.
-- A row or a fold that's refused leaves the composition as it was. Undo after one that's accepted
-  gives back just the rows and blocks from before it.
+- Every lead has just its method's changes, with its call's in place of the last ones. It has all
+  of them, unless the bells come home first. That still holds after a fold, an undo or a change of
+  method. Which changes a piece of place notation stands for is only tested.
+- A lead is accepted whenever the method has its call, and its rows keep those rules as far as home.
+- A block cuts no lead, and repeats just the leads that its passage has.
+- A row, a lead, a fold or a method that's refused leaves the composition as it was. Undo after a
+  row, a lead or a fold gives back just the rows, leads and blocks from before it.
+- Changing the method leaves the rows, leads and blocks alone. Any valid method is accepted if it
+  has the same changes for each kind of lead that's been rung.
 - A challenge counts as solved exactly when the bells are home and every goal is met: a length, a
   row, a novice's places, plain hunting, or a limit on the changes made by hand. A row adds one to
-  that count, and a fold adds none.
+  that count, a lead adds its changes, and a fold adds none.
 - The book only holds finished compositions, each with a name of its own, and adding one leaves the
   others as they were.
 - The text that's written for a book is accepted when it's read, and gives the same names, bells,
-  rows and blocks, in the same order.
+  rows, leads, blocks and methods as they were typed, in the same order.
 - Any file that's accepted is read as written. The book has just the file's compositions, in order,
-  and each has just the rows and blocks of its steps, with none skipped.
+  and each has just the method that's written for it, and the rows, leads and blocks of its steps,
+  with none skipped.
 
 It's also proved that a request to leave a board that has rows either asks first, or has just read
-the book and found the same bells, rows and blocks under their saved name. That Esc and q make that
-request is only tested.
+the book and found the same bells, rows, leads, blocks and method under their saved name. That Esc
+and q make that request is only tested.
 
 The compiler also checks that saving is the only way that the program changes a file.
 
@@ -107,35 +116,41 @@ don't rule out a panic: indexes and arithmetic that aren't proved are checked as
 ## What's only tested
 - That every challenge can be solved, by a solution that's typed in with the keys. The goals that
   each one sets, and the names of rows, are only checked against those solutions and a few examples.
-- That the keys make the rows and folds that they should, and that a refused key, a cancelled fold
-  or a dialog leaves the composition and the chosen swaps alone. Drawn keys on three to eight bells
-  are compared with a plain model.
+- That place notation is read as described above, and that anything else is refused. Every set of
+  places, and every text of up to five characters from a small alphabet, is compared with a plain
+  model. The methods that boards start with are compared with their known lead ends.
+- That the keys make the rows, leads, folds and methods that they should, and that a refused key, a
+  cancelled fold, or a dialog that's refused or cancelled, leaves the composition and the chosen
+  swaps alone. Drawn keys on three to eight bells are compared with a plain model.
 - That no key but Ctrl-C leaves unsaved rows without asking. The whole program is sent every ASCII
   key except Ctrl-Z, with and without Alt, and some other keys, clicks and pastes.
 - That the status line, s, Esc and q say truly what's saved, while the file is deleted, replaced,
   damaged or made unreadable.
 - That the board shows the composition. The same tests read back its rows, trails, colors, brackets,
-  counts, goal marks and verdict, on screens 80 wide and 24 to 50 high. That includes whether a goal
-  is open, met or missed before the bells are home, and the message that they're stuck. Other sizes
-  are only tested not to panic.
+  counts, leads' marks, calling, goal marks and verdict, on screens 80 wide and 24 to 50 high. That
+  includes where each lead would end, whether a goal is open, met or missed before the bells are
+  home, and the message that they're stuck. Other sizes are only tested not to panic.
 - That the bells' trails have different colors, on terminals of 16 colors or more.
 - The menu and its ticks, the dialogs and the wording of refusals, by examples.
 - That a save writes the old book and the new composition, and that those already saved survive a
   power cut, a full disk, any one disk call failing, and several copies saving at once. A damaged
   file is left alone. These use a simulated disk.
-- Size. One script edits all 40,320 rows of eight bells in the built program, and opens and adds to
-  books with thousands of folds or of compositions.
+- Size. One script edits all 40,320 rows of eight bells in the built program, rings 5,040 changes
+  in leads and 40,320 in one lead, and opens and adds to books with thousands of folds, leads or
+  compositions.
 
 ## Where things are
 | Files in src/ | What they have |
 |-|-|
 | row, touch, composition | The rules: rows and swaps, no repeats, and folds |
+| notation, method, leads | Place notation, a method's lead and calls, and the leads in a composition |
 | tunes, goal, challenge | Named rows, what can be asked for, and the challenges |
 | book, storage | Saved compositions, and their file |
 | app, board, folding, messages | The state of the interface, and what the player can do to it |
 | view, menu_view, board_view, help | The screens and their keys |
 | chart, ribbon, styles | The trails, the plait and their colors |
-| proofs/ | Lemmas, the rules about undo, and what the saved steps mean |
+| proofs/ | Lemmas, the rules about undo and exact leads, and what the saved steps mean |
 | model, player (.tests) | Plain versions of the rules and the keys, for tests to compare with |
 | play, screen, moves (.tests) | Typing at a board, reading its screen back, and moves to try |
+| methods_in_play (.tests) | Examples of ringing, changing and saving methods with the keys |
 | saving (.tests) | Saving and leaving while something else changes the file |
