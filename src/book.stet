@@ -305,7 +305,6 @@ fn take_step(edit composition: Composition, step: Step) fails Fault {
           composition.in_lead.is_prefix_of(original.in_lead) and position_of(composition) == next
         }
       } by {
-        lead_runs_on_from(original, before.touch.changes.size)
         home_is_the_end(composition.touch, original.touch)
       }
     }

@@ -113,7 +113,6 @@ fn repeat_marks(edit marks: List<InLead?>, start: Size, times: Times) {
   for done in 1..times {
     invariant marks.size == start + passage.size * done and before.is_prefix_of(marks)
     invariant marks[marks.size - passage.size..] == passage
-    invariant every n in before.size..marks.size { marks[n] == marks[n - passage.size] }
 
     marks.extend(passage)
   }

@@ -112,9 +112,6 @@ pub fn Touch.ring_until_home(edit self, changes: [Change]) fails Refusal {
   for at, change in changes {
     invariant @stage == before.stage and @changes == before.changes + changes[..at]
     invariant at == 0 or not @is_home()
-    invariant every wanted: Touch {
-      if wanted.goes_on_from(before, changes) { @changes.is_prefix_of(wanted.changes) }
-    }
 
     prove every wanted: Touch {
       if wanted.goes_on_from(before, changes) {
@@ -122,7 +119,6 @@ pub fn Touch.ring_until_home(edit self, changes: [Change]) fails Refusal {
       }
     } by {
       rows_follow_changes(self, wanted)
-      prove @changes.size < wanted.changes.size
       can_continue(self, wanted)
     }
 
