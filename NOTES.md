@@ -29,8 +29,8 @@
 - There are two kinds of simple path. The novice's bell keeps to a few neighboring places, or it
   plain hunts, going steadily to the back and the front with two rows at each end.
 - The opening row is row 0, and a length counts changes, so all six rows of three bells are 6 changes.
-- Ringing the opening row again ends the composition. No row or fold can follow, and a block can't
-  pass through it.
+- Ringing the opening row again ends the composition. No row, lead or fold can follow, and a block
+  can't pass through it.
 - "Every row from here has been rung" shows exactly when the bells aren't home and no change can be
   rung, though the status line gives way to a fold that's being chosen or a key that was refused.
 - Choosing a swap drops any chosen swap that shares a bell with it.

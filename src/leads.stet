@@ -1,8 +1,7 @@
 // Rings a composition's method a lead at a time.
 part of composition
 
-// Says that a change is part of a lead with this call, and has `at` of the lead's changes before
-// it.
+// Marks a change as number `at`, counting from 0, in a lead that has this call.
 pub data InLead { call: Call, at: Size }
 
 pub type LeadRefusal = blank_call(Call) | bad_change(Refusal)
@@ -50,7 +49,11 @@ pub fn Composition.set_method(edit self, text: MethodText) fails BadMethod {
 
 pub fn Composition.has_leads(self) -> Bool { @in_lead.any(mark => mark is not none) }
 
-fn Composition.has_lead(self, call: Call) -> Bool { @in_lead.any(mark => mark?.call == call) }
+fn Composition.has_lead(self, call: Call) -> Bool {
+  claim result == any item in @in_lead { item is some(mark) and mark.call == call }
+
+  @in_lead.any(mark => mark?.call == call)
+}
 
 // Returns the changes that this lead would ring, unless home cuts it short.
 fn Composition.lead_changes(self, call: Call) -> List<Change> fails LeadRefusal {

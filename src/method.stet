@@ -97,7 +97,12 @@ fn Method.ending(self, call: Call) -> [Change] {
   }
 }
 
-pub fn Method.has(self, call: Call) -> Bool { call == :plain or not @ending(call).is_empty() }
+pub fn Method.has(self, call: Call) -> Bool {
+  claim result
+    == not ((call == :bob and @bob.is_empty()) or (call == :single and @single.is_empty()))
+
+  call == :plain or not @ending(call).is_empty()
+}
 
 // Returns one change of a lead that has this call.
 pub fn Method.change(self, call: Call, at: Size) -> Change {
