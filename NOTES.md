@@ -1,9 +1,10 @@
 # Notes
 
 ## Open questions
-- Should a saved composition that solves a challenge show its calling? It opens beside that
-  challenge, even if it was made in free ringing, and a challenge's panel has no calling. On four
-  bells, `.P` is such a composition. The book doesn't record where a composition was made.
+- What should r do with a lead that the method no longer has, as after P, Backspace and a change to
+  Cambridge? Putting it back would break rule 11, ringing the new lead would break rule 14, and r
+  may not change the method. So for now r refuses and says why. The lead and all that follows it
+  keep waiting, and come back once the method has that lead again.
 
 ## Rules that must always hold
 1. Every row has each of my bells exactly once.
@@ -22,6 +23,8 @@
 12. Leads are checked as strictly as rows made by hand, and one that breaks no rule is never refused.
 13. A refused lead, or a refused or cancelled method, leaves my rows, leads, blocks, method and
     chosen swaps alone.
+14. Whatever r puts back is exactly what Backspace took.
+15. An r that puts nothing back changes nothing but the status line.
 
 ## Other rules
 - There are three to eight bells.
@@ -47,12 +50,19 @@
 - In place notation, spare spaces are ignored, but a dot has to have a change on each side of it. A
   capital X isn't a change. A call can have a comma, as a lead can.
 - A method can change in any way that leaves the changes of the composition's leads as they are.
-  Backspace doesn't take back a change of method.
+  Leads that are waiting to be put back don't count. Neither Backspace nor r changes the method.
+- Only ringing a row or a lead, making a fold or leaving the board forgets what's waiting to be put
+  back. A refused key or a cancelled fold doesn't. It's never saved, and Esc and q don't ask about it.
+- A Backspace that only clears swaps, or finds no row to take, adds nothing to what's waiting.
+- Putting something back drops the chosen swaps and scrolls to the end. With nothing waiting, even at
+  home, r says "There's nothing to put back." While a fold is being chosen, it does nothing.
+- A lead that came home can be put back under any method whose lead is the same as far as home.
 - A lead's mark follows its last row's note. If there's no room there, it's above the row's number.
 - A goal that's missed doesn't stop the ringing, or the saving. At home the status line says that
   it was missed, and ends "Saved as …" while the composition is saved, or else "Backspace undoes."
 - A challenge's tick comes from any saved composition that solves it, even one made in free ringing.
-  A saved composition opens beside the last challenge in the list that it solves.
+  A saved composition opens beside the last challenge in the list that it solves, so it shows no
+  calling, even if it was made in free ringing.
 - A saved name is trimmed, can't be blank, and can't be exactly the same as another. Nothing in the
   program replaces or deletes a saved composition.
 - If the disk fails at the very end of a save, it says "Not saved" although the file may have the
@@ -61,6 +71,8 @@
   saved only if the file has it under that name, with the same bells, rows, blocks and leads, and the
   same method as it was typed. Otherwise, or if the file can't be read, it's unsaved until it's saved
   again.
+- Once r has put all of a saved composition back, it counts as saved again under its name, so long as
+  the method is typed as it was saved. r doesn't read the file.
 - A composition is saved with its method, unless it has no leads and still has the method that its
   board began with. A book is damaged if it has a bad method, a bad lead, or leads with no method.
 - The menu doesn't watch the file. It shows the book as it was last read or saved.
