@@ -122,6 +122,52 @@ test "a method that would alter a lead names the field that does it" {
   }
 }
 
+test "a lead is put back only if the method would ring it as it was" {
+  whole = composed(6, "1 B 2")
+  var composition = composed(6, "1")
+  for (lead, bob) in [
+    ("x16x16x14,12", "14"),
+    ("x16x16x16,12", "16"),
+    ("x16x16x16,14", ""),          // Its plain lead is the old bob.
+    ("x16x16x16x16x16x", "x"),     // Its bob stops a change short.
+    ("x16x16x16x16x16x14x", "x"),  // Its bob goes a change further.
+  ] {
+    composition.set_method(MethodText { lead, bob })
+    before = copy composition
+    expect composition.put_back(whole) fails :lead_altered(:bob)
+    expect composition == before
+  }
+
+  text = MethodText { lead: "-1-1-1,6", bob: "4" }
+  composition.set_method(text)
+  composition.put_back(whole)
+  expect composition == composed(6, "1 B", text)
+}
+
+test "a lead that came home is put back if the method's is the same as far as home" {
+  whole = composed(4, "2 P")
+  var composition = composed(4, "2", MethodText { lead: each("x14x14x14", "x14x14x14.12") })
+  expect composition.put_back(whole) fails :lead_altered(:plain)
+
+  text = MethodText { lead: each("x14x14x14x", "x14x14,14", "x14x14x14x12x") }
+  composition.set_method(text)
+  composition.put_back(whole)
+  expect composition == composed(4, "2 P", text) and composition.touch == whole.touch
+}
+
+// Undoes everything, and then puts it back. `history` has what each step should make.
+fn check_putting_back(whole: Composition, history: [Model]) {
+  var composition = copy whole
+  for _ in history { composition.undo() }
+  for model in history[1..] {
+    composition.put_back(whole)
+    expect model_of(composition) == model
+  }
+
+  expect composition.put_back(whole) fails :nothing_waiting
+  expect composition == whole
+}
+
 fn gaps_of(change: Change) -> List<Int> {
   List.filled_by(change.swaps.size, gap => gap).filter(gap => change.swaps[gap])
 }
@@ -146,6 +192,7 @@ fn compare_with_model(stage: Stage, moves: [Move]) -> Composition {
     expect model_of(composition) == history[history.size - 1]
   }
 
+  check_putting_back(composition, history)
   composition
 }
 
