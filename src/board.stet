@@ -3,7 +3,7 @@ import ./book { Entry }
 import ./challenge { Challenge, solved_by }
 import ./composition { Composition }
 import ./folding { Folding }
-import ./messages { explain, explain_fold, explain_lead }
+import ./messages { explain, explain_fold, explain_lead, explain_put_back }
 import ./method { Call }
 import ./row { Bell, Change, Gap, Stage, stage_name }
 
@@ -14,6 +14,8 @@ pub data Board {
   composition: Frozen<Composition>,
   // The name that the composition has in the book, until it's changed.
   saved_as: Text? = none,
+  // The composition before Backspace began on it. What it has beyond this one can be put back.
+  before_undo: Frozen<Composition>? = none,
   // The swaps that have been chosen for the next row. They wait while a fold is being chosen.
   draft: Change = Change.empty(),
   cursor: Gap = 0,
@@ -93,6 +95,7 @@ pub fn Board.ring(edit self) {
     return @complain(explain(reason))
   }
 
+  @before_undo = none
   @set_draft(Change.empty())
 }
 
@@ -101,13 +104,28 @@ pub fn Board.ring_lead(edit self, call: Call) {
     return @complain(explain_lead(reason))
   }
 
+  @before_undo = none
   @set_draft(Change.empty())
 }
 
 // Clears the chosen swaps if there are any, and otherwise takes back a row, a lead or a fold.
 pub fn Board.undo(edit self) {
-  if @draft.is_empty() { @composition.edit_value(composition => composition.undo()) }
+  if @draft.is_empty() {
+    if @before_undo is none { @before_undo = @composition }
+    @composition.edit_value(composition => composition.undo())
+  }
+
   @saved_as = none
+  @set_draft(Change.empty())
+}
+
+// Puts back the row, lead or fold that `undo` last took.
+pub fn Board.put_back(edit self) {
+  whole = @before_undo else return @complain(explain_put_back(:nothing_waiting))
+  @composition.edit_value(composition => composition.put_back(whole.value)) catch reason {
+    return @complain(explain_put_back(reason))
+  }
+
   @set_draft(Change.empty())
 }
 
@@ -123,6 +141,7 @@ pub fn Board.begin_fold(edit self) {
 pub fn Board.finish_fold(edit self) {
   if @folding?.outcome is some(:folded(folded)) {
     @composition = folded
+    @before_undo = none
     @folding = none
     @set_draft(Change.empty())
   }

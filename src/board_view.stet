@@ -205,5 +205,6 @@ fn ringing_keys(edit board: Board) {
   if ui.is_pressed(:char('x')) { board.swap_all() }
   if ui.is_pressed(:enter) { board.ring() }
   if ui.is_pressed(:backspace) { board.undo() }
+  if ui.is_pressed(:char('r')) { board.put_back() }
   if ui.is_pressed(:char('f')) { board.begin_fold() }
 }

@@ -1,6 +1,6 @@
 // Says in the player's words why something was refused.
 import ./book { AddRefusal, BadEntry }
-import ./composition { FoldRefusal, LeadRefusal }
+import ./composition { FoldRefusal, LeadRefusal, PutBackRefusal }
 import ./method { BadMethod }
 import ./notation { NotationFault }
 import ./touch { Refusal, Repeat }
@@ -34,6 +34,13 @@ pub fn explain_lead(reason: LeadRefusal) -> Text {
     :blank_call(call) => "This method has no {call.name}."
     :bad_change(:repeat(repeat)) => "In this lead, {would_repeat(repeat)}."
     :bad_change(other) => explain(other)
+  }
+}
+
+pub fn explain_put_back(reason: PutBackRefusal) -> Text {
+  match reason {
+    :nothing_waiting => "There's nothing to put back."
+    :lead_altered(call) => "To put that {call.name} lead back, change the method back first."
   }
 }
 

@@ -1,8 +1,9 @@
-// Examples of ringing methods, typed into the whole interface and read from its screen.
+// Examples of ringing methods and putting back, typed into the whole interface and read from its
+// screen.
 import system { FakeDisk }
 import extra/term_ui as ui
 import ./app { App }
-import ./helpers { backspace, clear_name, down, escape, right, status_line }
+import ./helpers { backspace, clear_name, down, escape, home, right, status_line }
 import ./storage
 import ./view
 
@@ -217,4 +218,100 @@ test "leads count as by hand in a challenge, and are saved beside an older compo
 
   expect run.status_after("s\r").ends_with("Saved as Plain Bob.")
   expect Fs.files["data/book.json"].starts_with(`{"compositions":[` + entry + ",")
+}
+
+const nothing_waiting = "There's nothing to put back."
+
+test "r puts leads back in order, and then keeps the chosen swaps" {
+  var run = free_ringing(6)
+  run.press("BPPPP{backspace.repeat(3)}")
+  expect run.last_row() == "24 136245" and run.calling() == "BP"
+
+  run.press("r")
+  expect run.last_row() == "36 164352" and run.shows(["164352 plain"])
+  run.press("rr")
+  expect run.last_row() == "60 152436" and run.calling() == "BPPPP"
+  expect run.status_after("2r") == nothing_waiting
+  expect run.shows(["60 changes"]) and run.rows().has("next 125436")
+}
+
+test "r puts back rows and then their fold, in a challenge" {
+  var run = Run.new("{down}\rx\r2\rf{right}{right}\r")
+  run.press("{backspace.repeat(4)}rr")
+  expect run.rows() == ["0 1234", "1 2143", "2 2413", "next 2413"] and not run.shows(["in all"])
+  expect run.status_after("r") == "Solved! Home in 8 changes. Press s to save it."
+  expect run.shows(["8 changes, 2 by hand", "×4 in all"])
+  expect run.status_after("r") == nothing_waiting
+}
+
+test "ringing another lead forgets the one that was waiting" {
+  var run = free_ringing(6)
+  run.press("PP{backspace}B")
+  expect run.last_row() == "24 135642" and run.status_after("r") == nothing_waiting
+
+  run.press("{backspace}r")
+  expect run.last_row() == "24 135642" and run.shows(["135642 bob"]) and run.calling() == "PB"
+}
+
+test "a refused lead, a cancelled fold, help and cleared swaps forget nothing" {
+  var run = free_ringing(6)
+  expect run.status_after("BPPPPB{backspace}P").starts_with("In this lead, row 72 would repeat")
+  run.press("f{escape}?{escape}2{backspace}")
+  expect run.shows(["60 changes"])
+
+  run.press("3r")
+  expect run.last_row() == "72 152364" and run.shows(["152364 bob"])
+  expect run.rows().has("next 152364")
+}
+
+test "r does nothing in a fold, and making one or leaving the board forgets what's waiting" {
+  var run = free_ringing(6)
+  expect run.status_after("PP{backspace}fr")
+    == "Rows 0-12 ×2: no row repeats, but not home at row 24."
+  expect run.status_after("\rr") == nothing_waiting
+  expect run.status_after("{backspace}{escape}y\rr") == nothing_waiting
+  expect run.shows(["Minor", " 0 changes"])
+}
+
+test "r puts back all 720 rows, with their folds" {
+  var run = free_ringing(6)
+  run.press("BPPPBBPPPPf\rBPPPBBPPPSf\r")
+  before = run.screen
+  run.press(backspace.repeat(22))
+  expect run.shows([" 0 changes"])
+
+  run.press("r".repeat(21))
+  expect run.shows(["360 changes, 240 by hand"]) and run.last_row() == "360 124356"
+  run.press("r")
+  expect run.shows(["720 changes, 240 by hand"]) and run.screen == before
+  expect run.calling() == "BPPPBBPPPPBPPPBBPPPPBPPPBBPPPS".repeat(2)
+}
+
+test "r scrolls to the end only if it puts something back" {
+  var run = free_ringing(6)
+  run.press("PPPv{backspace}{home}r")
+  expect run.last_row() == "36 164523"
+  expect run.status_after("{home}r") == nothing_waiting and run.rows()[0] == "0 123456"
+}
+
+test "Esc and q don't ask about what's waiting" {
+  var run = free_ringing(6)
+  run.press("P{backspace}{each(escape, "q")}")
+  expect run.app.board is none or run.app.has_quit
+}
+
+test "a lead that the method no longer has waits until the method has it again" {
+  var run = free_ringing(6)
+  run.press("1\rPB{backspace.repeat(3)}m{clear_name}{cambridge}\rr")
+  expect run.last_row() == "1 213456"
+  expect run.status_after("2r") == "To put that plain lead back, change the method back first."
+  expect run.rows() == ["0 123456", "1 213456", "next 231456"]
+
+  run.press(method_keys("-1-1-1,2", "16", ""))
+  expect run.status_after("rr") == "To put that bob lead back, change the method back first."
+  expect run.calling() == ".P"
+
+  run.press("m\t{clear_name}4\rr")
+  expect run.calling() == ".PB"
+  expect run.status_after("S") == "This method has no single."
 }

@@ -34,7 +34,7 @@ fn Game.new(board: Board, lines: Int = 24) -> Game {
 fn Game.board(self) -> Board { @app.board else panic("the board has closed") }
 
 fn Game.press(edit self, presses: [Press]) {
-  (before, history) = (@board().composition, copy @player.history)
+  (before, history) = (@board(), copy @player.history)
   for press in presses {
     @session.send_keys(@player.keys_for(press), uses_alt: false)
     @player.press(press)
@@ -45,7 +45,11 @@ fn Game.press(edit self, presses: [Press]) {
 
   expect @app.dialog is none and not @app.has_quit and Fs.files.is_empty()
   expect model_of(@board().composition.value) == @player.now()
-  if @player.history == history { expect @board().composition == before }
+  if @player.history == history { expect @board().composition == before.composition }
+  if presses == [:put_back] and @player.history == history {
+    expect @board() == Board { ..before, complaint: @board().complaint }
+  }
+
   check_screen(frame, @player, @board().challenge?.goals else [])
 }
 
@@ -117,7 +121,7 @@ test "a challenge follows the keys from partway through its solution" (
   game.act(actions)
 }
 
-test "every challenge can be solved with the keys, and undone to the start" {
+test "every challenge can be solved with the keys, undone to the start and put back" {
   challenge = challenges[each(0..challenges.size)]
   var game = Game.new(Board.for_challenge(challenge))
   for word in solution(challenge.title).words() { game.play_word(word) }
@@ -125,6 +129,9 @@ test "every challenge can be solved with the keys, and undone to the start" {
 
   game.act([:make(:ring([0])), :make(:fold(2, 0)), :press(:nearly_save), :press(:escape)])
   while game.player.history.size > 1 { game.press([:backspace]) }
+  while not game.player.waiting.is_empty() { game.press([:put_back]) }
+  game.press([:put_back])
+  expect challenge.is_solved_by(game.board().composition.value)
 }
 
 const other_presses: List<Press> = [
@@ -197,6 +204,46 @@ test "leads of any method follow the keys, and so does changing it under them" {
   expect changed >= 3 and refused >= 3
 }
 
+// None of these forgets what's waiting to be put back.
+const presses_between: List<Press> = other_presses + [
+  :swap(0),
+  :swap_all,
+  :escape,
+  :nearly_change_method,
+  :change_method(Typed { lead: :unchanged, bob: :seconds, single: :unchanged }),
+  :change_method(Typed { lead: :unchanged, bob: :fourths, single: :blank }),
+]
+
+test "r puts back what Backspace took, with other keys pressed in between" {
+  set_time_limit(120s)
+  var rng = random.new(1), rows = 0, leads = 0, folds = 0, altered = 0
+  for stage in 4..=8 {
+    var game = Game.new(Board.new(stage))
+    for move in seeded_moves(stage, stage, has_leads: true)[..25] { game.make(move) }
+    for press in [Press.backspace, :put_back, :backspace, :put_back] {
+      for _ in 0..8 {
+        (before, taken) = (copy game.player.now(), copy game.player.waiting.last())
+        game.press([press])
+        if press == :put_back and taken is some(whole) {
+          if game.player.was_refused {
+            altered += 1
+          } else if whole.blocks != before.blocks {
+            folds += 1
+          } else if whole.leads != before.leads {
+            leads += 1
+          } else {
+            rows += 1
+          }
+        }
+
+        game.press([presses_between[rng.below(presses_between.size)]])
+      }
+    }
+  }
+
+  expect [rows, leads, folds, altered].all(count => count >= 3)
+}
+
 test "the status line is right all the way to a dead end, and back from it" {
   var rng = random.new(1), dead_ends = 0, only_home = 0, only_several_pairs = 0
   for stage in [3, 4, 4, 4, 4, 4, 4, 4, 4, 5, 5] {
@@ -231,7 +278,8 @@ test "the chart is right at each depth of blocks, even where brackets crowd its 
 
 test "while a fold is being chosen, only Enter changes the composition" {
   var game = Game.new(Board.new(5))
-  for word in "13 24 0x2 3".words() { game.play_word(word) }
+  for word in "13 24 0x2 3 1".words() { game.play_word(word) }
+  game.press([:backspace])
   before = game.board().composition
 
   game.press([:fold])
@@ -240,6 +288,7 @@ test "while a fold is being chosen, only Enter changes the composition" {
     game.press([press])
   }
 
+  game.press([:put_back])
   game.press(Call.all.map(call => Press.lead(call)) + [Press.nearly_change_method])
   game.press([:escape])
   expect game.board().composition == before and game.board().folding is none

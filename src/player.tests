@@ -43,6 +43,7 @@ pub type Press =
   | enter
   | lead(Call)
   | backspace
+  | put_back
   | fold
   | escape
   | unfold
@@ -67,6 +68,9 @@ pub data ChosenFold { start: Int, times: Int = 2 }
 pub data Player {
   // The composition as it was before each row, lead and fold, and then as it is.
   history: List<Model>,
+  // The composition as it was before each Backspace that can still be put back, with the latest
+  // last.
+  waiting: List<Model> = [],
   // The gaps to swap for the next row, in order.
   draft: List<Int> = [],
   cursor: Int = 0,
@@ -76,6 +80,7 @@ pub data Player {
   may_be_scrolled: Bool = false,
   // Whether the status line is saying why the last key did nothing.
   was_refused: Bool = false,
+  found_nothing_waiting: Bool = false,
 }
 
 pub fn Player.new(stage: Int) -> Player { Player { history: [Model.new(stage)] } }
@@ -88,6 +93,12 @@ pub fn Player.preview(self) -> Model? {
   @now().after_fold(chosen.start, chosen.times)
 }
 
+// Returns what r would make. The method stays as it is, and every lead has to be one of its leads.
+pub fn Player.after_put_back(self) -> Model? {
+  taken = try @waiting.last()
+  taken.after_method(@now().method)
+}
+
 // Returns what the terminal sends. It's nothing for a press that would leave the board.
 pub fn Player.keys_for(self, press: Press) -> Text {
   has_rows = @now().length() > 0
@@ -98,6 +109,7 @@ pub fn Player.keys_for(self, press: Press) -> Text {
     :enter => "\r"
     :lead(call) => call.name[..1].upper_ascii()
     :backspace => helpers.backspace
+    :put_back => "r"
     :fold => "f"
     :escape if @chosen_fold is not none => helpers.escape
     :escape => if has_rows { "{helpers.escape}n" } else { "" }
@@ -110,11 +122,11 @@ pub fn Player.keys_for(self, press: Press) -> Text {
     :page_up => helpers.page_up
     :go_to_top => helpers.home
     :go_to_end => helpers.end
-    :nearly_save => if @now().is_home() { "sx1{helpers.backspace}{helpers.escape}" } else { "s" }
-    :nearly_quit => if has_rows { "q1\r{helpers.backspace}n" } else { "" }
-    :read_help => "?1\r{helpers.backspace}{helpers.escape}"
+    :nearly_save => if @now().is_home() { "sx1r{helpers.backspace}{helpers.escape}" } else { "s" }
+    :nearly_quit => if has_rows { "qr1\r{helpers.backspace}n" } else { "" }
+    :read_help => "?r1\r{helpers.backspace}{helpers.escape}"
     :nearly_change_method | :change_method(_) if @chosen_fold is not none or @now().is_home() => "m"
-    :nearly_change_method => "mx\tPq{helpers.backspace}{helpers.escape}"
+    :nearly_change_method => "mx\tPrq{helpers.backspace}{helpers.escape}"
     :change_method(typed) => {
       is_accepted = @now().after_method(typed.over(@now().method)) is not none
       "m{typed.keys()}\r{if is_accepted { "" } else { helpers.escape }}"
@@ -131,6 +143,7 @@ fn Player.is_refused(self, press: Press) -> Bool {
     :swap_at_cursor | :swap_all | :nearly_change_method | :change_method(_) => now.is_home()
     :enter => now.after_swaps(@draft) is none
     :lead(call) => now.after_lead(call) is none
+    :put_back => @after_put_back() is none
     :fold => now.is_home() or now.length() == 0
     :nearly_save => not now.is_home()
     else => false
@@ -138,7 +151,11 @@ fn Player.is_refused(self, press: Press) -> Bool {
 }
 
 pub fn Player.press(edit self, press: Press) {
-  if not @keys_for(press).is_empty() { @was_refused = @is_refused(press) }
+  if not @keys_for(press).is_empty() {
+    @was_refused = @is_refused(press)
+    @found_nothing_waiting = @was_refused and press == :put_back and @waiting.is_empty()
+  }
+
   if press == :unfold { @shows_every_row = not @shows_every_row }
   if press == :follow {
     @followed = if @followed == @now().stage() { none } else { (@followed else 0) + 1 }
@@ -161,8 +178,7 @@ fn Player.press_in_fold(edit self, press: Press, chosen: ChosenFold) {
       @chosen_fold = ChosenFold { ..chosen, times: chosen.times + 1 }
     }
     :enter => if @preview() is some(folded) {
-      @history.push(folded)
-      @choose([])
+      @make(folded)
       @chosen_fold = none
     }
     :escape => @chosen_fold = none
@@ -179,14 +195,8 @@ fn Player.press_in_row(edit self, press: Press) {
       from_front = [0, 2, 4, 6].filter(gap => gap < gaps)
       @choose(if @draft == from_front { [1, 3, 5].filter(gap => gap < gaps) } else { from_front })
     }
-    :enter => if @now().after_swaps(@draft) is some(next) {
-      @history.push(next)
-      @choose([])
-    }
-    :lead(call) => if @now().after_lead(call) is some(next) {
-      @history.push(next)
-      @choose([])
-    }
+    :enter => if @now().after_swaps(@draft) is some(next) { @make(next) }
+    :lead(call) => if @now().after_lead(call) is some(next) { @make(next) }
     :change_method(typed) => {
       method = typed.over(@now().method)
       if not @now().is_home() and @now().after_method(method) is not none {
@@ -194,7 +204,15 @@ fn Player.press_in_row(edit self, press: Press) {
       }
     }
     :backspace => {
-      if @draft.is_empty() and @history.size > 1 { _ = @history.pop() }
+      if @draft.is_empty() and @history.size > 1 {
+        @waiting.push(@history.remove(@history.size - 1))
+      }
+
+      @choose([])
+    }
+    :put_back => if @after_put_back() is some(next) {
+      _ = @waiting.pop()
+      @history.push(next)
       @choose([])
     }
     :fold => if @now().length() > 0 and not @now().is_home() {
@@ -206,6 +224,12 @@ fn Player.press_in_row(edit self, press: Press) {
     :go_to_end => @may_be_scrolled = false
     else => {}
   }
+}
+
+fn Player.make(edit self, next: Model) {
+  @history.push(next)
+  @waiting.clear()
+  @choose([])
 }
 
 fn Player.toggle(edit self, gap: Int) {

@@ -294,6 +294,9 @@ fn limit(holds: Bool, is_home: Bool) -> (Bool, Bool) { (holds and is_home, not h
 
 fn Screen.check_status(self, player: Player, goals: [Goal]) {
   now = player.now()
+  expect (@status == "There's nothing to put back.") == player.found_nothing_waiting
+  if player.found_nothing_waiting { return }
+
   if player.chosen_fold is some(chosen) {
     expect @status.starts_with("Rows {chosen.start}-{now.length()} ×{chosen.times}:")
     expect @status.contains("no row repeats") == (player.preview() is not none)

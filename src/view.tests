@@ -233,6 +233,7 @@ table Press  | keys: Text {
   cross      | "x\r"
   enter      | "\r"
   undo       | "\x7f"
+  put_back   | "r"
   plain      | "P"
   bob        | "B"
   single     | "S"
