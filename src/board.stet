@@ -4,8 +4,16 @@ import ./challenge { Challenge, solved_by }
 import ./composition { Composition }
 import ./folding { Folding }
 import ./messages { explain, explain_fold, explain_lead, explain_put_back }
-import ./method { Call }
+import ./method { Call, MethodText }
 import ./row { Bell, Change, Gap, Stage, stage_name }
+
+// What Backspace has taken, and r can put back.
+pub data Waiting {
+  // The composition before Backspace began on it.
+  whole: Frozen<Composition>,
+  // The names that it was saved under, by its method. Nothing else in it can change while it waits.
+  names: Map<MethodText, Text> = Map(),
+}
 
 pub data Board {
   title: Text,
@@ -14,8 +22,7 @@ pub data Board {
   composition: Frozen<Composition>,
   // The name that the composition has in the book, until it's changed.
   saved_as: Text? = none,
-  // The composition before Backspace began on it. What it has beyond this one can be put back.
-  before_undo: Frozen<Composition>? = none,
+  waiting: Waiting? = none,
   // The swaps that have been chosen for the next row. They wait while a fold is being chosen.
   draft: Change = Change.empty(),
   cursor: Gap = 0,
@@ -95,7 +102,7 @@ pub fn Board.ring(edit self) {
     return @complain(explain(reason))
   }
 
-  @before_undo = none
+  @waiting = none
   @set_draft(Change.empty())
 }
 
@@ -104,26 +111,32 @@ pub fn Board.ring_lead(edit self, call: Call) {
     return @complain(explain_lead(reason))
   }
 
-  @before_undo = none
+  @waiting = none
   @set_draft(Change.empty())
 }
 
 // Clears the chosen swaps if there are any, and otherwise takes back a row, a lead or a fold.
 pub fn Board.undo(edit self) {
   if @draft.is_empty() {
-    if @before_undo is none { @before_undo = @composition }
+    var waiting = @waiting.take() else Waiting { whole: @composition }
+    if @saved_as.take() is some(name) { waiting.names[@composition.method.text] = name }
+    @waiting = waiting
     @composition.edit_value(composition => composition.undo())
   }
 
-  @saved_as = none
   @set_draft(Change.empty())
 }
 
 // Puts back the row, lead or fold that `undo` last took.
 pub fn Board.put_back(edit self) {
-  whole = @before_undo else return @complain(explain_put_back(:nothing_waiting))
-  @composition.edit_value(composition => composition.put_back(whole.value)) catch reason {
+  edit waiting = @waiting else return @complain(explain_put_back(:nothing_waiting))
+  @composition.edit_value(composition => composition.put_back(waiting.whole.value)) catch reason {
     return @complain(explain_put_back(reason))
+  }
+
+  // A saved composition ends at home, so by then all of it is back.
+  if @composition.touch.is_home() {
+    @saved_as = waiting.names.swap_remove(@composition.method.text)
   }
 
   @set_draft(Change.empty())
@@ -141,7 +154,7 @@ pub fn Board.begin_fold(edit self) {
 pub fn Board.finish_fold(edit self) {
   if @folding?.outcome is some(:folded(folded)) {
     @composition = folded
-    @before_undo = none
+    @waiting = none
     @folding = none
     @set_draft(Change.empty())
   }

@@ -315,3 +315,49 @@ test "a lead that the method no longer has waits until the method has it again" 
   expect run.calling() == ".PB"
   expect run.status_after("S") == "This method has no single."
 }
+
+// Saves `.P` on four bells as Short, and goes on from there or from opening it again.
+fn saved_short(is_reopened: Bool) -> Run {
+  var run = free_ringing(4)
+  run.press("2\rPs{clear_name}Short\r")
+  if is_reopened { first_saved() } else { run }
+}
+
+test "a saved composition counts as saved again once all of it is back" {
+  var run = saved_short(is_reopened: false)
+  files = copy Fs.files
+  run.press("{backspace}{backspace}r")
+  expect run.last_row() == "1 1324"
+  run.press("q")
+  expect run.shows(["Leave these rows?"])
+  expect run.status_after("nr") == "That's all! Home in 8 changes. Saved as Short."
+  expect run.calling() == ".P"
+
+  run.press("q")
+  expect run.app.has_quit and Fs.files == files
+}
+
+test "a saved composition that solves a challenge opens beside it, with no calling" {
+  var run = saved_short(is_reopened: true)
+  expect run.status_after("{backspace}r") == "Solved! Home in 8 changes. Saved as Short."
+  expect run.shows(["✓ Back rounds", "plain"]) and run.calling() == ""
+}
+
+test "a composition that's put back is saved only with the method that it was saved with" {
+  var run = saved_short(each(false, true))
+  (other_bob, first_bob) = ("m\t{clear_name}12\r", "m\t{clear_name}14\r")
+  expect run.status_after("{backspace}{other_bob}r").ends_with("Press s to save it.")
+  expect run.status_after("{backspace}{first_bob}r").ends_with("Saved as Short.")
+
+  run.press("{backspace}{other_bob}rs{clear_name}Other\r")
+  expect run.status_after("{backspace}{first_bob}r").ends_with("Saved as Short.")
+  expect run.status_after("{backspace}{other_bob}r").ends_with("Saved as Other.")
+}
+
+test "a saved composition's name is forgotten with what's waiting" {
+  var run = saved_short(each(false, true))
+  run.press("{backspace}{backspace}{each("1\r1\r", "2\rP")}")
+  expect not run.status_after("{backspace}r").contains("Saved as")
+  run.press("q")
+  expect run.shows(["Leave these rows?"])
+}

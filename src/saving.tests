@@ -7,7 +7,7 @@ import ./board { Board }
 import ./book { Book }
 import ./challenge { Challenge }
 import ./composition { Composition }
-import ./helpers { clear_name, composed, escape, status_line }
+import ./helpers { backspace, clear_name, composed, escape, status_line }
 import ./method { MethodText }
 import ./view
 
@@ -161,8 +161,26 @@ fn Desk.save(edit self, title: Title) {
   }
 }
 
+// Takes back up to this many steps, and puts them back. That doesn't change the file.
+fn Desk.undo_and_put_back(edit self, steps: Steps) {
+  files = copy Fs.files
+  _ = @screen_after(backspace.repeat(steps))
+  expect @app.board?.saved_as is none
+  _ = @screen_after("r".repeat(steps) + "v")  // The v clears any complaint about a spare r.
+  expect Fs.files == files
+}
+
+type Steps = Int where 1 <= it <= 7
 type Items = List<Item> where it.size <= 2
-type Action = save(Title) | to_menu | quit | replace_file(Items, Condition) | spoil_file(Condition)
+
+type Action =
+  | save(Title)
+  | to_menu
+  | quit
+  | undo_and_put_back(Steps)
+  | replace_file(Items, Condition)
+  | spoil_file(Condition)
+
 type Actions = List<Action> where it.size <= 12
 
 fn Desk.act(edit self, actions: [Action]) {
@@ -171,6 +189,7 @@ fn Desk.act(edit self, actions: [Action]) {
       :save(title) => @save(title)
       :to_menu => @leave(escape)
       :quit => @leave("q")
+      :undo_and_put_back(steps) => @undo_and_put_back(steps)
       :replace_file(items, condition) => @replace_file(items, condition)
       :spoil_file(condition) => @replace_file(@items, condition)
     }
@@ -191,6 +210,12 @@ test "it counts as saved only under the same name, with the same rows, blocks, l
 test "it counts as saved only if the whole file can be read" {
   var desk = Desk.new(:six, each(Verdict.all))
   desk.act([:save(:upper), :spoil_file(each(Condition.all)), each(keys_that_look)])
+}
+
+test "putting a composition back doesn't make it saved if the file has lost it" {
+  var desk = Desk.new(:six_folded, each(Verdict.all))
+  again: Action = :undo_and_put_back(each(1, 3))
+  desk.act([:save(:upper), again, :spoil_file(each(Condition.all)), again, :quit, again, :quit])
 }
 
 test "the player is told the truth, whatever happens to the file" (
