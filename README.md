@@ -29,6 +29,7 @@ It needs a color terminal of at least 80 by 24.
 | P, B, S | Rings a plain, bob or single lead of the method. These are capitals |
 | m | Sets the method. Tab or ↑ ↓ move between its fields, Enter accepts and Esc cancels |
 | Backspace | Clears the swaps, or takes back a row, a whole lead or a fold |
+| r | Puts back the row, lead or fold that Backspace last took, and then the one before |
 | f | Folds the latest rows into a block. ↑ ↓ choose its first row, and ← → how many times it's rung. Esc cancels |
 | v | Shows or hides the rows inside leads and those that blocks repeat |
 | b | Follows one bell's trail, and then the next |
@@ -38,6 +39,11 @@ It needs a color terminal of at least 80 by 24.
 | Ctrl-C | Quits at once, even if the rows aren't saved |
 
 To make the block above, open Upside Down and press `x` Enter `2` Enter `f` → → Enter.
+
+What Backspace takes waits for r until you ring a row or a lead, make a fold or leave the board. It's
+never saved. If you change the method so that a waiting lead would be different, r won't put that
+lead back until the method has it again. A saved composition counts as saved again once all of it
+is back, with the method that it was saved with.
 
 Compositions are saved in changes/book.json, under `$XDG_DATA_HOME`, `$LOCALAPPDATA` or
 `~/.local/share`. book.json may not be a link out of its folder, or the program won't start.
@@ -144,6 +150,7 @@ don't rule out a panic: indexes and arithmetic that aren't proved are checked as
 |-|-|
 | row, touch, composition | The rules: rows and swaps, no repeats, and folds |
 | notation, method, leads | Place notation, a method's lead and calls, and the leads in a composition |
+| put_back | Making again what undo took |
 | tunes, goal, challenge | Named rows, what can be asked for, and the challenges |
 | book, storage | Saved compositions, and their file |
 | app, board, folding, messages | The state of the interface, and what the player can do to it |
@@ -152,5 +159,5 @@ don't rule out a panic: indexes and arithmetic that aren't proved are checked as
 | proofs/ | Lemmas, the rules about undo and exact leads, and what the saved steps mean |
 | model, player (.tests) | Plain versions of the rules and the keys, for tests to compare with |
 | play, screen, moves (.tests) | Typing at a board, reading its screen back, and moves to try |
-| methods_in_play (.tests) | Examples of ringing, changing and saving methods with the keys |
+| methods_in_play (.tests) | Examples of ringing, changing and saving methods with the keys, and of r |
 | saving (.tests) | Saving and leaving while something else changes the file |

@@ -6,10 +6,9 @@ const rules = "Make each row by swapping neighbors in the row before. Get home t
   + "without ringing any other row twice. A passage can be folded into a block that repeats, but "
   + "all of its rows have to be new too."
 
-pub const notation =
-  "Place notation lists the places that stay, as in 14, and the rest swap in pairs. "
-    + "x or - swaps all. Dots or spaces separate changes. Each side of a comma goes there and back: "
-    + "x14,12 is x.14.x.12. A call replaces the lead's last changes."
+pub const notation = "Place notation lists the places that stay, as in 14; the rest swap in pairs. "
+  + "x or - swaps all. Dots or spaces separate changes. Each side of a comma goes there and back: "
+  + "x14,12 is x.14.x.12. A call replaces a lead's last changes."
 
 const keys: List<(Text, Text)> = [
   ("1 to 7", "swap the pair above that number, or use ← → and Space"),
@@ -18,6 +17,7 @@ const keys: List<(Text, Text)> = [
   ("P  B  S", "ring a plain, bob or single lead of the method"),
   ("m", "set the method and its calls, in place notation"),
   ("Backspace", "clear the swaps, or take back a row, a lead or a fold"),
+  ("r", "put back what Backspace took, until you ring or fold again"),
   ("f", "fold the latest rows into a block"),
   ("v", "show or hide the rows inside leads and those that blocks repeat"),
   ("b", "follow one bell's trail, then the next"),

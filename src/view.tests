@@ -212,6 +212,7 @@ test "help fits on the screen, and closes without changing anything" {
     expect screen_after("?").contains(part)
   }
 
+  expect screen_after("?").contains("r          put back what Backspace took")
   expect not screen_after("?").contains("…")
   expect screen_after("\r1\r?2\r{escape}") == screen_after("\r1\r")
 }
