@@ -1,7 +1,8 @@
 // Types into the built program, PROGRAM, on a terminal of its own, and checks what it draws.
 //
 // It plays a challenge, finds it again in a second run, presses Alt-y over unsaved rows, edits the
-// longest composition there can be, rings 5,040 changes in leads, and then adds to large books.
+// longest composition there can be, rings 5,040 changes in leads, takes them back and puts them
+// back, and then adds to large books.
 import exec
 import io
 import net
@@ -133,6 +134,10 @@ fn ring_a_peal() {
     ("\x157.1.7.1.7.1.7,12\rv", " 5025 "),
     ("B", "Home in 5,040 changes."),
     ("s\r", "Saved as Triples."),
+    ("\x7f".repeat(360), " 0 changes"),
+    ("r", "14 changes"),
+    ("r".repeat(358), "5,026 changes"),
+    ("r", "Home in 5,040 changes. Saved as Triples."),
   ])
 }
 
@@ -143,6 +148,9 @@ fn ring_the_longest_lead() {
   write_book([`{"lead":"plain"}`], method: method)
   play([
     ("\x1b[C\x1b[C\r", "Home in 40,320 changes."),
+    ("\x7f", "P home"),
+    ("r", "40,320 changes,"),
+    ("", "Saved as All."),
     ("\x7f", "P home"),
     ("B", "In this lead, row 40320 would repeat"),
     ("m", "Esc cancel"),
@@ -172,6 +180,9 @@ fn main() {
     ("\x1b[C\x1b[C", "40,320 changes of Major."),
     ("\r", "Home in 40,320 changes."),
     ("\x1b[H", "    1    1  2"),
+    ("\x7f".repeat(20), "40,300 changes"),
+    ("r".repeat(20), "40,320 changes,"),  // The old status line may not have been drawn over yet.
+    ("", "Saved as All."),
     ("\x7f", "40,319 changes"),
     ("2", "  ✗ row"),  // The two spaces tell the chart's warning from the side panel's.
     ("f", "Rows 0-40319 ×2: On time 2, row 40320 would repeat"),
