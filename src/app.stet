@@ -113,7 +113,7 @@ pub fn App.begin_method(edit self) {
 pub fn App.finish_method(edit self) {
   edit board = @board else return
   if edit @dialog is some(:method(form)) {
-    board.composition.edit_value(composition => composition.set_method(form.text)) catch bad {
+    board.set_method(form.text) catch bad {
       form.problem = explain_method(bad)
       return
     }

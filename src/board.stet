@@ -4,7 +4,7 @@ import ./challenge { Challenge, solved_by }
 import ./composition { Composition }
 import ./folding { Folding }
 import ./messages { explain, explain_fold, explain_lead, explain_put_back }
-import ./method { Call, MethodText }
+import ./method { BadMethod, Call, MethodText }
 import ./row { Bell, Change, Gap, Stage, stage_name }
 
 // What Backspace has taken, and r can put back.
@@ -15,30 +15,34 @@ pub data Waiting {
   names: Map<MethodText, Text> = Map(),
 }
 
-pub data Board {
-  title: Text,
-  challenge: Challenge? = none,
+pub type Board {
+  pub title: Text,
+  pub challenge: Challenge? = none,
   // The interface copies its state for each key, and a composition can have 40,320 rows.
-  composition: Frozen<Composition>,
+  pub readonly composition: Frozen<Composition>,
   // The name that the composition has in the book, until it's changed.
-  saved_as: Text? = none,
-  waiting: Waiting? = none,
+  pub saved_as: Text? = none,
+  pub readonly waiting: Waiting? = none,
   // The swaps that have been chosen for the next row. They wait while a fold is being chosen.
-  draft: Change = Change.empty(),
-  cursor: Gap = 0,
-  folding: Folding? = none,
+  pub draft: Change = Change.empty(),
+  pub cursor: Gap = 0,
+  pub folding: Folding? = none,
   // Whether the chart has every row, or leaves out those inside leads and those that blocks repeat.
-  shows_every_row: Bool = false,
+  pub shows_every_row: Bool = false,
   // How many rows the chart has been scrolled up from its end.
-  scrolled_back: Size = 0,
+  pub scrolled_back: Size = 0,
   // This bell's trail stands out from the others.
-  followed: Bell? = none,
+  pub followed: Bell? = none,
   // Says why the last key did nothing.
-  complaint: Text = "",
+  pub complaint: Text = "",
 }
+  // **Nothing stale.** What's waiting always goes on from the composition as it is.
+  claim if @waiting is some(waiting) { @composition.is_on_way_to(waiting.whole.value) }
 
-pub fn Board.new(stage: Stage) -> Board {
-  Board { title: stage_name(stage), composition: Frozen.of(Composition.new(stage)) }
+pub fn Board.new(stage: Stage) -> Board { Board.of(Frozen.of(Composition.new(stage))) }
+
+pub fn Board.of(composition: Frozen<Composition>) -> Board {
+  Board { title: stage_name(composition.touch.stage), composition }
 }
 
 pub fn Board.for_challenge(challenge: Challenge) -> Board {
@@ -115,8 +119,20 @@ pub fn Board.ring_lead(edit self, call: Call) {
   @set_draft(Change.empty())
 }
 
+pub fn Board.set_method(edit self, text: MethodText) fails BadMethod {
+  claim @waiting == old @waiting
+
+  @composition.edit_value(composition => composition.set_method(text))
+}
+
 // Clears the chosen swaps if there are any, and otherwise takes back a row, a lead or a fold.
 pub fn Board.undo(edit self) {
+  claim if (old @draft).is_empty() {
+    @waiting?.whole == ((old @waiting)?.whole else old @composition)
+  } else {
+    @waiting == old @waiting and @composition == old @composition
+  }
+
   if @draft.is_empty() {
     var waiting = @waiting.take() else Waiting { whole: @composition }
     if @saved_as.take() is some(name) { waiting.names[@composition.method.text] = name }
@@ -129,6 +145,32 @@ pub fn Board.undo(edit self) {
 
 // Puts back the row, lead or fold that `undo` last took.
 pub fn Board.put_back(edit self) {
+  spec before = old self
+
+  claim @waiting?.whole == before.waiting?.whole
+    and @composition.method == before.composition.method
+
+  // Only a change of method can keep something waiting.
+  claim if before.waiting?.whole is some(whole) and whole.method == @composition.method {
+    before.composition.touch.length() < @composition.touch.length()
+      or before.composition.touch.length() == whole.touch.length()
+  }
+
+  // **Nothing else.** If nothing comes back, only the complaint changes.
+  claim if @composition.touch.length() == before.composition.touch.length() {
+    self == Board { ..before, complaint: @complaint }
+  } else {
+    @draft.is_empty()
+      and self == Board {
+        ..before,
+        composition: @composition,
+        saved_as: @saved_as,
+        waiting: @waiting,
+        draft: @draft,
+        scrolled_back: 0,
+      }
+  }
+
   edit waiting = @waiting else return @complain(explain_put_back(:nothing_waiting))
   @composition.edit_value(composition => composition.put_back(waiting.whole.value)) catch reason {
     return @complain(explain_put_back(reason))

@@ -202,7 +202,7 @@ test "a calling that's too long shows its end" {
 test "a call that doesn't fit after its row's name is above the row's number" {
   text = MethodText { lead: "x18x18x18x18", single: "18" }
   composition = Frozen.of(composed(8, "S", text))
-  var board = Board { ..Board.new(8), composition }, session = ui.Session.new((80, 24))
+  var board = Board.of(composition), session = ui.Session.new((80, 24))
   frame = session.render((edit provider) => with ui.View = edit provider { show(edit board) })
   expect frame.text().contains("│single   ┄┄") and frame.text().contains("♪ Back rounds  │")
 }

@@ -4,7 +4,9 @@ part leads, put_back, proofs/composition
 
 import ./method { BadMethod, Call, Method, MethodText }
 import ./row { Change, Row, Stage }
-import ./touch { Refusal, Touch, can_continue, changes_settle_all, rows_follow_changes }
+import ./touch {
+  Refusal, Touch, can_continue, changes_settle_all, home_is_the_end, rows_follow_changes,
+}
 
 // How often a passage is rung in all, counting the first time.
 pub type Times = Int where it >= 2
@@ -233,6 +235,10 @@ pub fn Composition.undo(edit self) {
   } else {
     @touch.changes == was.touch.changes[..max(was.touch.changes.size - 1, 0)]
       and @blocks == was.blocks
+  }
+
+  claim every whole: Composition {
+    if was.is_on_way_to(whole) { @is_on_way_to(whole) }
   }
 
   if @touch.length() == 0 { return }

@@ -47,7 +47,9 @@ fn Game.press(edit self, presses: [Press]) {
   expect model_of(@board().composition.value) == @player.now()
   if @player.history == history { expect @board().composition == before.composition }
   if presses == [:put_back] and @player.history == history {
-    expect @board() == Board { ..before, complaint: @board().complaint }
+    var unchanged = copy before
+    unchanged.complain(@board().complaint)
+    expect @board() == unchanged
   }
 
   check_screen(frame, @player, @board().challenge?.goals else [])

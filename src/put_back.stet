@@ -7,19 +7,63 @@ pub type PutBackRefusal =
   // The method has changed since a lead with this call was taken, and would ring it differently.
   | lead_altered(Call)
 
+// Says that `whole` is this composition and then any more rows, leads and folds, whatever its
+// method.
+pub spec fn Composition.is_on_way_to(self, whole: Composition) -> Bool {
+  @touch.stage == whole.touch.stage
+    and @touch.changes.is_prefix_of(whole.touch.changes)
+    and @blocks.is_prefix_of(whole.blocks)
+    and @in_lead.is_prefix_of(whole.in_lead)
+    and not whole.is_inside_lead(@touch.changes.size)
+    and every n in @blocks.size..whole.blocks.size {
+      @touch.changes.size <= whole.blocks[n].passage_end
+    }
+}
+
 // Makes the next row, lead or fold of `whole`, which is this composition as it was before any undo.
 // The method may have changed since then.
 pub fn Composition.put_back(edit self, whole: Composition) fails PutBackRefusal {
+  proved require @is_on_way_to(whole)
+
+  spec before = old self
+  claim @is_on_way_to(whole) and @method == before.method
+  claim if fails { identical(self, before) } else { before.touch.length() < @touch.length() }
+  claim (fails :nothing_waiting) == (before.touch.length() == whole.touch.length())
+  claim if fails :lead_altered(call) {
+    whole.in_lead[@touch.length()]?.call == call and not whole.method.has_same_lead(@method, call)
+  }
+
   length = @touch.length()
   if length == whole.touch.length() { fail PutBackRefusal.nothing_waiting }
 
   if whole.blocks.get(@blocks.size) is some(block) and block.passage_end == length {
-    @fold(block.start, block.times()) catch _ { panic("this fold was made before") }
+    prove has_repeat(whole.touch, @touch, block.start, block.times())
+      and not cuts_a_block(@blocks, block.start)
+      and not @is_inside_lead(block.start)
+    @fold(block.start, block.times()) catch _ {
+      prove false
+      panic("this fold was made before")
+    }
+
+    proof repeats_agree(self, whole, before.blocks.size)
   } else if whole.in_lead[length] is some(first) {
+    proof lead_runs_on_from(whole, length)
     if not @has_same_next_lead(whole, first.call) { fail PutBackRefusal.lead_altered(first.call) }
-    @ring_lead(first.call) catch _ { panic("this lead was rung before") }
+
+    prove has_lead_next(whole.touch, self, first.call)
+    @ring_lead(first.call) catch _ {
+      prove false
+      panic("this lead was rung before")
+    }
+
+    proof home_is_the_end(@touch, whole.touch)
+    prove @touch.length() == min(length + whole.method.length(), whole.touch.length())
   } else {
-    @ring(whole.touch.changes[length]) catch _ { panic("this row was rung before") }
+    proof can_continue(@touch, whole.touch)
+    @ring(whole.touch.changes[length]) catch _ {
+      prove false
+      panic("this row was rung before")
+    }
   }
 }
 

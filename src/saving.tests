@@ -53,7 +53,7 @@ data Desk {
 }
 
 fn Desk.new(piece: Piece, verdict: Verdict = :free_ringing) -> Desk {
-  var board = Board { ..Board.new(piece.stage), composition: piece.composition() }
+  var board = Board.of(piece.composition())
   if verdict != :free_ringing {
     length = board.composition.touch.length() + if verdict == :missed { 1 } else { 0 }
     board.challenge = Challenge {

@@ -32,6 +32,42 @@ pub fn undo_takes_back_a_fold(before: Composition, start: Size, times: Times) ->
   proof_only(after.is_same_as(before))
 }
 
+// **Put back exactly.** Whenever the composition is as an undo left it, just what that undo took is
+// put back, however much else is waiting. Only a method with a different lead can stop that.
+pub fn put_back_reverses_undo(
+  before: Composition,
+  whole: Composition,
+  now: Composition,
+) -> ProofOnly<Bool> {
+  proved require before.is_on_way_to(whole), before.touch.length() > 0
+
+  claim result
+
+  var undone = copy before
+  undone.undo()
+  if now.touch != undone.touch or now.blocks != undone.blocks or now.in_lead != undone.in_lead {
+    return proof_only(true)
+  }
+
+  var after = copy now
+  after.put_back(whole) catch reason {
+    return proof_only(
+      reason is :lead_altered(call) and not whole.method.has_same_lead(now.method, call)
+    )
+  }
+
+  proof lead_runs_up_to(whole.in_lead, whole.method.length(), before.touch.length() - 1)
+  proof lead_runs_on_from(whole, now.touch.length())
+  prove after.touch.length() == before.touch.length() and after.blocks.size == before.blocks.size
+  proof rows_follow_changes(after.touch, before.touch)
+  proof_only(
+    after.touch.rows == before.touch.rows
+      and after.blocks == before.blocks
+      and after.in_lead == before.in_lead
+      and after.changes_by_hand() == before.changes_by_hand()
+  )
+}
+
 // **Exact leads.** Wherever a lead ends, the changes before it are just what its method and its
 // call say. They're all of them, unless the bells came home first.
 pub proof fn leads_are_exact(composition: Composition, end: Size, call: Call) {
