@@ -41,7 +41,7 @@ pub fn Composition.put_back(edit self, whole: Composition) fails PutBackRefusal 
       and not cuts_a_block(@blocks, block.start)
       and not @is_inside_lead(block.start)
     @fold(block.start, block.times()) catch _ {
-      prove false
+      prove false  // `whole` has this very block, so it can't be refused.
       panic("this fold was made before")
     }
 
@@ -52,7 +52,7 @@ pub fn Composition.put_back(edit self, whole: Composition) fails PutBackRefusal 
 
     prove has_lead_next(whole.touch, self, first.call)
     @ring_lead(first.call) catch _ {
-      prove false
+      prove false  // `whole` has these very rows, so they can't be refused.
       panic("this lead was rung before")
     }
 
@@ -61,7 +61,7 @@ pub fn Composition.put_back(edit self, whole: Composition) fails PutBackRefusal 
   } else {
     proof can_continue(@touch, whole.touch)
     @ring(whole.touch.changes[length]) catch _ {
-      prove false
+      prove false  // `whole` has this very row, so it can't be refused.
       panic("this row was rung before")
     }
   }
