@@ -97,6 +97,12 @@ from a file.
 - A block cuts no lead, and repeats just the leads that its passage has.
 - A row, a lead, a fold or a method that's refused leaves the composition as it was. Undo after a
   row, a lead or a fold gives back just the rows, leads and blocks from before it.
+- Putting back gives just the rows, leads, blocks and count by hand from before the undo that it
+  reverses, however much else is waiting, and leaves the method alone. It's refused only if nothing
+  is waiting, or a lead is next and the method has changed that kind of lead since the undoing began.
+- What's waiting on a board always goes on from its composition. If nothing is put back, only the
+  board's complaint, for the status line, changes. Otherwise the chosen swaps are dropped, the chart
+  is scrolled to its end, and the cursor, the followed bell and the hidden rows are left alone.
 - Changing the method leaves the rows, leads and blocks alone. Any valid method is accepted if it
   has the same changes for each kind of lead that's been rung.
 - A challenge counts as solved exactly when the bells are home and every goal is met: a length, a
@@ -128,6 +134,9 @@ don't rule out a panic: indexes and arithmetic that aren't proved are checked as
 - That the keys make the rows, leads, folds and methods that they should, and that a refused key, a
   cancelled fold, or a dialog that's refused or cancelled, leaves the composition and the chosen
   swaps alone. Drawn keys on three to eight bells are compared with a plain model.
+- That r puts back one step at a time, and which keys forget what's waiting, against the same model.
+  That a composition counts as saved again once it's back, and that a lead that came home is put back
+  under a method that differs only after that, by examples.
 - That no key but Ctrl-C leaves unsaved rows without asking. The whole program is sent every ASCII
   key except Ctrl-Z, with and without Alt, and some other keys, clicks and pastes.
 - That the status line, s, Esc and q say truly what's saved, while the file is deleted, replaced,
@@ -142,8 +151,8 @@ don't rule out a panic: indexes and arithmetic that aren't proved are checked as
   power cut, a full disk, any one disk call failing, and several copies saving at once. A damaged
   file is left alone. These use a simulated disk.
 - Size. One script edits all 40,320 rows of eight bells in the built program, rings 5,040 changes
-  in leads and 40,320 in one lead, and opens and adds to books with thousands of folds, leads or
-  compositions.
+  in leads and 40,320 in one lead, takes those back and puts them back, and opens and adds to books
+  with thousands of folds, leads or compositions.
 
 ## Where things are
 | Files in src/ | What they have |
@@ -156,7 +165,7 @@ don't rule out a panic: indexes and arithmetic that aren't proved are checked as
 | app, board, folding, messages | The state of the interface, and what the player can do to it |
 | view, menu_view, board_view, help | The screens and their keys |
 | chart, ribbon, styles | The trails, the plait and their colors |
-| proofs/ | Lemmas, the rules about undo and exact leads, and what the saved steps mean |
+| proofs/ | Lemmas, the rules about undo, putting back and exact leads, and what the saved steps mean |
 | model, player (.tests) | Plain versions of the rules and the keys, for tests to compare with |
 | play, screen, moves (.tests) | Typing at a board, reading its screen back, and moves to try |
 | methods_in_play (.tests) | Examples of ringing, changing and saving methods with the keys, and of r |
