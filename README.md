@@ -81,49 +81,55 @@ long, it shows "…" and its end.
 To ring all 720 rows of six bells, type `BPPPBBPPPP` `f` Enter `BPPPBBPPPS` `f` Enter.
 
 ## What's proved
-These hold for every composition, whether its rows were made by hand, by a lead, by a fold or
-from a file.
+These rules hold for every composition, whether its rows were made by hand, by a lead, by a fold or
+from a file. They're proved of the code behind the keys. That each key uses that code as it should,
+and that the screen shows its answer, is only tested. The proofs don't rule out a panic.
+
+Rows and folds:
 - Every row has each bell exactly once, and no bell moves more than one place between rows.
 - No row is rung twice, except the opening row at the very end.
 - Until the bells are home, swapping any pairs that give a new row, or the opening one, is accepted.
 - The bells count as stuck exactly when they aren't home and no change can be rung.
 - A fold adds just its passage's changes, as many times as was asked. It's accepted whenever its
   rows keep those rules and it doesn't start inside a block or a lead.
-- A block is a whole number of passages, and that number is its count. No block cuts another.
+- A block has its whole passage as many times as its count says, with the same leads each time. It
+  never holds just part of another block, or of a lead.
+
+Methods:
 - Every lead has just its method's changes, with its call's in place of the last ones. It has all
   of them, unless the bells come home first. That still holds after a fold, an undo or a change of
   method. Which changes a piece of place notation stands for is only tested.
-- A lead is accepted whenever the method has its call, and its rows keep those rules as far as home.
-- A block cuts no lead, and repeats just the leads that its passage has.
-- A row, a lead, a fold or a method that's refused leaves the composition as it was. Undo after a
-  row, a lead or a fold gives back just the rows, leads and blocks from before it.
-- Putting back gives just the rows, leads, blocks and count by hand from before the undo that it
-  reverses, however much else is waiting, and leaves the method alone. It's refused only if nothing
-  is waiting, or a lead is next and the method has changed that kind of lead since the undoing began.
-- What's waiting on a board always goes on from its composition. If nothing is put back, only the
-  board's complaint, for the status line, changes. Otherwise the chosen swaps are dropped, the chart
-  is scrolled to its end, and the cursor, the followed bell and the hidden rows are left alone.
+- A lead is accepted whenever the method has its call, and its rows keep the rules as far as home.
 - Changing the method leaves the rows, leads and blocks alone. Any valid method is accepted if it
   has the same changes for each kind of lead that's been rung.
+
+Refusing, undoing and putting back:
+- A row, a lead, a fold or a method that's refused leaves the composition as it was.
+- Undo after a row, a lead or a fold gives back just the rows, leads and blocks from before it.
+- Putting back restores just the rows, leads, blocks and count by hand that undo took, however much
+  else is waiting. It's refused only if nothing is waiting, or if a change of method has altered
+  the lead that would come back.
+- Putting back drops the chosen swaps and scrolls to the end. It leaves the method, the cursor, the
+  followed bell and the hidden rows alone. If nothing comes back, only the status line changes.
+- What's waiting to be put back always carries on from the rows that are on the board.
+
+Challenges:
 - A challenge counts as solved exactly when the bells are home and every goal is met: a length, a
   row, a novice's places, plain hunting, or a limit on the changes made by hand. A row adds one to
   that count, a lead adds its changes, and a fold adds none.
+
+Saving and leaving:
 - The book only holds finished compositions, each with a name of its own, and adding one leaves the
-  others as they were.
+  others as they were. That a save gets the book safely into its file, with all that the file had
+  before, is only tested.
 - The text that's written for a book is accepted when it's read, and gives the same names, bells,
   rows, leads, blocks and methods as they were typed, in the same order.
-- Any file that's accepted is read as written. The book has just the file's compositions, in order,
-  and each has just the method that's written for it, and the rows, leads and blocks of its steps,
-  with none skipped.
-
-It's also proved that a request to leave a board that has rows either asks first, or has just read
-the book and found the same bells, rows, leads, blocks and method under their saved name. That Esc
-and q make that request is only tested.
-
-The compiler also checks that saving is the only way that the program changes a file.
-
-The proofs stop at the keyboard, the screen and the disk. They're about calls that return, so they
-don't rule out a panic: indexes and arithmetic that aren't proved are checked as the program runs.
+- Any file that's accepted is read as written. No composition, method, row, lead or fold in it is
+  skipped, changed or moved, and none is added.
+- Saving is the only way that the program changes a file.
+- Before leaving a board that has rows, the program either asks, or reads the file and finds that
+  very composition under its saved name. That Esc and q leave this way, and that the answer is
+  obeyed, is only tested. Ctrl-C never asks, and rows that are waiting to be put back don't count.
 
 ## What's only tested
 - That every challenge can be solved, by a solution that's typed in with the keys. The goals that
