@@ -40,3 +40,45 @@ All of it was in the built program, on a terminal.
   changes. Books of 10,000 short compositions, or 30 of 40,320 rows, opened in under a second.
 
 I didn't try a failing disk or a power cut.
+
+## 2027-01-09, a second look, at 4ca8ad9
+I found no new bug. The code is as it was for the review above, and its Ctrl-H bug is still there.
+
+### For the owner to decide
+I saw each of these. None breaks a rule in SPEC.md, README.md or NOTES.md, but they could hurt a
+player.
+1. **Folding the end of a long composition takes a key for every row or lead before it.** f starts
+   at row 0, and only ↓ moves on. With 718 rows made by hand, choosing the last two took 716
+   presses. ↑ doesn't wrap round, and End and Page Down do nothing there.
+2. **A saved near miss comes back without its challenge.** In Look To, press 1, Enter, 1, Enter, and
+   save. It says that a goal was missed. Opened from the menu, it's still titled Look To, but it's in
+   free ringing with no goals, and says "That's all!" It rightly earns no tick. A player who saved
+   it to improve later can't see what's missing.
+3. **On a slow link, ↓ can ring a bob.** A terminal sends ↓ as Esc, [ and B. On six bells, press PPP,
+   Backspace, f and ↓, with the last two bytes 70 ms late. The fold is cancelled and a bob is rung,
+   so the lead that was waiting for r is lost. At 40 ms it works. I made the delay myself. This is
+   the other side of the 50 ms rule in NOTES.md.
+4. **A relative `$XDG_DATA_HOME` gives each working folder its own book.** With it set to an
+   unexpanded `~/.local/share`, a save made a folder called `~` where the game was started. Started
+   elsewhere, the game said "Nothing is saved yet." The XDG convention is to ignore a relative path.
+5. **A save that fails at its last sync can't be tried again under its name.** As NOTES.md warns, it
+   says "Not saved" though the file has the composition. Enter then says "That name is taken.", and
+   q still asks. Nothing is lost, but another name would make a copy that the program can't delete.
+
+### What I tried
+All of it was in the built program, on a terminal.
+- 240 random games over the twelve challenges, on screens from 80 by 24 to 211 by 67, against a model
+  written for this review. They had about 3,000 folds and 3,200 saves. The chart's rows, goal marks,
+  counts, verdicts and ticks after a restart always agreed. A near miss of each challenge got no tick.
+- A failing disk: 122 runs set to fail a system call, or to kill the program at one, while starting
+  or saving. The older composition always survived, "Saved as" was always true, and the next save
+  worked and left no stray file. Also a limit on file size, and a copy that stalled while saving.
+- Data folders that were unset, blank, missing, linked or not UTF-8, or were moved or deleted during
+  play. Escape codes in a book's names didn't reach the terminal.
+- Function, keypad and modified keys as several terminals send them, mouse reports in three
+  encodings, clicks in the menu and dialogs, Ctrl-Z and resizing in a dialog, signals and a hangup.
+- Plain courses of Grandsire, Stedman, Erin, Kent, Little Bob, Cambridge and Bristol, and 120s of
+  Grandsire and Plain Bob Doubles. Each came home at its known length.
+- Choosing a fold among 40,318 rows, at about 2 ms a key.
+
+I didn't try a real power cut, or any system but Linux.
