@@ -12,6 +12,7 @@ pub const end = "\x1b[F"
 pub const page_up = "\x1b[5~"
 pub const escape = "\x1b"
 pub const backspace = "\x7f"
+pub const ctrl_h = "\x08"      // Backspace, on some terminals
 pub const clear_name = "\x15"  // Ctrl-U
 
 // Returns the line below a board's panels.

@@ -3,7 +3,7 @@
 import system { FakeDisk }
 import extra/term_ui as ui
 import ./app { App }
-import ./helpers { backspace, clear_name, down, escape, home, right, status_line }
+import ./helpers { backspace, clear_name, ctrl_h, down, escape, home, right, status_line }
 import ./storage
 import ./view
 
@@ -360,4 +360,20 @@ test "a saved composition's name is forgotten with what's waiting" {
   expect not run.status_after("{backspace}r").contains("Saved as")
   run.press("q")
   expect run.shows(["Leave these rows?"])
+}
+
+test "Backspace works where it sends Ctrl-H" {
+  var run = free_ringing(6)
+  run.press("PP{ctrl_h}")
+  expect run.shows(["12 changes, 12 by hand"])
+  run.press("r")
+  before = copy run.screen
+  expect run.shows(["24 changes, 24 by hand"])
+
+  run.press("2{ctrl_h}")
+  expect run.rows().last() == "next 156342" and run.screen == before
+  run.press("m{ctrl_h}")
+  expect run.shows(["x16x16x16,1 "])
+  run.press(escape)
+  expect run.screen == before
 }
