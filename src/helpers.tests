@@ -15,6 +15,21 @@ pub const backspace = "\x7f"
 pub const ctrl_h = "\x08"      // Backspace, on some terminals
 pub const clear_name = "\x15"  // Ctrl-U
 
+// Each kind of screen, and the keys that reach it from the start.
+pub table Place | keys: Text {
+  menu          | ""
+  empty_board   | "\r"
+  rows          | "\r1\r2\r"
+  chosen_swap   | "\r1\r2"
+  lead_waiting  | "\rPP\x7f"
+  fold          | "\rPP\x7ff"
+  home          | "\rPPP"
+  method_dialog | "\rPP\x7fm"
+  save_dialog   | "\rPPPs"
+  exit_dialog   | "\rPq"
+  help_dialog   | "\rP?"
+}
+
 // Returns the line below a board's panels.
 pub fn status_line(screen: Str) -> Text {
   lines = screen.lines()

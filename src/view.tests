@@ -5,7 +5,9 @@ import ./book { Book }
 import ./challenge { challenges }
 import ./chart { down_left, down_right }
 import ./row { Stage }
-import ./helpers { backspace, clear_name, composed, down, escape, left, right, status_line }
+import ./helpers {
+  Place, backspace, clear_name, composed, ctrl_h, down, escape, left, right, status_line,
+}
 import ./storage
 
 with Fs, Disk, FileInfo, FileControl = FakeDisk.new()
@@ -267,4 +269,25 @@ test "no keys break a board" (presses: List<Press>, stage: Stage, rows: Side) {
   var app = App { folder: "data", board: Board.new(stage) }
   for press in presses { _ = screen_of(edit app, press.keys, (80, rows)) }
   expect storage.load("data") == app.book
+}
+
+// Types these on an empty disk, with Backspace as this byte. Returns the screen after each.
+fn screens(bursts: [Text], byte: Str) -> List<Text> {
+  Fs.files.clear()
+  var app = App { folder: "data" }, session = ui.Session.new((80, 24))
+  bursts.map(keys => {
+    session.send_keys(keys.replace(backspace, byte))
+    frame = session.render((edit provider) => with ui.View = edit provider { show(edit app) })
+    frame.text()
+  })
+}
+
+test "Backspace's two bytes do the same on every screen" {
+  bursts = [each(Place.all).keys, backspace, backspace]
+  expect screens(bursts, ctrl_h) == screens(bursts, backspace)
+}
+
+test "Backspace's two bytes do the same after any keys" (place: Place, presses: List<Press>) {
+  bursts = [place.keys] + presses.map(press => press.keys) + [backspace]
+  expect screens(bursts, ctrl_h) == screens(bursts, backspace)
 }
