@@ -5,6 +5,8 @@
   Cambridge? Putting it back would break rule 11, ringing the new lead would break rule 14, and r
   may not change the method. So for now r refuses and says why. The lead and all that follows it
   keep waiting, and come back once the method has that lead again.
+- Does rule 16 cover Alt-Backspace? For now it doesn't. In a dialog's field, the library's text input
+  deletes a word at Alt with 0x7F, and does nothing at Alt with Ctrl-H. On a board, neither acts.
 
 ## Rules that must always hold
 1. Every row has each of my bells exactly once.
@@ -25,6 +27,7 @@
     chosen swaps alone.
 14. Whatever r puts back is exactly what Backspace took.
 15. An r that puts nothing back changes nothing but the status line.
+16. Backspace does the same, whichever of its two bytes my terminal sends.
 
 ## Other rules
 - There are three to eight bells.

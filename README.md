@@ -28,7 +28,7 @@ It needs a color terminal of at least 80 by 24.
 | Enter | Rings the row |
 | P, B, S | Rings a plain, bob or single lead of the method. These are capitals |
 | m | Sets the method. Tab or ↑ ↓ move between its fields, Enter accepts and Esc cancels |
-| Backspace | Clears the swaps, or takes back a row, a whole lead or a fold |
+| Backspace or Ctrl-H | Clears the swaps, or takes back a row, a whole lead or a fold |
 | r | Puts back the row, lead or fold that Backspace last took, and then the one before |
 | f | Folds the latest rows into a block. ↑ ↓ choose its first row, and ← → how many times it's rung. Esc cancels |
 | v | Shows or hides the rows inside leads and those that blocks repeat |
@@ -143,6 +143,7 @@ Saving and leaving:
 - That r puts back one step at a time, and which keys forget what's waiting, against the same model.
   That a composition counts as saved again once it's back, and that a lead that came home is put back
   under a method that differs only after that, by examples.
+- That Backspace does the same with either of its bytes, on every kind of screen and after drawn keys.
 - That no key but Ctrl-C leaves unsaved rows without asking. The whole program is sent every ASCII
   key except Ctrl-Z, with and without Alt, and some other keys, clicks and pastes.
 - That the status line, s, Esc and q say truly what's saved, while the file is deleted, replaced,

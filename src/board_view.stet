@@ -204,7 +204,12 @@ fn ringing_keys(edit board: Board) {
   if ui.is_pressed(:char(' ')) { board.toggle(board.cursor) }
   if ui.is_pressed(:char('x')) { board.swap_all() }
   if ui.is_pressed(:enter) { board.ring() }
-  if ui.is_pressed(:backspace) { board.undo() }
+  if is_backspace_pressed() { board.undo() }
   if ui.is_pressed(:char('r')) { board.put_back() }
   if ui.is_pressed(:char('f')) { board.begin_fold() }
+}
+
+// Some terminals send Backspace as Ctrl-H.
+fn is_backspace_pressed() -> Bool {
+  ui.is_pressed(:backspace) or ui.is_pressed(:char('h'), mods: :ctrl)
 }

@@ -3,7 +3,7 @@ import sockets { FakeSignals }
 import system { FakeDisk, FakeEnv, FakeLog, FakeStdin, FakeStdout }
 import unix { FakeTerminal }
 import extra/tui
-import ./helpers { backspace, escape }
+import ./helpers { backspace, ctrl_h, escape }
 
 with Env = FakeEnv { vars: Map.of_pairs([("XDG_DATA_HOME", "/data")]), arguments: [] },
   Fs, Disk, FileInfo, FileControl = FakeDisk.new(),
@@ -67,7 +67,14 @@ test "no keystroke leaves unsaved rows, and only Esc and q ask" {
   // Help or the method's dialog would hide the count of rows.
   closing = if keys == "?" { "?" } else if keys == "m" { "\r" } else { "" }
   screen = screen_after([rows, keys, closing])
-  by_hand = if keys == backspace { 1 } else if keys == "P" { after_lead } else { 2 }
+  by_hand = if keys == backspace or keys == ctrl_h {
+    1
+  } else if keys == "P" {
+    after_lead
+  } else {
+    2
+  }
+
   expect screen.contains(", {by_hand} by hand")
   expect screen.contains(question) == (keys == escape or keys == "q")
 }
