@@ -3,7 +3,7 @@ import sockets { FakeSignals }
 import system { FakeDisk, FakeEnv, FakeLog, FakeStdin, FakeStdout }
 import unix { FakeTerminal }
 import extra/tui
-import ./helpers { backspace, ctrl_h, escape }
+import ./helpers { backspace, ctrl_h, down, escape, right }
 
 with Env = FakeEnv { vars: Map.of_pairs([("XDG_DATA_HOME", "/data")]), arguments: [] },
   Fs, Disk, FileInfo, FileControl = FakeDisk.new(),
@@ -140,4 +140,20 @@ test "a file that isn't a book is left alone" {
   Fs.files["/data/changes/book.json"] = copy contents.bytes
   expect main() == 1 and Fs.files["/data/changes/book.json"] == contents
   expect Log.lines.any(line => line.contains("can't read"))
+}
+
+const save_minimus = "{right}{down}\rPPPs\r"
+
+test "an unexpanded ~ in XDG_DATA_HOME is passed over, and the book is under HOME" {
+  Env.vars = Map.of_pairs([("XDG_DATA_HOME", "~/.local/share"), ("HOME", "/home/ann")])
+  expect screen_after([save_minimus]).contains("Saved as Minimus.")
+  expect Fs.files.keys() == ["/home/ann/.local/share/changes/book.json"]
+}
+
+test "with only relative folders, it says why it can't start" {
+  run_as_written()
+  Stdin.after(1s, "q")
+  Env.vars = Map.of_pairs([("XDG_DATA_HOME", "data"), ("HOME", "home")])
+  expect main() == 2 and Fs.files.is_empty()
+  expect Log.lines.any(line => line.contains("HOME isn't set to an absolute path"))
 }
