@@ -157,3 +157,24 @@ test "with only relative folders, it says why it can't start" {
   expect main() == 2 and Fs.files.is_empty()
   expect Log.lines.any(line => line.contains("HOME isn't set to an absolute path"))
 }
+
+const unusable: List<Text?> = [none, "", "data", "~/data", "../data", " /data"]
+
+test "the book is under the first variable that's an absolute path, and nowhere else" {
+  Env.vars.clear()
+  var books = List<Text>()
+  for (name, below) in [("XDG_DATA_HOME", ""), ("LOCALAPPDATA", ""), ("HOME", "/.local/share")] {
+    value = each(unusable + [some("/{name}")]) else continue
+    Env.vars[name] = value
+    if value == "/{name}" { books.push("{value}{below}/changes/book.json") }
+  }
+
+  if books.first() is some(book) {
+    expect screen_after([save_minimus]).contains("Saved as Minimus.")
+    expect Fs.files.keys() == [book]
+  } else {
+    run_as_written()
+    Stdin.after(1s, "q")
+    expect main() == 2 and Fs.files.is_empty() and Fs.folders.is_empty()
+  }
+}

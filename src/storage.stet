@@ -9,6 +9,9 @@ import ./composition { Composition }
 const max_wait = 5s
 
 pub fn find_folder() -> Path? {
+  // **One book.** Where it's kept doesn't depend on the working folder.
+  claim if succeeds and result is some(folder) { folder.display().starts_with("/") }
+
   settings.path("XDG_DATA_HOME/changes")
     else settings.path("LOCALAPPDATA/changes")
     else settings.path("HOME/.local/share/changes")
