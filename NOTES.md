@@ -28,6 +28,7 @@
 14. Whatever r puts back is exactly what Backspace took.
 15. An r that puts nothing back changes nothing but the status line.
 16. Backspace does the same, whichever of its two bytes my terminal sends.
+17. Where my book is kept never depends on the folder that I start in.
 
 ## Other rules
 - There are three to eight bells.

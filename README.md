@@ -46,7 +46,10 @@ lead back until the method has it again. A saved composition counts as saved aga
 is back, with the method that it was saved with.
 
 Compositions are saved in changes/book.json, under `$XDG_DATA_HOME`, `$LOCALAPPDATA` or
-`~/.local/share`. book.json may not be a link out of its folder, or the program won't start.
+`$HOME/.local/share`. The program uses the first of those variables that's an absolute path, and
+passes over any other, such as `data` or an unexpanded `~/.local/share`, as if it weren't set. If
+none is left, it says so and exits with 2. It never reads or moves a book in a place that it passed
+over. book.json may not be a link out of its folder, or the program won't start.
 
 ## Methods
 A method has a Lead, which is a run of changes, and two calls, Bob and Single. A call replaces as
@@ -127,6 +130,8 @@ Saving and leaving:
 - Any file that's accepted is read as written. No composition, method, row, lead or fold in it is
   skipped, changed or moved, and none is added.
 - Saving is the only way that the program changes a file.
+- The folder that's chosen for the book is an absolute path. Which variable it comes from, and that
+  the book is then read and saved there, is only tested.
 - Before leaving a board that has rows, the program either asks, or reads the file and finds that
   very composition under its saved name. That Esc and q leave this way, and that the answer is
   obeyed, is only tested. Ctrl-C never asks, and rows that are waiting to be put back don't count.

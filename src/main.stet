@@ -38,7 +38,11 @@ fn run_on_screen(edit app: App) -> ui.Ending {
 
 fn main() -> u8 {
   _ = cli.read<Options>("changes") catch e { return cli.report(e) }
-  folder = storage.find_folder() else return io.report(2, "changes: HOME isn't set")
+  folder = storage.find_folder() else return io.report(
+    2,
+    "changes: HOME isn't set to an absolute path, and nor is XDG_DATA_HOME or LOCALAPPDATA",
+  )
+
   book = storage.load(folder) catch e {
     reason: Text = match e {
       io.Error(problem) => "{problem.reason}"

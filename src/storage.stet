@@ -12,9 +12,14 @@ pub fn find_folder() -> Path? {
   // **One book.** Where it's kept doesn't depend on the working folder.
   claim if succeeds and result is some(folder) { folder.display().starts_with("/") }
 
-  settings.path("XDG_DATA_HOME/changes")
-    else settings.path("LOCALAPPDATA/changes")
-    else settings.path("HOME/.local/share/changes")
+  if_absolute(settings.path("XDG_DATA_HOME/changes"))
+    else if_absolute(settings.path("LOCALAPPDATA/changes"))
+    else if_absolute(settings.path("HOME/.local/share/changes"))
+}
+
+// This suits Windows too, where the Path for C:\a is /C/a.
+fn if_absolute(folder: Path?) -> Path? {
+  if folder is some(path) and path.display().starts_with("/") { path } else { none }
 }
 
 pub fn book_file(folder: Path) -> Path { "{folder}/book.json" }

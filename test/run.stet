@@ -1,12 +1,13 @@
 // Types into the built program, PROGRAM, on a terminal of its own, and checks what it draws.
 //
-// It plays a challenge, finds it again in a second run, presses Alt-y over unsaved rows, edits the
-// longest composition there can be, rings 5,040 changes in leads, takes them back and puts them
-// back, and then adds to large books.
+// It plays a challenge, finds it again in a second run, finds a book from another working folder,
+// presses Alt-y over unsaved rows, edits the longest composition there can be, rings 5,040 changes
+// in leads, takes them back and puts them back, and then adds to large books.
 import exec
 import io
 import net
 import settings
+import system { Setting }
 import tasks
 import extra/tui
 import ./tour { keys_in_sixes }
@@ -19,15 +20,23 @@ fn wait_for(terminal: net.Conn, edit screen: tui.Pane, text: Str) {
   }
 }
 
+// Names a folder inside the one that this script runs in.
+fn absolute(variable: Setting, folder: Str) -> exec.EnvVar {
+  exec.any_env(variable, "{io.real_path(".")}/{folder}")
+}
+
 // Runs the program once. Each step has the keys to type, and the text that they should bring up.
-fn play(steps: [(Str, Str)]) {
+fn play(steps: [(Str, Str)]) { play_in(".", [absolute("XDG_DATA_HOME", "data")], steps) }
+
+fn play_in(folder: Path, variables: [exec.EnvVar], steps: [(Str, Str)]) {
   program = settings.program("PROGRAM") else panic("PROGRAM isn't set")
   options = exec.Start {
     input: :terminal,
     output: :terminal,
     rows: 24,
     columns: 80,
-    settings: [exec.EnvVar { name: "XDG_DATA_HOME", value: "data" }],
+    folder,
+    settings: variables,
     input_permit: exec.any_input(),
   }
 
@@ -159,6 +168,22 @@ fn ring_the_longest_lead() {
   ])
 }
 
+fn save_and_look_from_elsewhere() {
+  variables = [
+    exec.EnvVar { name: "XDG_DATA_HOME", value: "~/.local/share" },
+    exec.unset("LOCALAPPDATA"),
+    absolute("HOME", "home"),
+  ]
+
+  io.make_folders("home")
+  io.make_folders("first")
+  io.make_folders("second")
+  play_in("first", variables, [("\x1b[C\x1b[B\rPPPs\r", "Saved as Minimus.")])
+  play_in("second", variables, [("\x1b[C\x1b[C", "24 changes of Minimus.")])
+  if not io.exists("home/.local/share/changes/book.json") { panic("the book isn't under HOME") }
+  if io.list_names("first") + io.list_names("second") != [] { panic("it made a stray file") }
+}
+
 fn main() {
   play([
     ("\r1", "213"),
@@ -166,6 +191,7 @@ fn main() {
     ("s\r", "Saved as Look To."),
   ])
   play([("", "✓ Look To")])
+  save_and_look_from_elsewhere()
 
   // Alt-y mustn't be read as Esc and then y. The swap after it shows that the board is still open.
   play([
