@@ -3,7 +3,7 @@ import sockets { FakeSignals }
 import system { FakeDisk, FakeEnv, FakeLog, FakeStdin, FakeStdout }
 import unix { FakeTerminal }
 import extra/tui
-import ./helpers { backspace, ctrl_h, down, escape, right }
+import ./helpers { backspace, ctrl_h, down, escape, right, status_line }
 
 with Env = FakeEnv { vars: Map.of_pairs([("XDG_DATA_HOME", "/data")]), arguments: [] },
   Fs, Disk, FileInfo, FileControl = FakeDisk.new(),
@@ -28,11 +28,11 @@ test "Ctrl-C isn't a success" {
   expect main() == 130
 }
 
-// Sends each of these a second after the one before, and returns the screen as it is at the end.
-// Only Ctrl-C may end the program.
-fn screen_after(bursts: [Text]) -> Text {
+// Sends each of these `gap` after the one before, and returns the screen as it is at the end. Only
+// Ctrl-C may end the program.
+fn screen_after(bursts: [Text], gap: Duration = 1s) -> Text {
   run_as_written()
-  for index, keys in bursts + ["\x03"] { Stdin.after(1s * (index + 1), keys) }
+  for index, keys in bursts + ["\x03"] { Stdin.after(1s + gap * index, keys) }
   expect main() == 130
 
   (drawn, _) = Stdout.out.cut_bytes("\x1b[?1049l")  // That puts the shell's screen back.
@@ -177,4 +177,26 @@ test "the book is under the first variable that's an absolute path, and nowhere 
     Stdin.after(1s, "q")
     expect main() == 2 and Fs.files.is_empty() and Fs.folders.is_empty()
   }
+}
+
+const three_leads = "{right}{down.repeat(3)}\rPPP"
+
+test "a slow ↓ rings no bob, and the lead that was waiting comes back" {
+  (opener, middle) = (each("f", "m"), each("[", "O"))
+  rest = each("{middle}B", "{middle} B").words().map(bytes => copy bytes)
+  bursts = ["{three_leads}{backspace}{opener}", escape] + rest + ["r"]
+  screen = screen_after(bursts, gap: each(70ms, 1s, 1h))
+  expect screen.contains("36 changes") and screen.contains("164523 plain")
+  expect status_line(screen) == ""
+}
+
+test "a ↓ whose last byte is late rings no bob" {
+  bursts: List<Text> = ["{three_leads}{backspace}", "{escape}{each("[", "O")}", "B", "r"]
+  expect screen_after(bursts, gap: each(70ms, 1s, 1h)).contains("164523 plain")
+}
+
+test "B rings a bob after just Esc, or just [" {
+  after_escape: List<Text> = ["{three_leads}{backspace}f", escape, "B"]
+  screen = screen_after(after_escape + if each(false, true) { [backspace, "[", "B"] } else { [] })
+  expect screen.contains("36 changes") and screen.contains("156423 bob")
 }
