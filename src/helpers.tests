@@ -15,19 +15,20 @@ pub const backspace = "\x7f"
 pub const ctrl_h = "\x08"      // Backspace, on some terminals
 pub const clear_name = "\x15"  // Ctrl-U
 
-// Each kind of screen, and the keys that reach it from the start.
+// Each kind of screen, and the keys that reach it from the start. The board has four bells, which
+// is the fewest that have a bob.
 pub table Place | keys: Text {
   menu          | ""
-  empty_board   | "\r"
-  rows          | "\r1\r2\r"
-  chosen_swap   | "\r1\r2"
-  lead_waiting  | "\rPP\x7f"
-  fold          | "\rPP\x7ff"
-  home          | "\rPPP"
-  method_dialog | "\rPP\x7fm"
-  save_dialog   | "\rPPPs"
-  exit_dialog   | "\rPq"
-  help_dialog   | "\rP?"
+  empty_board   | "{down}\r"
+  rows          | "{down}\r1\r2\r"
+  chosen_swap   | "{down}\r1\r2"
+  lead_waiting  | "{down}\rPP\x7f"
+  fold          | "{down}\rPP\x7ff"
+  home          | "{down}\rPPP"
+  method_dialog | "{down}\rPP\x7fm"
+  save_dialog   | "{down}\rPPPs"
+  exit_dialog   | "{down}\rPq"
+  help_dialog   | "{down}\rP?"
 }
 
 // Returns the line below a board's panels.

@@ -271,23 +271,73 @@ test "no keys break a board" (presses: List<Press>, stage: Stage, rows: Side) {
   expect storage.load("data") == app.book
 }
 
-// Types these on an empty disk, with Backspace as this byte. Returns the screen after each.
-fn screens(bursts: [Text], byte: Str) -> List<Text> {
-  Fs.files.clear()
-  var app = App { folder: "data" }, session = ui.Session.new((80, 24))
+// Types these with a wait after each, and returns the screen after each.
+fn type_slowly(edit app: App, bursts: [Text]) -> List<Text> {
+  var session = ui.Session.new((80, 24))
   bursts.map(keys => {
-    session.send_keys(keys.replace(backspace, byte))
+    session.send_keys(keys)
     frame = session.render((edit provider) => with ui.View = edit provider { show(edit app) })
     frame.text()
   })
 }
 
+// Starts with no book.
+fn screens(bursts: [Text]) -> List<Text> {
+  Fs.files.clear()
+  var app = App { folder: "data" }
+  type_slowly(edit app, bursts)
+}
+
+fn with_ctrl_h(bursts: [Text]) -> List<Text> { bursts.map(keys => keys.replace(backspace, ctrl_h)) }
+
 test "Backspace's two bytes do the same on every screen" {
   bursts = [each(Place.all).keys, backspace, backspace]
-  expect screens(bursts, ctrl_h) == screens(bursts, backspace)
+  expect screens(with_ctrl_h(bursts)) == screens(bursts)
 }
 
 test "Backspace's two bytes do the same after any keys" (place: Place, presses: List<Press>) {
   bursts = [place.keys] + presses.map(press => press.keys) + [backspace]
-  expect screens(bursts, ctrl_h) == screens(bursts, backspace)
+  expect screens(with_ctrl_h(bursts)) == screens(bursts)
+}
+
+// Either form of ↓, with or without a wait after each of its first two bytes.
+data SlowDown { is_keypad: Bool, waits: (Bool, Bool) }
+
+fn SlowDown.bursts(self) -> List<Text> {
+  (first, second) = (if @waits.0 { " " } else { "" }, if @waits.1 { " " } else { "" })
+  "{escape}{first}{if @is_keypad { "O" } else { "[" }}{second}B".words().map(bytes => copy bytes)
+}
+
+fn check_nothing_is_rung(keys: Str, downs: [SlowDown]) {
+  var app = app_after(keys)
+  before = app.board
+  _ = type_slowly(edit app, downs.flat_map(key => key.bursts()))
+
+  // Its Esc may count, and that leaves a board that has nothing to ask about.
+  if app.board is some(board) {
+    expect board.composition == before?.composition and board.waiting == before?.waiting
+  } else {
+    expect not (before?.has_unsaved_rows() else false)
+  }
+}
+
+test "↓ rings nothing on any screen, wherever its bytes are held up" {
+  key = SlowDown { is_keypad: each(false, true), waits: (each(false, true), each(false, true)) }
+  check_nothing_is_rung(each(Place.all).keys, List.filled(each(1, 2), key))
+}
+
+test "↓ rings nothing after any keys" (place: Place, presses: List<Press>, downs: List<SlowDown>) {
+  check_nothing_is_rung(place.keys + presses.map(press => press.keys).join(""), downs)
+}
+
+// z does nothing, so it stands for a key that has no effect.
+test "only the B of a ↓ is passed over, and no other key" {
+  keys = List.filled_by(3, _ => each(escape, "[", "O", "B", "z")).join("") + each("B", "P")
+  meant = keys.replace("{escape}[B", "{escape}zz").replace("{escape}OB", "{escape}zz")
+  expect screens_in_fold(keys) == screens_in_fold(meant.replace("[", "z").replace("O", "z"))
+}
+
+fn screens_in_fold(keys: Str) -> List<Text> {
+  opening: List<Text> = ["{right}{down.repeat(3)}\rPf"]
+  screens(opening + keys.char_list().map(key => "{key}"))
 }
