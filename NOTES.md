@@ -7,6 +7,9 @@
   keep waiting, and come back once the method has that lead again.
 - Does rule 16 cover Alt-Backspace? For now it doesn't. In a dialog's field, the library's text input
   deletes a word at Alt with 0x7F, and does nothing at Alt with Ctrl-H. On a board, neither acts.
+- Should other slow keys be ignored too, as the B of ↓ is? F1 and F4 are often Esc, O and P or S,
+  and Shift-↓ ends in B, so on a slow link each can ring a lead. For now only ↓ is guarded, and
+  every other P, B or S rings.
 
 ## Rules that must always hold
 1. Every row has each of my bells exactly once.
@@ -29,6 +32,7 @@
 15. An r that puts nothing back changes nothing but the status line.
 16. Backspace does the same, whichever of its two bytes my terminal sends.
 17. Where my book is kept never depends on the folder that I start in.
+18. ↓ never rings a lead, however slowly it arrives.
 
 ## Other rules
 - There are three to eight bells.
@@ -82,6 +86,8 @@
 - The menu doesn't watch the file. It shows the book as it was last read or saved.
 - Ctrl-C quits at once. It's the only key that leaves unsaved rows without asking.
 - A key that arrives within 50 ms of Esc is read as Alt with that key, so neither counts by itself.
+- Alt-[ and Alt-O are the same bytes as the start of ↓, so a B straight after either is ignored,
+  even in a dialog's field.
 - A note beside a row ends in "…" if deeply nested blocks leave no room for all of it.
 - book.json may not be a link out of its folder, though the folder changes/ may be a link.
 - Every step in the book is read as written, or the book is refused. A step can list its pairs in

@@ -45,6 +45,12 @@ never saved. If you change the method so that a waiting lead would be different,
 lead back until the method has it again. A saved composition counts as saved again once all of it
 is back, with the method that it was saved with.
 
+On a slow link, a key that the terminal sends as Esc and more bytes can arrive in pieces. If the
+rest comes more than 50 ms after the Esc, that counts as Esc, so ↓ may cancel a fold or a dialog, or
+act as Esc does on a board. But ↓ never rings a lead: a B that follows Esc and [, or Esc and O, with
+no other key between, is ignored however late each comes. Other keys' late bytes count as typed, so
+a slow Page Up can choose swap 5.
+
 Compositions are saved in changes/book.json, under `$XDG_DATA_HOME`, `$LOCALAPPDATA` or
 `$HOME/.local/share`. The program uses the first of those variables that's an absolute path, and
 passes over any other, such as `data` or an unexpanded `~/.local/share`, as if it weren't set. If
@@ -149,6 +155,7 @@ Saving and leaving:
   That a composition counts as saved again once it's back, and that a lead that came home is put back
   under a method that differs only after that, by examples.
 - That Backspace does the same with either of its bytes, on every kind of screen and after drawn keys.
+- That ↓ rings nothing wherever its bytes are held up, in the same places, and that any other B rings.
 - That no key but Ctrl-C leaves unsaved rows without asking. The whole program is sent every ASCII
   key except Ctrl-Z, with and without Alt, and some other keys, clicks and pastes.
 - That the status line, s, Esc and q say truly what's saved, while the file is deleted, replaced,
@@ -176,6 +183,7 @@ Saving and leaving:
 | book, storage | Saved compositions, and their file |
 | app, board, folding, messages | The state of the interface, and what the player can do to it |
 | view, menu_view, board_view, help | The screens and their keys |
+| slow_arrow | Telling the B of a slow ↓ from the key for a bob |
 | chart, ribbon, styles | The trails, the plait and their colors |
 | proofs/ | Lemmas, the rules about undo, putting back and exact leads, and what the saved steps mean |
 | model, player (.tests) | Plain versions of the rules and the keys, for tests to compare with |

@@ -6,6 +6,7 @@ import ./board { Board }
 import ./book { AddRefusal, BadEntry, Book, Name }
 import ./messages { explain, explain_add, explain_entry, explain_method }
 import ./method { MethodText }
+import ./slow_arrow { SlowArrow }
 import ./storage
 
 pub table Page | title: Str {
@@ -30,6 +31,7 @@ pub data App {
   selected: Size = 0,
   board: Board? = none,
   dialog: Dialog? = none,
+  slow_arrow: SlowArrow = :no_bytes,
   has_quit: Bool = false,
 }
 

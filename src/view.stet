@@ -8,6 +8,9 @@ import ./method { Call }
 import ./styles { bad, muted }
 
 pub fn show(edit app: App) {
+  // This is above every screen, since the Esc of a slow ↓ may close the one that it began on.
+  ui.intercept_keys(event => app.slow_arrow.is_ended_by(event))
+
   if edit app.board is some(board) {
     board_view.show(edit board)
     if board.folding is none {
