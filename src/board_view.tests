@@ -206,3 +206,24 @@ test "a call that doesn't fit after its row's name is above the row's number" {
   frame = session.render((edit provider) => with ui.View = edit provider { show(edit board) })
   expect frame.text().contains("│single   ┄┄") and frame.text().contains("♪ Back rounds  │")
 }
+
+const enlarge = "Enlarge the window to 80 by 24."
+
+fn lines_of(edit session: ui.Session, edit board: Board) -> List<Text> {
+  frame = session.render((edit provider) => with ui.View = edit provider { show(edit board) })
+  frame.runs().map(runs => copy runs.map(run => copy run.text).join("").trim_end())
+}
+
+test "a window that hides bells says so, until it's enlarged" {
+  var board = Board.new(6), session = ui.Session.new((40, 12))
+  session.send_keys("PP")
+  narrow = lines_of(edit session, edit board)
+  expect narrow.last() == enlarge and narrow.any(line => line.contains("24 changes, 24 by hand"))
+
+  session.resize((60, 20))
+  wider = lines_of(edit session, edit board)
+  expect wider[5].contains("24    1  5  6  3  4  2") and wider[19].starts_with("1-5 swap")
+
+  board = Board.new(8)
+  expect lines_of(edit session, edit board).last() == enlarge
+}
