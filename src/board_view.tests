@@ -1,5 +1,6 @@
 // A Session runs the view with no terminal.
 import colors { ColorSupport }
+import unicode
 import extra/tui { Color, Frame, Run }
 import ./helpers { backspace, composed, down, escape, home, left, right, status_line, up }
 import ./method { MethodText }
@@ -226,4 +227,33 @@ test "a window that hides bells says so, until it's enlarged" {
 
   board = Board.new(8)
   expect lines_of(edit session, edit board).last() == enlarge
+}
+
+// Goes through every width in one session, and counts the bells that the chart's first line shows.
+// A very short window has no room for the key hints, but still has to say that it's too narrow.
+fn check_widths(take board: Board, keys: Str, lines: Int) {
+  var session = ui.Session.new((80, lines))
+  session.send_keys(keys)
+  hints = lines_of(edit session, edit board)[lines - 1]
+  for columns in List.filled_by(80, n => n + 1) {
+    session.resize((columns, lines))
+    screen = lines_of(edit session, edit board)
+
+    // This leaves out the row's number, and the side panel. A note only comes after the last bell.
+    chart_line = screen[1].char_list()[..max(columns - side_columns, 0)]
+    digits = chart_line[min(7, chart_line.size)..].count(char => char.is_digit())
+    is_hidden = digits < board.stage()
+    expect (screen[lines - 1] == unicode.truncate(enlarge, columns)) == is_hidden
+    if not is_hidden and lines == 24 { expect screen[23] == unicode.truncate(hints, columns) }
+  }
+}
+
+test "at every width, the last line asks for more exactly when a bell is hidden" {
+  check_widths(Board.new(each(3..=8)), each("", "Pf", "1\r1\r"), lines: each(3, 24))
+}
+
+test "brackets that push a bell out of sight count too, while they're in view" {
+  changes = "257 137 16 24 357 247 6 57 16".words().list()[..each(2, 3, 9)]
+  keys = "1\r" + changes.map(keys => "{keys}\rf\r").join("")
+  check_widths(Board.new(8), keys + each("", "f", home, "3\r{down}"), lines: each(3, 24))
 }
