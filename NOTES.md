@@ -88,6 +88,8 @@
 - A key that arrives within 50 ms of Esc is read as Alt with that key, so neither counts by itself.
 - Alt-[ and Alt-O are the same bytes as the start of ↓, so a B straight after either is ignored,
   even in a dialog's field.
+- Brackets push the bells to the right, so in a narrow window "Enlarge the window" can come and go
+  as blocks are made or scrolled into view. A note that's cut off doesn't bring it up.
 - A note beside a row ends in "…" if deeply nested blocks leave no room for all of it.
 - book.json may not be a link out of its folder, though the folder changes/ may be a link.
 - Every step in the book is read as written, or the book is refused. A step can list its pairs in

@@ -16,7 +16,8 @@ novice. You can also ring freely on three to eight bells, and ring a method a le
 board.
 
 ## Playing
-It needs a color terminal of at least 80 by 24.
+It needs a color terminal of at least 80 by 24. If a board is too narrow for every bell of a row,
+its last line says "Enlarge the window to 80 by 24." in place of the key hints. The keys still work.
 
     stet build
     tmp/main
@@ -163,7 +164,8 @@ Saving and leaving:
 - That the board shows the composition. The same tests read back its rows, trails, colors, brackets,
   counts, leads' marks, calling, goal marks and verdict, on screens 80 wide and 24 to 50 high. That
   includes where each lead would end, whether a goal is open, met or missed before the bells are
-  home, and the message that they're stuck. Other sizes are only tested not to panic.
+  home, and the message that they're stuck. Other sizes are only tested not to panic, and, at each
+  width up to 80, to ask for a larger window exactly when a bell is hidden.
 - That the bells' trails have different colors, on terminals of 16 colors or more.
 - The menu and its ticks, the dialogs and the wording of refusals, by examples.
 - That a save writes the old book and the new composition, and that those already saved survive a

@@ -12,6 +12,7 @@ import ./row { Row, max_bells }
 import ./styles { bad, good, muted }
 
 const side_columns = 30
+const too_narrow = "Enlarge the window to 80 by 24."
 
 pub fn show(edit board: Board) {
   // A complaint is about one key, so it lasts until the next.
@@ -20,11 +21,15 @@ pub fn show(edit board: Board) {
     false
   })
 
+  var fits_every_bell = false
   ui.row(height: :fill, () => {
-    ui.panel(copy board.title, width: :fill, border_style: muted, () => ui.with_size((_, lines) => {
-      ui.canvas((edit frame) => chart.draw(edit frame, board))
-      if board.folding is none { scrolling_keys(edit board, lines) }
-    }))
+    ui.panel(copy board.title, width: :fill, border_style: muted, () => {
+      ui.with_size((columns, lines) => {
+        fits_every_bell = chart.fits_every_bell(board, columns, lines)
+        ui.canvas((edit frame) => chart.draw(edit frame, board))
+        if board.folding is none { scrolling_keys(edit board, lines) }
+      })
+    })
 
     side_panel(board)
   })
@@ -32,6 +37,10 @@ pub fn show(edit board: Board) {
   (message, style) = status(board)
   ui.label(message, style: style)
   ui.label(key_hints(board), style: muted)
+  if not fits_every_bell {
+    // This covers the key hints, or the panels in a window so short that they push the hints off.
+    ui.overlay(:bottom_left, width: :fill, () => ui.label(too_narrow, style: bad))
+  }
 
   if ui.is_pressed(:char('v')) { board.shows_every_row = not board.shows_every_row }
   if ui.is_pressed(:char('b')) { board.follow_next_bell() }

@@ -118,15 +118,17 @@ pub fn max_scroll(board: Board, lines: Size) -> Size {
   max(listed_rows(board).size - rows_in_view(board, lines), 0)
 }
 
-pub fn draw(edit frame: Frame, board: Board) {
-  composition = board.shown()
+// What's in view: the numbers of the rows, the brackets beside them and where the bells go.
+data Layout { visible: List<Size>, brackets: List<List<Bracket>>, pen: Pen, draft_line: Int }
+
+fn Layout.new(board: Board, lines: Size) -> Layout {
   listed = listed_rows(board)
-  var first = max(max_scroll(board, frame.rows) - board.scrolled_back, 0)
+  var first = max(listed.size - rows_in_view(board, lines) - board.scrolled_back, 0)
   if board.folding is some(folding) {
     first = min(first, listed.partition_point(number => number < folding.start))
   }
 
-  visible = listed[first..].first_items(frame.rows / lines_per_row + 1)
+  visible = listed[first..].first_items(lines / lines_per_row + 1)
   brackets = brackets_beside(visible, board)
   first_place_column = number_columns + max(brackets.size, min_bracket_columns) + 1
   pen = Pen {
@@ -135,6 +137,17 @@ pub fn draw(edit frame: Frame, board: Board) {
     followed: board.followed,
   }
 
+  Layout { visible, brackets, pen, draft_line: (listed.size - first) * lines_per_row }
+}
+
+// Returns whether a chart of this size is wide enough for every bell of a row.
+pub fn fits_every_bell(board: Board, columns: Size, lines: Size) -> Bool {
+  Layout.new(board, lines).pen.column(board.stage() - 1) < columns
+}
+
+pub fn draw(edit frame: Frame, board: Board) {
+  composition = board.shown()
+  Layout { visible, brackets, pen, draft_line } = Layout.new(board, frame.rows)
   for index, number in visible {
     line = index * lines_per_row
     draw_row(edit frame, pen, line, composition.value, number)
@@ -149,9 +162,7 @@ pub fn draw(edit frame: Frame, board: Board) {
     }
   }
 
-  if has_draft(board) {
-    draw_draft(edit frame, pen, (listed.size - first) * lines_per_row, board)
-  }
+  if has_draft(board) { draw_draft(edit frame, pen, draft_line, board) }
 }
 
 // Joins two rows that are listed together, which a fold's repeats or a lead may lie between.
