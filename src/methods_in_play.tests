@@ -3,7 +3,9 @@
 import system { FakeDisk }
 import extra/term_ui as ui
 import ./app { App }
-import ./helpers { backspace, clear_name, ctrl_h, down, escape, home, right, status_line }
+import ./helpers {
+  backspace, clear_name, ctrl_h, down, end, escape, home, page_down, page_up, right, status_line,
+}
 import ./storage
 import ./view
 
@@ -39,8 +41,8 @@ fn Run.status_after(edit self, keys: Str) -> Text {
 fn Run.shows(self, parts: [Str]) -> Bool { parts.all(part => @screen.contains(part)) }
 
 // Returns what's between these two columns on each line of the panels.
-fn Run.columns(self, first: Size, end: Size) -> List<Text> {
-  @screen.lines()[1..21].map(line => line.char_list()[first..end].map(char => "{char}").join(""))
+fn Run.columns(self, first: Size, after: Size) -> List<Text> {
+  @screen.lines()[1..21].map(line => line.char_list()[first..after].map(char => "{char}").join(""))
 }
 
 // Returns the chart's rows, such as "12 135264", and then the one that Enter would ring.
@@ -376,4 +378,25 @@ test "Backspace works where it sends Ctrl-H" {
   expect run.shows(["x16x16x16,1 "])
   run.press(escape)
   expect run.screen == before
+}
+
+test "Home, End, Page Up and Page Down move a fold's first row" {
+  var run = free_ringing(6)
+  expect run.status_after("BPPPBBPPPPBPPPBBPPPPBPPPBBPPPSf{end}")
+    == "Rows 348-360 ×2: On time 2, row 372 would repeat 142563 from row 252."
+  expect run.status_after(page_up).starts_with("Rows 228-360 ")
+  expect run.status_after(home).starts_with("Rows 0-360 ")
+  expect run.status_after(page_down).starts_with("Rows 120-360 ")
+  expect run.status_after(page_down.repeat(2)).starts_with("Rows 348-360 ")
+  run.press("{home}\r")
+  expect run.shows(["720 changes, 360 by hand"])
+}
+
+test "a jump keeps a fold's count unless its first row moves, and never ends inside a block" {
+  var run = free_ringing(6)
+  four_times = "Rows 12-24 ×4: no row repeats, and home at row 60."
+  expect run.status_after("PPf{end}{right}{right}") == four_times
+  expect run.status_after(each(end, page_down)) == four_times
+  expect run.status_after(home) == "Rows 0-24 ×2: no row repeats, but not home at row 48."
+  expect run.status_after("{end}\rf{end}") == "Rows 12-36 ×2: no row repeats, and home at row 60."
 }
