@@ -296,6 +296,24 @@ test "while a fold is being chosen, only Enter changes the composition" {
   expect game.board().composition == before and game.board().folding is none
 }
 
+const fold_presses: List<Press> = [:go_to_top, :go_to_end, :page_up, :page_down, :up, :down, :right]
+
+test "a fold's first row follows the keys, over blocks and leads" {
+  stage = each(6..=8)
+  var rng = random.new(stage), game = Game.new(Board.new(stage)), whole_pages = 0
+  for move in seeded_moves(stage, stage, has_leads: true) {
+    game.make(move)
+    game.press([:fold])
+    if game.player.chosen_fold is none { continue }
+
+    if game.player.now().passage_starts().size > 11 { whole_pages += 1 }
+    for _ in 0..4 { game.press([fold_presses[rng.below(fold_presses.size)]]) }
+    game.press([:escape])
+  }
+
+  expect whole_pages >= 5
+}
+
 type Presses = List<Press> where it.size <= 8
 
 test "backing out of a fold or a dialog keeps the rows, blocks and chosen swaps" (

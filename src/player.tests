@@ -53,6 +53,7 @@ pub type Press =
   | left
   | right
   | page_up
+  | page_down
   | go_to_top
   | go_to_end
   // Each of these opens a dialog if it can, types at it, and backs out.
@@ -120,6 +121,7 @@ pub fn Player.keys_for(self, press: Press) -> Text {
     :left => helpers.left
     :right => helpers.right
     :page_up => helpers.page_up
+    :page_down => helpers.page_down
     :go_to_top => helpers.home
     :go_to_end => helpers.end
     :nearly_save => if @now().is_home() { "sx1r{helpers.backspace}{helpers.escape}" } else { "s" }
@@ -161,10 +163,11 @@ pub fn Player.press(edit self, press: Press) {
     @followed = if @followed == @now().stage() { none } else { (@followed else 0) + 1 }
   }
 
-  if @chosen_fold is some(chosen) { @press_in_fold(press, chosen) } else { @press_in_row(press) }
+  if @chosen_fold is not none { @press_in_fold(press) } else { @press_in_row(press) }
 }
 
-fn Player.press_in_fold(edit self, press: Press, chosen: ChosenFold) {
+fn Player.press_in_fold(edit self, press: Press) {
+  chosen = @chosen_fold else panic("no fold is being chosen")
   starts = @now().passage_starts()
   match press {
     :up => if starts.last_where(start => start < chosen.start) is some(start) {
@@ -173,6 +176,10 @@ fn Player.press_in_fold(edit self, press: Press, chosen: ChosenFold) {
     :down => if starts.first_where(start => start > chosen.start) is some(start) {
       @chosen_fold = ChosenFold { start }
     }
+    :page_up => for _ in 0..10 { @press_in_fold(:up) }
+    :page_down => for _ in 0..10 { @press_in_fold(:down) }
+    :go_to_top => if chosen.start != 0 { @chosen_fold = ChosenFold { start: 0 } }
+    :go_to_end => for _ in starts { @press_in_fold(:down) }
     :left => @chosen_fold = ChosenFold { ..chosen, times: max(chosen.times - 1, 2) }
     :right => if @preview() is not none {
       @chosen_fold = ChosenFold { ..chosen, times: chosen.times + 1 }
