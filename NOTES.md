@@ -48,7 +48,8 @@
 - A passage to fold always ends at the latest row. It may hold whole blocks and leads, but not part
   of one. Its count includes the first time through, and is at least 2.
 - Making a fold drops the swaps that were chosen for the next row.
-- Moving a fold's first row sets its count back to 2. The count stops at the first that's refused.
+- Moving a fold's first row sets its count back to 2, and a key that leaves that row where it is
+  keeps the count. The count stops at the first that's refused.
 - A fold is taken whole or not at all. Undoing it leaves its passage, rung once.
 - A lead that reaches home partway stops there, keeping its letter. A fold's repeat of a lead can't
   do that, since a block is whole passages (rule 5), so that fold is refused.

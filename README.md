@@ -32,9 +32,10 @@ its last line says "Enlarge the window to 80 by 24." in place of the key hints. 
 | Backspace or Ctrl-H | Clears the swaps, or takes back a row, a whole lead or a fold |
 | r | Puts back the row, lead or fold that Backspace last took, and then the one before |
 | f | Folds the latest rows into a block. ↑ ↓ choose its first row, and ← → how many times it's rung. Esc cancels |
+| Home, End, Page Up, Page Down, in a fold | Moves its first row to row 0, to the last row that ↓ could reach, or as far as ten presses of ↑ or ↓ |
 | v | Shows or hides the rows inside leads and those that blocks repeat |
 | b | Follows one bell's trail, and then the next |
-| ↑ ↓, Page Up, Page Down, Home, End | Scrolls |
+| ↑ ↓, Page Up, Page Down, Home, End | Scrolls, except while a fold is being chosen |
 | s | Saves a finished composition. A saved solution ticks its challenge |
 | ?, Esc, q | Shows help, goes to the menu, quits. Esc and q ask first if the rows aren't saved |
 | Ctrl-C | Quits at once, even if the rows aren't saved |

@@ -14,6 +14,9 @@ import ./styles { bad, good, muted }
 const side_columns = 30
 const too_narrow = "Enlarge the window to 80 by 24."
 
+// In a fold, Page Up and Page Down do as much as this many presses of ↑ or ↓.
+const starts_per_page = 10
+
 pub fn show(edit board: Board) {
   // A complaint is about one key, so it lasts until the next.
   ui.intercept_keys(_ => {
@@ -159,7 +162,10 @@ fn status(board: Board) -> (Text, Style) {
 }
 
 fn key_hints(board: Board) -> Text {
-  if board.folding is not none { return "↑↓ first row  ←→ times  Enter fold  Esc cancel" }
+  if board.folding is not none {
+    return "↑↓ first row  ←→ times  Enter fold  Esc cancel  PgUp PgDn Home End jump"
+  }
+
   if board.is_home() {
     return "s save  v unfold  b follow  ↑↓ scroll  Bksp undo  ? help  Esc menu"
   }
@@ -191,6 +197,10 @@ fn folding_keys(edit board: Board) {
   if edit board.folding is some(folding) {
     if ui.is_pressed(:up) { folding.move_start(composition.value, -1) }
     if ui.is_pressed(:down) { folding.move_start(composition.value, 1) }
+    if ui.is_pressed(:page_up) { folding.move_start(composition.value, -starts_per_page) }
+    if ui.is_pressed(:page_down) { folding.move_start(composition.value, starts_per_page) }
+    if ui.is_pressed(:home) { folding.move_to_first_start(composition.value) }
+    if ui.is_pressed(:end) { folding.move_to_last_start(composition.value) }
     if ui.is_pressed(:left) { folding.repeat_less(composition.value) }
     if ui.is_pressed(:right) { folding.repeat_more(composition.value) }
   }

@@ -164,6 +164,11 @@ test "the start of a passage steps over blocks, and stops at the ends" {
   expect screen_after(4, "{keys}{down}{up}{up}").contains("Rows 0-6")
 }
 
+test "a fold's key hints fit, and give every key" {
+  expect screen_after(4, "Pf").lines().last()
+    == "↑↓ first row  ←→ times  Enter fold  Esc cancel  PgUp PgDn Home End jump"
+}
+
 test "there's nothing to fold at the start or at home" {
   expect screen_after(4, "f").contains("Ring a passage first")
   expect screen_after(4, "1\r1\rf").contains("The bells are home")

@@ -19,17 +19,42 @@ pub fn Folding.new(composition: Composition, start: Size = 0, times: Times = 2) 
   Folding { start, times, outcome: :folded(Frozen.of(folded)) }
 }
 
-// Moves the start to the nearest row above or below at which a passage can begin.
-pub fn Folding.move_start(edit self, composition: Composition, step: Int) {
-  var start = @start + step
+// Returns the nearest row above or below this one at which a passage can begin.
+fn next_start(composition: Composition, from: Size, step: Int) -> Size? {
+  var start = from + step
   while 0 <= start < composition.touch.length() {
     if not composition.is_inside_block(start) and not composition.is_inside_lead(start) {
-      self = Folding.new(composition, start)
-      return
+      return start
     }
 
     start += step
   }
+
+  none
+}
+
+// The count goes back to 2, but only if the start moves.
+fn Folding.set_start(edit self, composition: Composition, start: Size) {
+  if start != @start { self = Folding.new(composition, start) }
+}
+
+// Goes this many steps up or down the rows at which a passage can begin, or as far as they go.
+pub fn Folding.move_start(edit self, composition: Composition, steps: Int) {
+  var start = @start
+  for _ in 0..steps.abs() {
+    start = next_start(composition, start, steps.sign()) else break
+  }
+
+  @set_start(composition, start)
+}
+
+pub fn Folding.move_to_first_start(edit self, composition: Composition) {
+  @set_start(composition, 0)
+}
+
+pub fn Folding.move_to_last_start(edit self, composition: Composition) {
+  last = next_start(composition, composition.touch.length(), -1)
+  @set_start(composition, last else panic("a passage can always begin at row 0"))
 }
 
 // The count stops at the first that's refused, since every higher one has the same bad row.

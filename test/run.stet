@@ -213,6 +213,10 @@ fn main() {
     ("2", "  ✗ row"),  // The two spaces tell the chart's warning from the side panel's.
     ("f", "Rows 0-40319 ×2: On time 2, row 40320 would repeat"),
     ("\x1b[B", "Rows 1-40319"),
+    ("\x1b[F", "Rows 40318-40319"),
+    ("\x1b[5~", "Rows 40308-40319"),
+    ("\x1b[H", "Rows 0-40319"),
+    ("\x1b[6~", "Rows 10-40319"),
     ("\x1b", "next"),
     ("1\r", "Home in 40,320 changes."),
     ("s\r", "Saved as All 2."),
