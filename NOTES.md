@@ -1,10 +1,6 @@
 # Notes
 
 ## Open questions
-- What should r do with a lead that the method no longer has, as after P, Backspace and a change to
-  Cambridge? Putting it back would break rule 11, ringing the new lead would break rule 14, and r
-  may not change the method. So for now r refuses and says why. The lead and all that follows it
-  keep waiting, and come back once the method has that lead again.
 - Does rule 16 cover Alt-Backspace? For now it doesn't. In a dialog's field, the library's text input
   deletes a word at Alt with 0x7F, and does nothing at Alt with Ctrl-H. On a board, neither acts.
 - Should other slow keys be ignored too, as the B of ↓ is? F1 and F4 are often Esc, O and P or S,
@@ -65,6 +61,8 @@
 - A Backspace that only clears swaps, or finds no row to take, adds nothing to what's waiting.
 - Putting something back drops the chosen swaps and scrolls to the end. With nothing waiting, even at
   home, r says "There's nothing to put back." While a fold is being chosen, it does nothing.
+- r refuses a waiting lead that the method no longer has, and says why. That lead and all that
+  follows it keep waiting.
 - A lead that came home can be put back under any method whose lead is the same as far as home.
 - A lead's mark follows its last row's note. If there's no room there, it's above the row's number.
 - A goal that's missed doesn't stop the ringing, or the saving. At home the status line says that
