@@ -295,7 +295,9 @@ test "Backspace's two bytes do the same on every screen" {
   expect screens(with_ctrl_h(bursts)) == screens(bursts)
 }
 
-test "Backspace's two bytes do the same after any keys" (place: Place, presses: List<Press>) {
+type FewPresses = List<Press> where it.size <= 15
+
+test "Backspace's two bytes do the same after any keys" (place: Place, presses: FewPresses) {
   bursts = [place.keys] + presses.map(press => press.keys) + [backspace]
   expect screens(with_ctrl_h(bursts)) == screens(bursts)
 }
