@@ -1,7 +1,7 @@
 # Notes
 
 ## Open questions
-- Does rule 16 cover Alt-Backspace? For now it doesn't. In a dialog's field, the library's text input
+- Does rule 16 cover Alt-Backspace? For now it doesn't. A dialog's field, which is the library's,
   deletes a word at Alt with 0x7F, and does nothing at Alt with Ctrl-H. On a board, neither acts.
 - Should other slow keys be ignored too, as the B of ↓ is? F1 and F4 are often Esc, O and P or S,
   and Shift-↓ ends in B, so on a slow link each can ring a lead. For now only ↓ is guarded, and

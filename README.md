@@ -156,8 +156,11 @@ Saving and leaving:
 - That r puts back one step at a time, and which keys forget what's waiting, against the same model.
   That a composition counts as saved again once it's back, and that a lead that came home is put back
   under a method that differs only after that, by examples.
-- That Backspace does the same with either of its bytes, on every kind of screen and after drawn keys.
-- That ↓ rings nothing wherever its bytes are held up, in the same places, and that any other B rings.
+- That Backspace does the same with either of its bytes, and that ↓ rings nothing wherever its bytes
+  are held up, on every kind of screen and after drawn keys. That any other B rings, on every short
+  run of the keys involved.
+- That the book is under the first variable that's an absolute path, and that nothing is made
+  anywhere else, for every mix of a few kinds of value.
 - That no key but Ctrl-C leaves unsaved rows without asking. The whole program is sent every ASCII
   key except Ctrl-Z, with and without Alt, and some other keys, clicks and pastes.
 - That the status line, s, Esc and q say truly what's saved, while the file is deleted, replaced,
