@@ -45,19 +45,21 @@ To make the block above, open Upside Down and press `x` Enter `2` Enter `f` → 
 What Backspace takes waits for r until you ring a row or a lead, make a fold or leave the board. It's
 never saved. If you change the method so that a waiting lead would be different, r won't put that
 lead back until the method has it again. A saved composition counts as saved again once all of it
-is back, with the method that it was saved with.
+is back, with the method typed as it was saved.
 
 On a slow link, a key that the terminal sends as Esc and more bytes can arrive in pieces. If the
 rest comes more than 50 ms after the Esc, that counts as Esc, so ↓ may cancel a fold or a dialog, or
 act as Esc does on a board. But ↓ never rings a lead: a B that follows Esc and [, or Esc and O, with
-no other key between, is ignored however late each comes. Other keys' late bytes count as typed, so
-a slow Page Up can choose swap 5.
+no other key between, is ignored however late each comes. Only ↓ is guarded. Other keys' late bytes
+count as typed, so another slow key, such as F1, can ring a lead, and a slow Page Up can choose swap
+5. A key that's typed within 50 ms of Esc is read as Alt with that key, so neither counts by itself.
 
 Compositions are saved in changes/book.json, under `$XDG_DATA_HOME`, `$LOCALAPPDATA` or
 `$HOME/.local/share`. The program uses the first of those variables that's an absolute path, and
 passes over any other, such as `data` or an unexpanded `~/.local/share`, as if it weren't set. If
 none is left, it says so and exits with 2. It never reads or moves a book in a place that it passed
-over. book.json may not be a link out of its folder, or the program won't start.
+over. The folder changes/ may be a link, but if book.json is a link out of it, the program won't
+start.
 
 ## Methods
 A method has a Lead, which is a run of changes, and two calls, Bob and Single. A call replaces as
