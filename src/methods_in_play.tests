@@ -1,69 +1,12 @@
 // Examples of ringing methods and putting back, typed into the whole interface and read from its
 // screen.
 import system { FakeDisk }
-import extra/term_ui as ui
-import ./app { App }
+import ./driver { Driver, first_saved, free_ringing, start, start_again }
 import ./helpers {
-  backspace, clear_name, ctrl_h, down, end, escape, home, page_down, page_up, right, status_line,
+  backspace, clear_name, ctrl_h, down, end, escape, home, page_down, page_up, right,
 }
-import ./storage
-import ./view
 
 with Fs, Disk, FileInfo, FileControl = FakeDisk.new()
-
-// The program, and what it last showed.
-data Run { app: App, screen: Text = "" }
-
-// Starts the program, with whatever book is on the disk.
-fn Run.new(keys: Str) -> Run {
-  var run = Run { app: App { folder: "data", book: storage.load("data") } }
-  run.press(keys)
-  run
-}
-
-fn free_ringing(bells: Int) -> Run { Run.new("{right}{down.repeat(bells - 3)}\r") }
-
-fn first_saved() -> Run { Run.new("{right}{right}\r") }
-
-fn Run.press(edit self, keys: Str) {
-  var session = ui.Session.new((80, 24))
-  session.send_keys(keys, uses_alt: false)
-  edit app = @app
-  frame = session.render((edit provider) => with ui.View = edit provider { view.show(edit app) })
-  @screen = frame.text()
-}
-
-fn Run.status_after(edit self, keys: Str) -> Text {
-  @press(keys)
-  status_line(@screen)
-}
-
-fn Run.shows(self, parts: [Str]) -> Bool { parts.all(part => @screen.contains(part)) }
-
-// Returns what's between these two columns on each line of the panels.
-fn Run.columns(self, first: Size, after: Size) -> List<Text> {
-  @screen.lines()[1..21].map(line => line.char_list()[first..after].map(char => "{char}").join(""))
-}
-
-// Returns the chart's rows, such as "12 135264", and then the one that Enter would ring.
-fn Run.rows(self) -> List<Text> {
-  bells = @app.board?.stage() else panic("no board is open")
-  @columns(1, 10 + 3 * bells).filter_map(line => {
-    label = line.first_bytes(5).trim()
-    if label != "next" and label.to_int() is none { return none }
-    digits = line[5..].char_list().filter(char => char.is_digit()).map(char => "{char}")
-    "{label} {digits.join("")}"
-  })
-}
-
-fn Run.last_row(self) -> Text {
-  @rows().last_where(row => not row.starts_with("next")) else panic("no row is in view")
-}
-
-fn Run.calling(self) -> Text {
-  lines = @columns(52, 78).map(line => copy line.trim())
-  lines[(lines.find("Calling") else return "") + 1..].join("")
-}
 
 fn method_keys(lead: Str, bob: Str, single: Str) -> Text {
   "m{clear_name}{lead}\t{clear_name}{bob}\t{clear_name}{single}\r"
@@ -73,12 +16,12 @@ const cambridge = "x36x14x12x36x14x56,12"
 
 test "a plain course of Plain Bob Minor takes five keys" {
   var run = free_ringing(6)
-  expect run.shows(["P 135264", "B 123564", "S 132564"]) and run.calling() == ""
+  expect run.shows_all(["P 135264", "B 123564", "S 132564"]) and run.calling() == ""
 
   run.press("PPPP")
   expect run.rows()
     == ["0 123456", "12 135264", "24 156342", "36 164523", "48 142635", "next 142635"]
-  expect run.shows(["P home", "B 142356", "S 124356"]) and run.calling() == "PPPP"
+  expect run.shows_all(["P home", "B 142356", "S 124356"]) and run.calling() == "PPPP"
 
   run.press("v")
   expect run.rows().has("47 146253")
@@ -89,9 +32,9 @@ test "a plain course of Plain Bob Minor takes five keys" {
 test "a false lead is flagged and refused, and costs nothing" {
   var run = free_ringing(6)
   run.press("BPPPP")
-  expect run.last_row() == "60 152436" and run.shows(["P ✗ row 12"])
+  expect run.last_row() == "60 152436" and run.shows("P ✗ row 12")
   expect run.status_after("2P") == "In this lead, row 72 would repeat 123564 from row 12."
-  expect run.shows(["60 changes"]) and run.rows().has("next 125436")
+  expect run.shows("60 changes") and run.rows().has("next 125436")
 
   run.press("B")
   expect run.last_row() == "72 152364" and run.rows().has("next 152364")
@@ -104,7 +47,7 @@ test "a false lead is flagged and refused, and costs nothing" {
 test "folded leads ring all 720 rows, and the calling has them all" {
   var run = free_ringing(6)
   expect run.status_after("BPPPBBPPPPf\rBPPPBBPPPSf\r").contains("Home in 720 changes.")
-  expect run.shows(["720 changes, 240 by hand"])
+  expect run.shows("720 changes, 240 by hand")
   expect run.calling() == "BPPPBBPPPPBPPPBBPPPPBPPPBBPPPS".repeat(2)
 }
 
@@ -123,18 +66,18 @@ test "Grandsire is saved with its leads and its method, and undoes as before" {
   expect run.status_after("f\r").contains("Home in 120 changes.")
 
   run.press("s{clear_name}Doubles\r")
-  before = run.screen
+  before = run.screen()
   run.press("q")
   expect run.app.has_quit
 
   run = first_saved()
-  expect run.screen == before
+  expect run.screen() == before
   run.press(backspace)
-  expect run.shows(["60 changes"])
+  expect run.shows("60 changes")
   run.press(backspace)
-  expect run.shows(["50 changes"]) and run.last_row() == "50 14523"
+  expect run.shows("50 changes") and run.last_row() == "50 14523"
   run.press("m")
-  expect run.shows(["Lead    3,1.5.1.5.1 ", "Bob     3.1 ", "Single  3.123 "])
+  expect run.shows_all(["Lead    3,1.5.1.5.1 ", "Bob     3.1 ", "Single  3.123 "])
   run.press("{escape}S")
   expect run.last_row() == "60 13245"
 }
@@ -143,16 +86,16 @@ test "bad notation is refused, and the dialog stays open" {
   var run = free_ringing(6)
   for lead in ["13", "41", "7", "123456", "x1y", "x16,12,14", "x16,", ""] {
     run.press("m{clear_name}{lead}\r")
-    expect run.shows(["Lead: ", "Esc cancel"])
+    expect run.shows_all(["Lead: ", "Esc cancel"])
     run.press(escape)
   }
 
   run.press(method_keys("x16", "14.12.14", "1234"))
-  expect run.shows(["Bob: It's longer than the lead."])
+  expect run.shows("Bob: It's longer than the lead.")
 
   run = free_ringing(5)
   run.press("m{clear_name}x1\r")
-  expect run.shows(["Lead: x and - need an even number of bells."])
+  expect run.shows("Lead: x and - need an even number of bells.")
 }
 
 test "Cambridge can be written short or in full" {
@@ -165,16 +108,16 @@ test "Cambridge can be written short or in full" {
 test "a method can change under its leads only if it leaves them alone" {
   var run = free_ringing(6)
   run.press("Pm{clear_name}{cambridge}\r")
-  expect run.shows(["Lead: This would alter a plain lead"])
+  expect run.shows("Lead: This would alter a plain lead")
   run.press(escape)
-  expect run.shows(["P 156342"])
+  expect run.shows("P 156342")
 
   run.press("m\t{clear_name}16\t{clear_name}\r")
   expect run.status_after("B") == "In this lead, row 24 would repeat 135264 from row 12."
   expect run.status_after("S") == "This method has no single."
 
   run.press(backspace)
-  expect run.shows(["0 changes, 0 by hand"])
+  expect run.shows("0 changes, 0 by hand")
   run.press("m{clear_name}{cambridge}\rP")
   expect run.last_row() == "24 156342"
 }
@@ -197,7 +140,7 @@ test "a lead can't repeat a row that was made by hand" {
 test "a lead can't repeat one of its own rows" {
   var run = free_ringing(6)
   run.press(method_keys("x16.14.14", "", ""))
-  expect run.shows(["P ✗ row 2"])
+  expect run.shows("P ✗ row 2")
   expect run.status_after("P") == "In this lead, row 4 would repeat 241635 from row 2."
 }
 
@@ -211,12 +154,12 @@ test "a fold can't stop partway through a lead, though the lead itself can" {
 test "leads count as by hand in a challenge, and are saved beside an older composition" {
   entry = `{"name":"Old","bells":4,"steps":[{"swap":[1,3]},{"swap":[2]},{"fold":{"from_row":0,"times":4}}]}`
   Fs.files["data/book.json"] = (`{"compositions":[` + entry + "]}").into_bytes()
-  var run = Run.new("")
-  expect run.shows(["✓ Upside Down"])
+  var run = start_again()
+  expect run.shows("✓ Upside Down")
 
   expect run.status_after("{down.repeat(10)}\rPf{right}\r")
     == "Home in 24 changes, but a goal was missed. Backspace undoes."
-  expect run.shows(["24 changes, 8 by hand"])
+  expect run.shows("24 changes, 8 by hand")
 
   expect run.status_after("s\r").ends_with("Saved as Plain Bob.")
   expect Fs.files["data/book.json"].starts_with(`{"compositions":[` + entry + ",")
@@ -230,19 +173,19 @@ test "r puts leads back in order, and then keeps the chosen swaps" {
   expect run.last_row() == "24 136245" and run.calling() == "BP"
 
   run.press("r")
-  expect run.last_row() == "36 164352" and run.shows(["164352 plain"])
+  expect run.last_row() == "36 164352" and run.shows("164352 plain")
   run.press("rr")
   expect run.last_row() == "60 152436" and run.calling() == "BPPPP"
   expect run.status_after("2r") == nothing_waiting
-  expect run.shows(["60 changes"]) and run.rows().has("next 125436")
+  expect run.shows("60 changes") and run.rows().has("next 125436")
 }
 
 test "r puts back rows and then their fold, in a challenge" {
-  var run = Run.new("{down}\rx\r2\rf{right}{right}\r")
+  var run = start("{down}\rx\r2\rf{right}{right}\r")
   run.press("{backspace.repeat(4)}rr")
-  expect run.rows() == ["0 1234", "1 2143", "2 2413", "next 2413"] and not run.shows(["in all"])
+  expect run.rows() == ["0 1234", "1 2143", "2 2413", "next 2413"] and not run.shows("in all")
   expect run.status_after("r") == "Solved! Home in 8 changes. Press s to save it."
-  expect run.shows(["8 changes, 2 by hand", "×4 in all"])
+  expect run.shows_all(["8 changes, 2 by hand", "×4 in all"])
   expect run.status_after("r") == nothing_waiting
 }
 
@@ -252,17 +195,17 @@ test "ringing another lead forgets the one that was waiting" {
   expect run.last_row() == "24 135642" and run.status_after("r") == nothing_waiting
 
   run.press("{backspace}r")
-  expect run.last_row() == "24 135642" and run.shows(["135642 bob"]) and run.calling() == "PB"
+  expect run.last_row() == "24 135642" and run.shows("135642 bob") and run.calling() == "PB"
 }
 
 test "a refused lead, a cancelled fold, help and cleared swaps forget nothing" {
   var run = free_ringing(6)
   expect run.status_after("BPPPPB{backspace}P").starts_with("In this lead, row 72 would repeat")
   run.press("f{escape}?{escape}2{backspace}")
-  expect run.shows(["60 changes"])
+  expect run.shows("60 changes")
 
   run.press("3r")
-  expect run.last_row() == "72 152364" and run.shows(["152364 bob"])
+  expect run.last_row() == "72 152364" and run.shows("152364 bob")
   expect run.rows().has("next 152364")
 }
 
@@ -272,20 +215,20 @@ test "r does nothing in a fold, and making one or leaving the board forgets what
     == "Rows 0-12 ×2: no row repeats, but not home at row 24."
   expect run.status_after("\rr") == nothing_waiting
   expect run.status_after("{backspace}{escape}y\rr") == nothing_waiting
-  expect run.shows(["Minor", " 0 changes"])
+  expect run.shows_all(["Minor", " 0 changes"])
 }
 
 test "r puts back all 720 rows, with their folds" {
   var run = free_ringing(6)
   run.press("BPPPBBPPPPf\rBPPPBBPPPSf\r")
-  before = run.screen
+  before = run.screen()
   run.press(backspace.repeat(22))
-  expect run.shows([" 0 changes"])
+  expect run.shows(" 0 changes")
 
   run.press("r".repeat(21))
-  expect run.shows(["360 changes, 240 by hand"]) and run.last_row() == "360 124356"
+  expect run.shows("360 changes, 240 by hand") and run.last_row() == "360 124356"
   run.press("r")
-  expect run.shows(["720 changes, 240 by hand"]) and run.screen == before
+  expect run.shows("720 changes, 240 by hand") and run.screen() == before
   expect run.calling() == "BPPPBBPPPPBPPPBBPPPPBPPPBBPPPS".repeat(2)
 }
 
@@ -319,7 +262,7 @@ test "a lead that the method no longer has waits until the method has it again" 
 }
 
 // Saves `.P` on four bells as Short, and goes on from there or from opening it again.
-fn saved_short(is_reopened: Bool) -> Run {
+fn saved_short(is_reopened: Bool) -> Driver {
   var run = free_ringing(4)
   run.press("2\rPs{clear_name}Short\r")
   if is_reopened { first_saved() } else { run }
@@ -331,7 +274,7 @@ test "a saved composition counts as saved again once all of it is back" {
   run.press("{backspace}{backspace}r")
   expect run.last_row() == "1 1324"
   run.press("q")
-  expect run.shows(["Leave these rows?"])
+  expect run.shows("Leave these rows?")
   expect run.status_after("nr") == "That's all! Home in 8 changes. Saved as Short."
   expect run.calling() == ".P"
 
@@ -342,7 +285,7 @@ test "a saved composition counts as saved again once all of it is back" {
 test "a saved composition that solves a challenge opens beside it, with no calling" {
   var run = saved_short(is_reopened: true)
   expect run.status_after("{backspace}r") == "Solved! Home in 8 changes. Saved as Short."
-  expect run.shows(["✓ Back rounds", "plain"]) and run.calling() == ""
+  expect run.shows_all(["✓ Back rounds", "plain"]) and run.calling() == ""
 }
 
 test "a composition that's put back is saved only with the method that it was saved with" {
@@ -361,23 +304,23 @@ test "a saved composition's name is forgotten with what's waiting" {
   run.press("{backspace}{backspace}{each("1\r1\r", "2\rP")}")
   expect not run.status_after("{backspace}r").contains("Saved as")
   run.press("q")
-  expect run.shows(["Leave these rows?"])
+  expect run.shows("Leave these rows?")
 }
 
 test "Backspace works where it sends Ctrl-H" {
   var run = free_ringing(6)
   run.press("PP{ctrl_h}")
-  expect run.shows(["12 changes, 12 by hand"])
+  expect run.shows("12 changes, 12 by hand")
   run.press("r")
-  before = copy run.screen
-  expect run.shows(["24 changes, 24 by hand"])
+  before = run.screen()
+  expect run.shows("24 changes, 24 by hand")
 
   run.press("2{ctrl_h}")
-  expect run.rows().last() == "next 156342" and run.screen == before
+  expect run.rows().last() == "next 156342" and run.screen() == before
   run.press("m{ctrl_h}")
-  expect run.shows(["x16x16x16,1 "])
+  expect run.shows("x16x16x16,1 ")
   run.press(escape)
-  expect run.screen == before
+  expect run.screen() == before
 }
 
 test "Home, End, Page Up and Page Down move a fold's first row" {
@@ -389,7 +332,7 @@ test "Home, End, Page Up and Page Down move a fold's first row" {
   expect run.status_after(page_down).starts_with("Rows 120-360 ")
   expect run.status_after(page_down.repeat(2)).starts_with("Rows 348-360 ")
   run.press("{home}\r")
-  expect run.shows(["720 changes, 360 by hand"])
+  expect run.shows("720 changes, 360 by hand")
 }
 
 test "a jump keeps a fold's count unless its first row moves, and never ends inside a block" {

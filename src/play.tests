@@ -2,11 +2,10 @@
 // a model of the player.
 import random
 import system { FakeDisk }
-import extra/term_ui as ui
-import ./app { App }
 import ./board { Board }
 import ./challenge { challenges }
 import ./composition { Composition }
+import ./driver { Driver, on_board }
 import ./helpers { solution }
 import ./method { Call }
 import ./model { model_of }
@@ -17,33 +16,25 @@ import ./moves {
 import ./player { Field, Player, Press, Typed }
 import ./row { Stage }
 import ./screen { check_screen }
-import ./view
 
 with Fs, Disk, FileInfo, FileControl = FakeDisk.new()
 
-data Game { app: App, session: ui.Session, player: Player }
+data Game { run: Driver, player: Player }
 
 fn Game.new(board: Board, lines: Int = 24) -> Game {
-  Game {
-    app: App { folder: "data", board },
-    session: ui.Session.new((80, lines)),
-    player: Player.new(board.stage()),
-  }
+  Game { run: on_board(board, (80, lines)), player: Player.new(board.stage()) }
 }
 
-fn Game.board(self) -> Board { @app.board else panic("the board has closed") }
+fn Game.board(self) -> Board { @run.app.board else panic("the board has closed") }
 
 fn Game.press(edit self, presses: [Press]) {
   (before, history) = (@board(), copy @player.history)
   for press in presses {
-    @session.send_keys(@player.keys_for(press), uses_alt: false)
+    @run.press(@player.keys_for(press))
     @player.press(press)
   }
 
-  edit app = @app
-  frame = @session.render((edit provider) => with ui.View = edit provider { view.show(edit app) })
-
-  expect @app.dialog is none and not @app.has_quit and Fs.files.is_empty()
+  expect @run.app.dialog is none and not @run.app.has_quit and Fs.files.is_empty()
   expect model_of(@board().composition.value) == @player.now()
   if @player.history == history { expect @board().composition == before.composition }
   if presses == [:put_back] and @player.history == history {
@@ -52,7 +43,7 @@ fn Game.press(edit self, presses: [Press]) {
     expect @board() == unchanged
   }
 
-  check_screen(frame, @player, @board().challenge?.goals else [])
+  check_screen(@run.frame, @player, @board().challenge?.goals else [])
 }
 
 // Tries to ring these swaps, and clears them if they're refused.

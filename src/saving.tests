@@ -1,15 +1,14 @@
 // Saves and leaves a finished composition while something else changes the book's file, and
 // compares what the player is told with what the file has.
 import system { FakeDisk }
-import extra/term_ui as ui
 import ./app { App }
 import ./board { Board }
 import ./book { Book }
 import ./challenge { Challenge }
 import ./composition { Composition }
-import ./helpers { backspace, clear_name, composed, escape, status_line }
+import ./driver { Driver, on_board }
+import ./helpers { backspace, clear_name, composed, escape }
 import ./method { MethodText }
-import ./view
 
 with Fs, Disk, FileInfo, FileControl = FakeDisk.new()
 
@@ -44,7 +43,7 @@ type Verdict = free_ringing | solved | missed
 
 // `items` is what the file has, or would have if it were sound.
 data Desk {
-  app: App,
+  run: Driver,
   piece: Piece,
   verdict: Verdict,
   saved_as: Title? = none,
@@ -64,7 +63,7 @@ fn Desk.new(piece: Piece, verdict: Verdict = :free_ringing) -> Desk {
     }
   }
 
-  Desk { app: App { folder: "data", board }, piece, verdict }
+  Desk { run: on_board(board), piece, verdict }
 }
 
 fn Desk.expected_status(self) -> Text {
@@ -110,13 +109,6 @@ fn Desk.replace_file(edit self, items: [Item], condition: Condition) {
   Fs.files[path] = text.into_bytes()
 }
 
-fn Desk.screen_after(edit self, keys: Str) -> Text {
-  var session = ui.Session.new((80, 24))
-  session.send_keys(keys, uses_alt: false)
-  edit app = @app
-  session.render((edit provider) => with ui.View = edit provider { view.show(edit app) }).text()
-}
-
 // Presses s, Esc or q, and returns the screen. Each of them should look at the file, and no more.
 fn Desk.press(edit self, key: Str) -> Text {
   if @saved_as is some(title)
@@ -125,18 +117,22 @@ fn Desk.press(edit self, key: Str) -> Text {
   }
 
   files = copy Fs.files
-  screen = @screen_after(key)
+  screen = @run.screen_after(key)
   expect Fs.files == files
   screen
 }
 
 fn Desk.leave(edit self, key: Str) {
-  board = @app.board
+  board = @run.app.board
   is_asked = @press(key).contains("Leave these rows?")
-  has_left = @app.has_quit or @app.board is none
+  has_left = @run.app.has_quit or @run.app.board is none
   expect is_asked == (@saved_as is none) and has_left == not is_asked
 
-  if has_left { (@app.board, @app.has_quit) = (board, false) } else { _ = @screen_after("n") }
+  if has_left {
+    @run = Driver.new(App { ..@run.app, board, has_quit: false })
+  } else {
+    @run.press("n")
+  }
 }
 
 fn Desk.save(edit self, title: Title) {
@@ -144,12 +140,12 @@ fn Desk.save(edit self, title: Title) {
   expect screen.contains("Save as") == (@saved_as is none)
   if @saved_as is some(saved) {
     expect screen.contains("It's already saved as {saved.text}.")
-    _ = @screen_after("v")  // Any key clears that.
+    @run.press("v")  // Any key clears that.
     return
   }
 
   files = copy Fs.files
-  answer = @screen_after("{clear_name}{title.text}\r")
+  answer = @run.screen_after("{clear_name}{title.text}\r")
   if @is_readable() and not @has_title(title) {
     @items.push(Item { title, piece: @piece })
     (@saved_as, @condition) = (title, :sound)
@@ -157,16 +153,16 @@ fn Desk.save(edit self, title: Title) {
   } else {
     expect answer.contains(if @is_readable() { "That name is taken." } else { "Not saved" })
     expect Fs.files == files
-    _ = @screen_after(escape)
+    @run.press(escape)
   }
 }
 
 // Takes back up to this many steps, and puts them back. That doesn't change the file.
 fn Desk.undo_and_put_back(edit self, steps: Steps) {
   files = copy Fs.files
-  _ = @screen_after(backspace.repeat(steps))
-  expect @app.board?.saved_as is none
-  _ = @screen_after("r".repeat(steps) + "v")  // The v clears any complaint about a spare r.
+  @run.press(backspace.repeat(steps))
+  expect @run.app.board?.saved_as is none
+  @run.press("r".repeat(steps) + "v")  // The v clears any complaint about a spare r.
   expect Fs.files == files
 }
 
@@ -194,8 +190,8 @@ fn Desk.act(edit self, actions: [Action]) {
       :spoil_file(condition) => @replace_file(@items, condition)
     }
 
-    expect status_line(@screen_after("")) == @expected_status()
-    expect @app.board?.composition == @piece.composition()
+    expect @run.status() == @expected_status()
+    expect @run.app.board?.composition == @piece.composition()
   }
 }
 
