@@ -1,190 +1,168 @@
-// A Session runs the whole interface with no terminal.
 import system { FakeDisk }
 import ./board { Board }
 import ./book { Book }
 import ./challenge { challenges }
 import ./chart { down_left, down_right }
+import ./driver { Driver, free_ringing, on_board, start, start_again }
 import ./row { Stage }
-import ./helpers {
-  Place, backspace, clear_name, composed, ctrl_h, down, escape, left, right, status_line,
-}
+import ./helpers { Place, backspace, clear_name, composed, ctrl_h, down, escape, left, right }
 import ./storage
 
 with Fs, Disk, FileInfo, FileControl = FakeDisk.new()
 
-fn screen_of(edit app: App, keys: Str, size: (Int, Int) = (80, 24)) -> Text {
-  var session = ui.Session.new(size)
-  session.send_keys(keys, uses_alt: false)
-  frame = session.render((edit provider) => with ui.View = edit provider { show(edit app) })
-  frame.text()
-}
-
-fn status_of(edit app: App, keys: Str) -> Text { status_line(screen_of(edit app, keys)) }
-
-fn screen_after(keys: Str) -> Text {
-  var app = App { folder: "data" }
-  screen_of(edit app, keys)
-}
-
-fn app_after(keys: Str) -> App {
-  var app = App { folder: "data" }
-  _ = screen_of(edit app, keys)
-  app
-}
-
 const solve_first = "\r1\r2\r1\r2\r1\r2\r"
 
 test "the menu describes the challenge that's selected" {
-  expect screen_after("").contains("• Home in 6 changes")
-  expect screen_after(down).contains("• Back rounds 4321")
-  expect screen_after("{down}{right}{left}").contains("• Home in 6 changes")
+  expect start().shows("• Home in 6 changes")
+  expect start(down).shows("• Back rounds 4321")
+  expect start("{down}{right}{left}").shows("• Home in 6 changes")
 }
 
 test "free ringing can be on any number of bells" {
-  expect screen_after("{right}\r").contains("1  2  3  123")
-  expect screen_after("{right}{down.repeat(9)}\r").contains("12345678")
+  expect start("{right}\r").shows("1  2  3  123")
+  expect start("{right}{down.repeat(9)}\r").shows("12345678")
 }
 
 test "goals are marked as they're met or missed" {
-  expect screen_after("{down}\r").contains("○ Back rounds 4321")
-  expect screen_after("{down}\rx\r2\rx\r2\r").contains("✓ Back rounds 4321")
-  expect screen_after("{down}\r1\r1\r").contains("✗ Back rounds 4321")
+  expect start("{down}\r").shows("○ Back rounds 4321")
+  expect start("{down}\rx\r2\rx\r2\r").shows("✓ Back rounds 4321")
+  expect start("{down}\r1\r1\r").shows("✗ Back rounds 4321")
 }
 
 test "coming home solves a challenge only if every goal is met" {
-  expect screen_after(solve_first).contains("Solved! Home in 6 changes.")
-  expect screen_after("\r1\r1\r").contains("Home in 2 changes, but a goal was missed.")
+  expect start(solve_first).shows("Solved! Home in 6 changes.")
+  expect start("\r1\r1\r").shows("Home in 2 changes, but a goal was missed.")
 }
 
 test "leaving asks first if rows would be lost" {
-  expect app_after("\r{escape}").board is none and app_after("\rq").has_quit
-  expect screen_after("\r1\r{escape}").contains("Leave these rows?")
-  expect app_after("\r1\r{escape}y").board is none and app_after("\r1\rqy").has_quit
-  expect screen_after("\r1\rq2\rn") == screen_after("\r1\r")
+  expect start("\r{escape}").app.board is none and start("\rq").app.has_quit
+  expect start("\r1\r{escape}").shows("Leave these rows?")
+  expect start("\r1\r{escape}y").app.board is none and start("\r1\rqy").app.has_quit
+  expect start("\r1\rq2\rn").screen() == start("\r1\r").screen()
 }
 
 test "Esc cancels a fold without leaving the board" {
-  expect screen_after("\r1\rf{escape}") == screen_after("\r1\r")
+  expect start("\r1\rf{escape}").screen() == start("\r1\r").screen()
 }
 
 test "cancelling a fold gives back the chosen swaps, and making it drops them" {
-  var app = app_after("{down}\r13\r")
+  var run = start("{down}\r13\r")
   row = "2  4{down_left}{down_right}1  3  2413"
-  expect screen_of(edit app, "2f{escape}").contains("next    {row}")
-  expect screen_of(edit app, "\r").contains("2    {row}")
-  expect screen_of(edit app, "1f").contains("Rows 0-2 ×2")
+  expect run.screen_after("2f{escape}").contains("next    {row}")
+  expect run.screen_after("\r").contains("2    {row}")
+  expect run.screen_after("1f").contains("Rows 0-2 ×2")
 
-  folded = screen_of(edit app, "\r")
+  folded = run.screen_after("\r")
   expect folded.contains("4 ╰  4  3  2  1") and folded.contains("next    4  3  2  1")
-  expect status_of(edit app, "\r") == "Swap at least one pair, or the row would repeat."
+  expect run.status_after("\r") == "Swap at least one pair, or the row would repeat."
 }
 
 fn saved_names() -> List<Text> { storage.load("data").entries.map(entry => copy entry.name) }
 
 test "a saved solution earns its tick, and leaving doesn't ask" {
-  expect screen_after("{solve_first}s\r").contains("Saved as Look To.")
-  expect screen_after("{solve_first}s{clear_name}Mine\r{escape}").contains("✓ Look To")
+  expect start("{solve_first}s\r").shows("Saved as Look To.")
+  expect start("{solve_first}s{clear_name}Mine\r{escape}").shows("✓ Look To")
   expect saved_names() == ["Look To", "Mine"]
 }
 
 test "a saved composition opens as it was, and can be changed and saved beside the first" {
-  var app = app_after("{solve_first}s\r")
-  before = screen_of(edit app, "")
-  app = App { folder: "data", book: storage.load("data") }
-  expect screen_of(edit app, "{right}{right}").contains("✓ Solves Look To")
-  expect screen_of(edit app, "\r") == before
-  expect screen_of(edit app, "s").contains("It's already saved as Look To.")
-  expect screen_of(edit app, "{backspace}2\rs\r").contains("Saved as Look To 2.")
+  var run = start("{solve_first}s\r")
+  before = run.screen()
+  run = start_again()
+  expect run.screen_after("{right}{right}").contains("✓ Solves Look To")
+  expect run.screen_after("\r") == before
+  expect run.screen_after("s").contains("It's already saved as Look To.")
+  expect run.screen_after("{backspace}2\rs\r").contains("Saved as Look To 2.")
   expect saved_names() == ["Look To", "Look To 2"]
 }
 
 test "a saved composition that misses a goal earns no tick" {
-  expect screen_after("\r1\r1\rs\r{escape}").contains("○ Look To")
+  expect start("\r1\r1\rs\r{escape}").shows("○ Look To")
 }
 
 test "saving a composition that misses a goal says so, and leaving doesn't ask" {
-  var app = App { folder: "data" }
+  var run = start()
   missed = "Home in 2 changes, but a goal was missed."
-  expect status_of(edit app, "\r1\r1\r") == "{missed} Backspace undoes."
-  expect status_of(edit app, "s\r") == "{missed} Saved as Look To."
-  expect screen_of(edit app, escape).contains("○ Look To") and app.board is none
+  expect run.status_after("\r1\r1\r") == "{missed} Backspace undoes."
+  expect run.status_after("s\r") == "{missed} Saved as Look To."
+  expect run.screen_after(escape).contains("○ Look To") and run.app.board is none
 }
 
 test "only a finished composition with a new name is saved" {
-  expect screen_after("\r1\rs").contains("Only a composition that has come home")
-  expect screen_after("{solve_first}s{clear_name} \r").contains("Give it a name.")
-  expect screen_after("{solve_first}s{escape}").contains("Press s to save it.")
+  expect start("\r1\rs").shows("Only a composition that has come home")
+  expect start("{solve_first}s{clear_name} \r").shows("Give it a name.")
+  expect start("{solve_first}s{escape}").shows("Press s to save it.")
   expect saved_names().is_empty()
 
-  _ = screen_after("{solve_first}s{clear_name} quick fox 1 \r")
-  expect screen_after("{solve_first}s{clear_name}quick fox 1\r").contains("That name is taken.")
+  _ = start("{solve_first}s{clear_name} quick fox 1 \r")
+  expect start("{solve_first}s{clear_name}quick fox 1\r").shows("That name is taken.")
   expect saved_names() == ["quick fox 1"]
 }
 
 test "a save that fails says so, and can be tried again" {
-  var app = App { folder: "data" }
+  var run = start()
   Fs.free_bytes = 0
-  expect screen_of(edit app, "{solve_first}s\r").contains("Not saved")
+  expect run.screen_after("{solve_first}s\r").contains("Not saved")
   Fs.free_bytes = 1 << 20
-  expect screen_of(edit app, "\r").contains("Saved as Look To.")
+  expect run.screen_after("\r").contains("Saved as Look To.")
 }
 
 test "a full disk costs neither the saved compositions nor the one on the board" {
-  var app = app_after("\r1\r1\rs{clear_name}Short\r{escape}{solve_first}")
-  (book, board) = (app.book, app.board)
+  var run = start("\r1\r1\rs{clear_name}Short\r{escape}{solve_first}")
+  (book, board) = (run.app.book, run.app.board)
   Fs.free_bytes = each(0, 100)
-  expect screen_of(edit app, "s\r").contains("Not saved")
-  expect screen_of(edit app, escape).contains("Press s to save it.")
-  expect app.board == board and app.book == book and storage.load("data") == book
+  expect run.screen_after("s\r").contains("Not saved")
+  expect run.screen_after(escape).contains("Press s to save it.")
+  expect run.app.board == board and run.app.book == book and storage.load("data") == book
 
   Fs.free_bytes = 1 << 20
-  _ = screen_of(edit app, "s\r")
+  run.press("s\r")
   expect saved_names() == ["Short", "Look To"]
 }
 
 test "a book that was damaged during play isn't overwritten" {
   damaged = each("shopping list", `{"compositions":[{"name":"A","bells":3,"steps":[]}]}`)
   Fs.files["data/book.json"] = copy damaged.bytes
-  expect screen_after("{solve_first}s\r").contains("the book is damaged")
+  expect start("{solve_first}s\r").shows("the book is damaged")
   expect Fs.files["data/book.json"] == damaged
 }
 
 test "a composition whose book was deleted is unsaved, and can be saved again" {
-  var app = app_after("{solve_first}s\r")
-  expect status_of(edit app, "s") == "It's already saved as Look To."
+  var run = start("{solve_first}s\r")
+  expect run.status_after("s") == "It's already saved as Look To."
 
   _ = Fs.files.swap_remove("data/book.json")
-  expect screen_of(edit app, "q").contains("Leave these rows?") and not app.has_quit
-  expect status_of(edit app, "n") == "Solved! Home in 6 changes. Press s to save it."
-  expect status_of(edit app, "s\r") == "Solved! Home in 6 changes. Saved as Look To."
+  expect run.screen_after("q").contains("Leave these rows?") and not run.app.has_quit
+  expect run.status_after("n") == "Solved! Home in 6 changes. Press s to save it."
+  expect run.status_after("s\r") == "Solved! Home in 6 changes. Saved as Look To."
   expect saved_names() == ["Look To"]
-  expect not screen_of(edit app, "q").contains("Leave these rows?") and app.has_quit
+  expect not run.screen_after("q").contains("Leave these rows?") and run.app.has_quit
 }
 
 test "a composition whose book was replaced or damaged is unsaved" {
-  var app = app_after("{solve_first}s\r"), other = Book.new()
+  var run = start("{solve_first}s\r"), other = Book.new()
   other.add("Look To", Frozen.of(composed(3, "2 1 2 1 2 1")))
   Fs.files["data/book.json"] = other.encode().into_bytes()
-  expect screen_of(edit app, escape).contains("Leave these rows?")
-  expect screen_of(edit app, "ns{clear_name}Look To\r").contains("That name is taken.")
+  expect run.screen_after(escape).contains("Leave these rows?")
+  expect run.screen_after("ns{clear_name}Look To\r").contains("That name is taken.")
 
-  _ = screen_of(edit app, "{clear_name}Mine\r")
+  run.press("{clear_name}Mine\r")
   other.add("Mine", Frozen.of(composed(3, "1 2 1 2 1 2")))
   expect storage.load("data") == other
 
   Fs.files["data/book.json"] = copy "\{".bytes
-  expect screen_of(edit app, "q").contains("Leave these rows?") and not app.has_quit
+  expect run.screen_after("q").contains("Leave these rows?") and not run.app.has_quit
   expect Fs.files["data/book.json"] == "\{"
 }
 
 test "a composition that's opened from the menu is looked for in the file too" {
-  var app = app_after("{solve_first}s\r{escape}{solve_first}s\r{escape}{right}{right}{down}")
+  var run = start("{solve_first}s\r{escape}{solve_first}s\r{escape}{right}{right}{down}")
   var shorter = Book.new()
   shorter.add("Short", Frozen.of(composed(3, "1 1")))
   Fs.files["data/book.json"] = shorter.encode().into_bytes()
-  expect status_of(edit app, "\r").ends_with("Saved as Look To 2.")
-  expect screen_of(edit app, escape).contains("Leave these rows?")
-  expect screen_of(edit app, "y").contains("2 changes of Singles.")
+  expect run.status_after("\r").ends_with("Saved as Look To 2.")
+  expect run.screen_after(escape).contains("Leave these rows?")
+  expect run.screen_after("y").contains("2 changes of Singles.")
 }
 
 test "a refused method stays in its dialog, which names the field and the fault" {
@@ -203,25 +181,25 @@ test "a refused method stays in its dialog, which names the field and the fault"
     ("\t\t{".1".repeat(10)}", "Single: It's longer than the lead."),
   )
 
-  var app = App { folder: "data", board: Board.new(5) }
-  before = screen_of(edit app, "P2")
-  expect screen_of(edit app, "m{keys}\r").contains(problem)
-  expect screen_of(edit app, escape) == before
+  var run = free_ringing(5)
+  before = run.screen_after("P2")
+  expect run.screen_after("m{keys}\r").contains(problem)
+  expect run.screen_after(escape) == before
 }
 
 test "help fits on the screen, and closes without changing anything" {
   for part in ["Make each row", "P  B  S", "go to the menu, or quit", "last changes.", "close"] {
-    expect screen_after("?").contains(part)
+    expect start("?").shows(part)
   }
 
-  expect screen_after("?").contains("r          put back what Backspace took")
-  expect not screen_after("?").contains("…")
-  expect screen_after("\r1\r?2\r{escape}") == screen_after("\r1\r")
+  expect start("?").shows("r          put back what Backspace took")
+  expect not start("?").shows("…")
+  expect start("\r1\r?2\r{escape}").screen() == start("\r1\r").screen()
 }
 
 test "every challenge's brief and goals fit beside the chart" {
   for index, challenge in challenges {
-    screen = screen_after("{down.repeat(index)}\r")
+    screen = start("{down.repeat(index)}\r").screen()
     expect not screen.contains("…") and screen.contains("▀")
     for goal in challenge.goals { expect screen.contains(goal.description()) }
   }
@@ -260,32 +238,25 @@ table Press  | keys: Text {
 type Side = Int where 0 <= it <= 100
 
 test "no keys break a screen of any size" (presses: List<Press>, columns: Side, rows: Side) {
-  var app = App { folder: "data" }
-  for press in presses { _ = screen_of(edit app, press.keys, (columns, rows)) }
-  expect storage.load("data") == app.book
+  var run = Driver.new(App { folder: "data" }, (columns, rows))
+  for press in presses { run.press(press.keys) }
+  expect storage.load("data") == run.app.book
 }
 
 test "no keys break a board" (presses: List<Press>, stage: Stage, rows: Side) {
-  var app = App { folder: "data", board: Board.new(stage) }
-  for press in presses { _ = screen_of(edit app, press.keys, (80, rows)) }
-  expect storage.load("data") == app.book
+  var run = on_board(Board.new(stage), (80, rows))
+  for press in presses { run.press(press.keys) }
+  expect storage.load("data") == run.app.book
 }
 
-// Types these with a wait after each, and returns the screen after each.
-fn type_slowly(edit app: App, bursts: [Text]) -> List<Text> {
-  var session = ui.Session.new((80, 24))
-  bursts.map(keys => {
-    session.send_keys(keys)
-    frame = session.render((edit provider) => with ui.View = edit provider { show(edit app) })
-    frame.text()
-  })
-}
-
-// Starts with no book.
+// Starts with no book, sends these with a wait after each, and returns the screen after each.
 fn screens(bursts: [Text]) -> List<Text> {
   Fs.files.clear()
-  var app = App { folder: "data" }
-  type_slowly(edit app, bursts)
+  var run = start()
+  bursts.map(bytes => {
+    run.send_burst(bytes)
+    run.screen()
+  })
 }
 
 fn with_ctrl_h(bursts: [Text]) -> List<Text> { bursts.map(keys => keys.replace(backspace, ctrl_h)) }
@@ -311,12 +282,12 @@ fn SlowDown.bursts(self) -> List<Text> {
 }
 
 fn check_nothing_is_rung(keys: Str, downs: [SlowDown]) {
-  var app = app_after(keys)
-  before = app.board
-  _ = type_slowly(edit app, downs.flat_map(key => key.bursts()))
+  var run = start(keys)
+  before = run.app.board
+  for bytes in downs.flat_map(key => key.bursts()) { run.send_burst(bytes) }
 
   // Its Esc may count, and that leaves a board that has nothing to ask about.
-  if app.board is some(board) {
+  if run.app.board is some(board) {
     expect board.composition == before?.composition and board.waiting == before?.waiting
   } else {
     expect not (before?.has_unsaved_rows() else false)
