@@ -1,9 +1,9 @@
-// Runs the whole interface with no terminal. Tests type their keys and read the screen through
-// this.
+// Runs the whole interface with no terminal, for tests to type keys and read the screen.
 import extra/term_ui as ui
 import extra/tui { Frame }
 import ./app { App }
 import ./board { Board }
+import ./chart { down_left, down_right }
 import ./helpers { down, right }
 import ./storage
 import ./view
@@ -42,8 +42,7 @@ fn Driver.draw(edit self) {
   @frame = @session.render((edit provider) => with ui.View = edit provider { view.show(edit app) })
 }
 
-// Presses these keys one at a time, as a person would, so an Esc before a letter is a key of its
-// own.
+// Presses these keys one at a time, so an Esc before a letter is a key of its own.
 pub fn Driver.press(edit self, keys: Str) {
   @session.send_keys(keys, uses_alt: false)
   @draw()
@@ -92,6 +91,16 @@ fn Driver.columns(self, first: Size, after: Size) -> List<Text> {
   @lines()[1..@frame.rows - 3].map(line => {
     line.char_list()[first..after].map(char => "{char}").join("")
   })
+}
+
+// Returns the left of the chart, without its blank lines, and with plain slashes.
+pub fn Driver.chart(self) -> Text {
+  @columns(1, 41)
+    .filter(line => not line.is_blank())
+    .map(line => copy line.trim_end())
+    .join("\n")
+    .replace(down_right, `\`)
+    .replace(down_left, "/")
 }
 
 // Returns the chart's rows, such as "12 135264", and then the one that Enter would ring.
