@@ -3,7 +3,7 @@ import system { FakeDisk }
 import unicode
 import extra/tui { Color, Run }
 import ./driver { free_ringing, on_board }
-import ./helpers { backspace, composed, down, escape, home, left, right, up }
+import ./helpers { backspace, composed, down, escape, home, left, nested_folds, right, up }
 import ./method { MethodText }
 
 with Fs, Disk, FileInfo, FileControl = FakeDisk.new()
@@ -158,9 +158,8 @@ test "there's nothing to fold at the start or at home" {
 }
 
 test "a row's number isn't cut to another number when nine brackets leave it no room" {
-  folds = "257 137 16 24 357 247 6 57 16".words().map(keys => "{keys}\rf\r").join("")
   var run = on_board(Board.new(8), (80, 40))
-  run.press("1\r{folds}16\r")
+  run.press("{nested_folds(9)}16\r")
   expect run.shows_all(["has been rung already, at row 1533.", "✗ row 1…│"])
 }
 
@@ -182,7 +181,7 @@ test "the calling has a letter for each lead and a dot for each other change" {
 }
 
 test "a calling that's too long shows its end" {
-  screen = free_ringing(8, "1\r257\rf\r137\rf\r16\rf\r24\rf\r357\rf\r247\rf\rB").screen()
+  screen = free_ringing(8, "{nested_folds(6)}B").screen()
   expect screen.contains("│ ….....") and screen.contains(".....B │\n╰")
 }
 
@@ -232,7 +231,6 @@ test "at every width, the last line asks for more exactly when a bell is hidden"
 }
 
 test "brackets that push a bell out of sight count too, while they're in view" {
-  changes = "257 137 16 24 357 247 6 57 16".words().list()[..each(2, 3, 9)]
-  keys = "1\r" + changes.map(keys => "{keys}\rf\r").join("")
+  keys = nested_folds(each(2, 3, 9))
   check_widths(Board.new(8), keys + each("", "f", home, "3\r{down}"), lines: each(3, 24))
 }

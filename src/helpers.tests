@@ -45,27 +45,49 @@ pub fn toggled(gaps: [Gap]) -> Change {
 }
 
 // Reads a change as its keys, so "13" swaps places 1 and 2, and places 3 and 4.
-pub fn swapping(keys: Str) -> Change { toggled(keys.bytes.map(key => Int(key - '1'))) }
+pub fn gaps_swapped(keys: Str) -> List<Gap> { keys.bytes.map(key => Int(key - '1')) }
 
-// Each word is a change, as for `swapping`, a lead's letter, or a fold. "4x3" folds the passage
-// from row 4 on, to be rung 3 times.
+pub fn swapping(keys: Str) -> Change { toggled(gaps_swapped(keys)) }
+
+pub type Word = change(List<Gap>) | lead(Call) | fold(start: Int, times: Int)
+
+// Each word is a change's keys, a lead's letter, or a fold. "4x3" folds the passage from row 4 on,
+// to be rung 3 times.
+pub fn read_words(words: Str) -> List<Word> { words.words().map(read_word) }
+
+fn read_word(word: Str) -> Word {
+  if word.cut('x') is (start, some(times)) {
+    return :fold(start.to_int() else panic("no start"), times.to_int() else panic("no count"))
+  }
+
+  if Call.all.first_where(call => "{call.letter}" == word) is some(call) { return :lead(call) }
+  :change(gaps_swapped(word))
+}
+
 pub fn composed(stage: Stage, words: Str, method: MethodText? = none) -> Composition {
   var composition = Composition.new(stage)
   if method is some(text) { composition.set_method(text) }
-  for word in words.words() {
-    if word.cut('x') is (start, some(times)) {
-      composition.fold(start.to_int() else panic("no start"), times.to_int() else panic("no count"))
-    } else if Call.all.first_where(call => "{call.letter}" == word) is some(call) {
-      composition.ring_lead(call)
-    } else {
-      composition.ring(swapping(word))
+  for word in read_words(words) {
+    match word {
+      :change(gaps) => composition.ring(toggled(gaps))
+      :lead(call) => composition.ring_lead(call)
+      :fold(start, times) => composition.fold(start, times)
     }
   }
 
   composition
 }
 
-// Each challenge's solution, as `composed` reads it.
+// On eight bells, ring 1. Then ring each of these in turn, and after each, fold all the rows so
+// far. No row repeats and the bells don't come home, so each block holds the one before, nine deep.
+pub const nesting_changes: List<Text> = ["257", "137", "16", "24", "357", "247", "6", "57", "16"]
+
+// Returns the keys that nest this many blocks on eight bells.
+pub fn nested_folds(depth: Size) -> Text {
+  "1\r" + nesting_changes[..depth].map(keys => "{keys}\rf\r").join("")
+}
+
+// Each challenge's solution, for `read_words`.
 pub table solution(title: Str) -> Str {
   "Look To"             => "1 2 1 2 1 2"
   "Upside Down"         => "2 13 2 13 2 13 2 13"

@@ -6,7 +6,7 @@ import ./board { Board }
 import ./challenge { challenges }
 import ./composition { Composition }
 import ./driver { Driver, on_board }
-import ./helpers { solution }
+import ./helpers { Word, gaps_swapped, nesting_changes, read_words, solution }
 import ./method { Call }
 import ./model { model_of }
 import ./moves {
@@ -65,12 +65,13 @@ fn Game.fold(edit self, start: Int, times: Int) {
   if @player.chosen_fold is not none { @press([:escape]) }
 }
 
-// Takes a word of a solution, as `composed` reads it.
-fn Game.play_word(edit self, word: Str) {
-  if word.cut('x') is (start, some(times)) {
-    @fold(start.to_int() else panic("no start"), times.to_int() else panic("no count"))
-  } else {
-    @ring(word.bytes.map(key => Int(key - '1')))
+fn Game.play(edit self, words: [Word]) {
+  for word in words {
+    match word {
+      :change(gaps) => @ring(gaps)
+      :lead(call) => @press([:lead(call)])
+      :fold(start, times) => @fold(start, times)
+    }
   }
 }
 
@@ -108,16 +109,16 @@ test "a challenge follows the keys from partway through its solution" (
   actions: Actions,
 ) {
   challenge = challenges[choice % challenges.size]
-  words = solution(challenge.title).words().list()
+  words = read_words(solution(challenge.title))
   var game = Game.new(Board.for_challenge(challenge))
-  for word in words[..words.size - words_left % words.size] { game.play_word(word) }
+  game.play(words[..words.size - words_left % words.size])
   game.act(actions)
 }
 
 test "every challenge can be solved with the keys, undone to the start and put back" {
   challenge = challenges[each(0..challenges.size)]
   var game = Game.new(Board.for_challenge(challenge))
-  for word in solution(challenge.title).words() { game.play_word(word) }
+  game.play(read_words(solution(challenge.title)))
   expect challenge.is_solved_by(game.board().composition.value)
 
   game.act([:make(:ring([0])), :make(:fold(2, 0)), :press(:nearly_save), :press(:escape)])
@@ -258,11 +259,10 @@ test "the status line is right all the way to a dead end, and back from it" {
 
 test "the chart is right at each depth of blocks, even where brackets crowd its notes" {
   var game = Game.new(Board.new(8), lines: each(24, 50))
-  game.play_word("1")
-  for keys in "257 137 16 24 357 247 6 57 16".words() {
-    game.play_word(keys)
-    game.play_word("0x2")
-    game.ring(keys.bytes.map(key => Int(key - '1')))  // This would go back a row, so it's flagged.
+  game.play(read_words("1"))
+  for keys in nesting_changes {
+    game.play(read_words("{keys} 0x2"))
+    game.ring(gaps_swapped(keys))  // This would go back a row, so it's flagged.
     game.press([:go_to_top])
   }
 
@@ -271,7 +271,7 @@ test "the chart is right at each depth of blocks, even where brackets crowd its 
 
 test "while a fold is being chosen, only Enter changes the composition" {
   var game = Game.new(Board.new(5))
-  for word in "13 24 0x2 3 1".words() { game.play_word(word) }
+  game.play(read_words("13 24 0x2 3 1"))
   game.press([:backspace])
   before = game.board().composition
 
@@ -314,7 +314,7 @@ test "backing out of a fold or a dialog keeps the rows, blocks and chosen swaps"
   in_fold: Presses,
 ) {
   var game = Game.new(Board.new(stage))
-  game.play_word("1")
+  game.play(read_words("1"))
   game.act(actions + [Action.press(:escape)])
   game.press(gaps.map(gap => Press.swap(gap % (stage - 1))))
   before = game.board()
