@@ -3,8 +3,9 @@ import system { FakeDisk }
 import unicode
 import extra/tui { Color, Run }
 import ./driver { free_ringing, on_board }
-import ./helpers { backspace, composed, down, escape, home, left, nested_folds, right, up }
+import ./keyboard { backspace, down, escape, home, left, right, up }
 import ./method { MethodText }
+import ./words { composed, nested_folds }
 
 with Fs, Disk, FileInfo, FileControl = FakeDisk.new()
 

@@ -1,8 +1,8 @@
-import ./helpers { composed }
 import ./moves {
   Move, has_blocks_side_by_side, has_nested_blocks, has_repeated_lead, make_move, seeded_moves,
 }
 import ./row { Row }
+import ./words { composed }
 
 fn book_of(name: Name, composition: Composition) -> Book {
   var book = Book.new()

@@ -1,4 +1,4 @@
-// The challenges, from easiest to hardest. helpers.tests has a solution to each.
+// The challenges, from easiest to hardest. words.tests has a solution to each.
 import ./composition { Composition }
 import ./goal { Goal, are_all_met }
 import ./row { Row, Stage }

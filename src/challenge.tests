@@ -1,5 +1,5 @@
-import ./helpers { composed, solution }
 import ./tunes
+import ./words { composed, solution }
 
 test "every challenge can be solved, and not by the shortest way home" {
   for challenge in challenges {

@@ -1,10 +1,10 @@
-import ./helpers { composed }
 import ./model { Model, model_of }
 import ./moves {
   Move, change_on, has_blocks_side_by_side, has_nested_blocks, has_repeated_lead, make_move,
   passage_start, seeded_moves,
 }
 import ./touch { Repeat }
+import ./words { composed }
 
 test "a folded passage makes the same rows as ringing it by hand" {
   folded = composed(4, "13 2 0x4")

@@ -4,7 +4,7 @@ import extra/tui { Frame }
 import ./app { App }
 import ./board { Board }
 import ./chart { down_left, down_right }
-import ./helpers { down, right }
+import ./keyboard { down, right }
 import ./storage
 import ./view
 

@@ -1,6 +1,6 @@
-import ./helpers { composed }
 import ./model { is_taught_path }
 import ./row { Change }
+import ./words { composed }
 
 fn progress_after(goal: Goal, words: Str) -> Progress { goal.progress(composed(4, words)) }
 

@@ -3,7 +3,7 @@ import sockets { FakeSignals }
 import system { FakeDisk, FakeEnv, FakeLog, FakeStdin, FakeStdout }
 import unix { FakeTerminal }
 import extra/tui
-import ./helpers { backspace, ctrl_h, down, escape, right, status_line }
+import ./keyboard { backspace, ctrl_h, down, escape, home, right }
 
 with Env = FakeEnv { vars: Map.of_pairs([("XDG_DATA_HOME", "/data")]), arguments: [] },
   Fs, Disk, FileInfo, FileControl = FakeDisk.new(),
@@ -30,7 +30,7 @@ test "Ctrl-C isn't a success" {
 
 // Sends each of these `gap` after the one before, and returns the screen as it is at the end. Only
 // Ctrl-C may end the program.
-fn screen_after(bursts: [Text], gap: Duration = 1s) -> Text {
+fn last_screen(bursts: [Text], gap: Duration = 1s) -> Text {
   run_as_written()
   for index, keys in bursts + ["\x03"] { Stdin.after(1s + gap * index, keys) }
   expect main() == 130
@@ -44,7 +44,7 @@ fn screen_after(bursts: [Text], gap: Duration = 1s) -> Text {
 const question = "Leave these rows?"
 
 test "Alt-y isn't Esc and then y" {
-  screen = screen_after(["\r1\r", "{escape}y"])
+  screen = last_screen(["\r1\r", "{escape}y"])
   expect screen.contains("1 change, 1 by hand") and not screen.contains(question)
 }
 
@@ -66,7 +66,7 @@ test "no keystroke leaves unsaved rows, and only Esc and q ask" {
 
   // Help or the method's dialog would hide the count of rows.
   closing = if keys == "?" { "?" } else if keys == "m" { "\r" } else { "" }
-  screen = screen_after([rows, keys, closing])
+  screen = last_screen([rows, keys, closing])
   by_hand = if keys == backspace or keys == ctrl_h {
     1
   } else if keys == "P" {
@@ -81,7 +81,7 @@ test "no keystroke leaves unsaved rows, and only Esc and q ask" {
 
 test "only y answers that the rows can be left" {
   keys = each(gestures().filter(keys => keys != "y"))
-  screen = screen_after(["\r1\r", each(escape, "q"), keys])
+  screen = last_screen(["\r1\r", each(escape, "q"), keys])
   expect screen.contains("1 change, 1 by hand")
   expect screen.contains(question) == (keys != escape and keys != "n")
 }
@@ -146,7 +146,7 @@ const save_minimus = "{right}{down}\rPPPs\r"
 
 test "an unexpanded ~ in XDG_DATA_HOME is passed over, and the book is under HOME" {
   Env.vars = Map.of_pairs([("XDG_DATA_HOME", "~/.local/share"), ("HOME", "/home/ann")])
-  expect screen_after([save_minimus]).contains("Saved as Minimus.")
+  expect last_screen([save_minimus]).contains("Saved as Minimus.")
   expect Fs.files.keys() == ["/home/ann/.local/share/changes/book.json"]
 }
 
@@ -170,7 +170,7 @@ test "the book is under the first variable that's an absolute path, and nowhere 
   }
 
   if books.first() is some(book) {
-    expect screen_after([save_minimus]).contains("Saved as Minimus.")
+    expect last_screen([save_minimus]).contains("Saved as Minimus.")
     expect Fs.files.keys() == [book]
   } else {
     run_as_written()
@@ -185,18 +185,18 @@ test "a slow ↓ rings no bob, and the lead that was waiting comes back" {
   (opener, middle) = (each("f", "m"), each("[", "O"))
   rest = each("{middle}B", "{middle} B").words().map(bytes => copy bytes)
   bursts = ["{three_leads}{backspace}{opener}", escape] + rest + ["r"]
-  screen = screen_after(bursts, gap: each(70ms, 1s, 1h))
+  screen = last_screen(bursts, gap: each(70ms, 1s, 1h))
   expect screen.contains("36 changes") and screen.contains("164523 plain")
-  expect status_line(screen) == ""
+  expect screen.lines()[22].is_blank()  // the status line
 }
 
 test "a ↓ whose last byte is late rings no bob" {
   bursts: List<Text> = ["{three_leads}{backspace}", "{escape}{each("[", "O")}", "B", "r"]
-  expect screen_after(bursts, gap: each(70ms, 1s, 1h)).contains("164523 plain")
+  expect last_screen(bursts, gap: each(70ms, 1s, 1h)).contains("164523 plain")
 }
 
 test "B rings a bob after just Esc, or just [" {
   after_escape: List<Text> = ["{three_leads}{backspace}f", escape, "B"]
-  screen = screen_after(after_escape + if each(false, true) { [backspace, "[", "B"] } else { [] })
+  screen = last_screen(after_escape + if each(false, true) { [backspace, "[", "B"] } else { [] })
   expect screen.contains("36 changes") and screen.contains("156423 bob")
 }

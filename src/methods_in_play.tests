@@ -2,14 +2,14 @@
 // screen.
 import system { FakeDisk }
 import ./driver { Driver, first_saved, free_ringing, start, start_again }
-import ./helpers {
-  backspace, clear_name, ctrl_h, down, end, escape, home, page_down, page_up, right,
+import ./keyboard {
+  backspace, clear_field, ctrl_h, down, end, escape, home, page_down, page_up, right,
 }
 
 with Fs, Disk, FileInfo, FileControl = FakeDisk.new()
 
 fn method_keys(lead: Str, bob: Str, single: Str) -> Text {
-  "m{clear_name}{lead}\t{clear_name}{bob}\t{clear_name}{single}\r"
+  "m{clear_field}{lead}\t{clear_field}{bob}\t{clear_field}{single}\r"
 }
 
 const cambridge = "x36x14x12x36x14x56,12"
@@ -65,7 +65,7 @@ test "Grandsire is saved with its leads and its method, and undoes as before" {
     == ["10 12534", "20 13425", "30 13542", "40 14235", "50 14523", "60 13245"]
   expect run.status_after("f\r").contains("Home in 120 changes.")
 
-  run.press("s{clear_name}Doubles\r")
+  run.press("s{clear_field}Doubles\r")
   before = run.screen()
   run.press("q")
   expect run.app.has_quit
@@ -85,7 +85,7 @@ test "Grandsire is saved with its leads and its method, and undoes as before" {
 test "bad notation is refused, and the dialog stays open" {
   var run = free_ringing(6)
   for lead in ["13", "41", "7", "123456", "x1y", "x16,12,14", "x16,", ""] {
-    run.press("m{clear_name}{lead}\r")
+    run.press("m{clear_field}{lead}\r")
     expect run.shows_all(["Lead: ", "Esc cancel"])
     run.press(escape)
   }
@@ -94,31 +94,31 @@ test "bad notation is refused, and the dialog stays open" {
   expect run.shows("Bob: It's longer than the lead.")
 
   run = free_ringing(5)
-  run.press("m{clear_name}x1\r")
+  run.press("m{clear_field}x1\r")
   expect run.shows("Lead: x and - need an even number of bells.")
 }
 
 test "Cambridge can be written short or in full" {
   var run = free_ringing(6)
-  run.press("m{clear_name}{each("-3-4-2-3-4-5,2", cambridge)}\rP")
+  run.press("m{clear_field}{each("-3-4-2-3-4-5,2", cambridge)}\rP")
   expect run.last_row() == "24 156342"
   expect run.status_after("PPPP").contains("Home in 120 changes.")
 }
 
 test "a method can change under its leads only if it leaves them alone" {
   var run = free_ringing(6)
-  run.press("Pm{clear_name}{cambridge}\r")
+  run.press("Pm{clear_field}{cambridge}\r")
   expect run.shows("Lead: This would alter a plain lead")
   run.press(escape)
   expect run.shows("P 156342")
 
-  run.press("m\t{clear_name}16\t{clear_name}\r")
+  run.press("m\t{clear_field}16\t{clear_field}\r")
   expect run.status_after("B") == "In this lead, row 24 would repeat 135264 from row 12."
   expect run.status_after("S") == "This method has no single."
 
   run.press(backspace)
   expect run.shows("0 changes, 0 by hand")
-  run.press("m{clear_name}{cambridge}\rP")
+  run.press("m{clear_field}{cambridge}\rP")
   expect run.last_row() == "24 156342"
 }
 
@@ -247,7 +247,7 @@ test "Esc and q don't ask about what's waiting" {
 
 test "a lead that the method no longer has waits until the method has it again" {
   var run = free_ringing(6)
-  run.press("1\rPB{backspace.repeat(3)}m{clear_name}{cambridge}\rr")
+  run.press("1\rPB{backspace.repeat(3)}m{clear_field}{cambridge}\rr")
   expect run.last_row() == "1 213456"
   expect run.status_after("2r") == "To put that plain lead back, change the method back first."
   expect run.rows() == ["0 123456", "1 213456", "next 231456"]
@@ -256,7 +256,7 @@ test "a lead that the method no longer has waits until the method has it again" 
   expect run.status_after("rr") == "To put that bob lead back, change the method back first."
   expect run.calling() == ".P"
 
-  run.press("m\t{clear_name}4\rr")
+  run.press("m\t{clear_field}4\rr")
   expect run.calling() == ".PB"
   expect run.status_after("S") == "This method has no single."
 }
@@ -264,7 +264,7 @@ test "a lead that the method no longer has waits until the method has it again" 
 // Saves `.P` on four bells as Short, and goes on from there or from opening it again.
 fn saved_short(is_reopened: Bool) -> Driver {
   var run = free_ringing(4)
-  run.press("2\rPs{clear_name}Short\r")
+  run.press("2\rPs{clear_field}Short\r")
   if is_reopened { first_saved() } else { run }
 }
 
@@ -290,11 +290,11 @@ test "a saved composition that solves a challenge opens beside it, with no calli
 
 test "a composition that's put back is saved only with the method that it was saved with" {
   var run = saved_short(each(false, true))
-  (other_bob, first_bob) = ("m\t{clear_name}12\r", "m\t{clear_name}14\r")
+  (other_bob, first_bob) = ("m\t{clear_field}12\r", "m\t{clear_field}14\r")
   expect run.status_after("{backspace}{other_bob}r").ends_with("Press s to save it.")
   expect run.status_after("{backspace}{first_bob}r").ends_with("Saved as Short.")
 
-  run.press("{backspace}{other_bob}rs{clear_name}Other\r")
+  run.press("{backspace}{other_bob}rs{clear_field}Other\r")
   expect run.status_after("{backspace}{first_bob}r").ends_with("Saved as Short.")
   expect run.status_after("{backspace}{other_bob}r").ends_with("Saved as Other.")
 }

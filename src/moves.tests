@@ -1,9 +1,9 @@
 // Moves for tests to draw, or to make from a seed.
 import random
 import ./composition { Composition }
-import ./helpers { toggled }
 import ./method { Call }
 import ./row { Change, Gap, Stage }
+import ./words { toggled }
 
 pub type Small = Int where 0 <= it <= 3
 pub type Reach = Int where 0 <= it <= 13

@@ -1,6 +1,6 @@
-import ./helpers { swapping, toggled }
 import ./model { gaps_written }
 import ./row { Gap }
+import ./words { swapping, toggled }
 
 // Each word is a change, as the keys that swap its pairs.
 fn changes(words: Str) -> List<Change> { words.words().map(keys => swapping(keys)) }

@@ -6,7 +6,6 @@ import ./board { Board }
 import ./challenge { challenges }
 import ./composition { Composition }
 import ./driver { Driver, on_board }
-import ./helpers { Word, gaps_swapped, nesting_changes, read_words, solution }
 import ./method { Call }
 import ./model { model_of }
 import ./moves {
@@ -16,6 +15,7 @@ import ./moves {
 import ./player { Field, Player, Press, Typed }
 import ./row { Stage }
 import ./screen { check_screen }
+import ./words { Word, gaps_swapped, nesting_changes, read_words, solution }
 
 with Fs, Disk, FileInfo, FileControl = FakeDisk.new()
 

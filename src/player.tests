@@ -1,5 +1,5 @@
 // A plain version of what the keys do on a board, as README.md and NOTES.md describe them.
-import ./helpers
+import ./keyboard
 import ./method { Call, MethodText }
 import ./model { Model }
 import ./row { Gap }
@@ -24,7 +24,7 @@ pub data Typed { lead: Field, bob: Field, single: Field }
 
 fn Typed.keys(self) -> Text {
   [@lead, @bob, @single]
-    .map(field => field.text.map(text => helpers.clear_name + text) else "")
+    .map(field => field.text.map(text => keyboard.clear_field + text) else "")
     .join("\t")
 }
 
@@ -109,29 +109,29 @@ pub fn Player.keys_for(self, press: Press) -> Text {
     :swap_all => "x"
     :enter => "\r"
     :lead(call) => call.name[..1].upper_ascii()
-    :backspace => helpers.backspace
+    :backspace => keyboard.backspace
     :put_back => "r"
     :fold => "f"
-    :escape if @chosen_fold is not none => helpers.escape
-    :escape => if has_rows { "{helpers.escape}n" } else { "" }
+    :escape if @chosen_fold is not none => keyboard.escape
+    :escape => if has_rows { "{keyboard.escape}n" } else { "" }
     :unfold => "v"
     :follow => "b"
-    :up => helpers.up
-    :down => helpers.down
-    :left => helpers.left
-    :right => helpers.right
-    :page_up => helpers.page_up
-    :page_down => helpers.page_down
-    :go_to_top => helpers.home
-    :go_to_end => helpers.end
-    :nearly_save => if @now().is_home() { "sx1r{helpers.backspace}{helpers.escape}" } else { "s" }
-    :nearly_quit => if has_rows { "qr1\r{helpers.backspace}n" } else { "" }
-    :read_help => "?r1\r{helpers.backspace}{helpers.escape}"
+    :up => keyboard.up
+    :down => keyboard.down
+    :left => keyboard.left
+    :right => keyboard.right
+    :page_up => keyboard.page_up
+    :page_down => keyboard.page_down
+    :go_to_top => keyboard.home
+    :go_to_end => keyboard.end
+    :nearly_save => if @now().is_home() { "sx1r{keyboard.backspace}{keyboard.escape}" } else { "s" }
+    :nearly_quit => if has_rows { "qr1\r{keyboard.backspace}n" } else { "" }
+    :read_help => "?r1\r{keyboard.backspace}{keyboard.escape}"
     :nearly_change_method | :change_method(_) if @chosen_fold is not none or @now().is_home() => "m"
-    :nearly_change_method => "mx\tPrq{helpers.backspace}{helpers.escape}"
+    :nearly_change_method => "mx\tPrq{keyboard.backspace}{keyboard.escape}"
     :change_method(typed) => {
       is_accepted = @now().after_method(typed.over(@now().method)) is not none
-      "m{typed.keys()}\r{if is_accepted { "" } else { helpers.escape }}"
+      "m{typed.keys()}\r{if is_accepted { "" } else { keyboard.escape }}"
     }
   }
 }

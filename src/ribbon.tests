@@ -1,4 +1,4 @@
-import ./helpers { composed }
+import ./words { composed }
 
 // Returns the colors of the upper and lower halves of each cell on a line.
 fn colors_on(line: Size, columns: Size, followed: Bell? = none) -> List<(Color, Color)> {

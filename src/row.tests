@@ -1,4 +1,4 @@
-import ./helpers { toggled }
+import ./words { toggled }
 
 expect Row.rounds(3).digits() == "123"
 expect Row.rounds(8).after(toggled([0, 3, 6])).digits() == "21354687"

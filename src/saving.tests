@@ -7,8 +7,9 @@ import ./book { Book }
 import ./challenge { Challenge }
 import ./composition { Composition }
 import ./driver { Driver, on_board }
-import ./helpers { backspace, clear_name, composed, escape }
+import ./keyboard { backspace, clear_field, escape }
 import ./method { MethodText }
+import ./words { composed }
 
 with Fs, Disk, FileInfo, FileControl = FakeDisk.new()
 
@@ -145,7 +146,7 @@ fn Desk.save(edit self, title: Title) {
   }
 
   files = copy Fs.files
-  answer = @run.screen_after("{clear_name}{title.text}\r")
+  answer = @run.screen_after("{clear_field}{title.text}\r")
   if @is_readable() and not @has_title(title) {
     @items.push(Item { title, piece: @piece })
     (@saved_as, @condition) = (title, :sound)

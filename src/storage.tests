@@ -1,6 +1,6 @@
 import system { FakeDisk }
 import tasks
-import ./helpers { composed }
+import ./words { composed }
 
 with Fs, Disk, FileInfo, FileControl = FakeDisk.new()
 

@@ -1,4 +1,4 @@
-import ./helpers { swapping }
+import ./words { swapping }
 
 fn rung(stage: Stage, changes: Str) -> Touch {
   var touch = Touch.new(stage)

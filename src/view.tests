@@ -4,9 +4,10 @@ import ./book { Book }
 import ./challenge { challenges }
 import ./chart { down_left, down_right }
 import ./driver { Driver, free_ringing, on_board, start, start_again }
+import ./keyboard { Input, ScreenKind, backspace, clear_field, ctrl_h, down, escape, left, right }
 import ./row { Stage }
-import ./helpers { Place, backspace, clear_name, composed, ctrl_h, down, escape, left, right }
 import ./storage
+import ./words { composed }
 
 with Fs, Disk, FileInfo, FileControl = FakeDisk.new()
 
@@ -61,7 +62,7 @@ fn saved_names() -> List<Text> { storage.load("data").entries.map(entry => copy 
 
 test "a saved solution earns its tick, and leaving doesn't ask" {
   expect start("{solve_first}s\r").shows("Saved as Look To.")
-  expect start("{solve_first}s{clear_name}Mine\r{escape}").shows("✓ Look To")
+  expect start("{solve_first}s{clear_field}Mine\r{escape}").shows("✓ Look To")
   expect saved_names() == ["Look To", "Mine"]
 }
 
@@ -90,12 +91,12 @@ test "saving a composition that misses a goal says so, and leaving doesn't ask" 
 
 test "only a finished composition with a new name is saved" {
   expect start("\r1\rs").shows("Only a composition that has come home")
-  expect start("{solve_first}s{clear_name} \r").shows("Give it a name.")
+  expect start("{solve_first}s{clear_field} \r").shows("Give it a name.")
   expect start("{solve_first}s{escape}").shows("Press s to save it.")
   expect saved_names().is_empty()
 
-  _ = start("{solve_first}s{clear_name} quick fox 1 \r")
-  expect start("{solve_first}s{clear_name}quick fox 1\r").shows("That name is taken.")
+  _ = start("{solve_first}s{clear_field} quick fox 1 \r")
+  expect start("{solve_first}s{clear_field}quick fox 1\r").shows("That name is taken.")
   expect saved_names() == ["quick fox 1"]
 }
 
@@ -108,7 +109,7 @@ test "a save that fails says so, and can be tried again" {
 }
 
 test "a full disk costs neither the saved compositions nor the one on the board" {
-  var run = start("\r1\r1\rs{clear_name}Short\r{escape}{solve_first}")
+  var run = start("\r1\r1\rs{clear_field}Short\r{escape}{solve_first}")
   (book, board) = (run.app.book, run.app.board)
   Fs.free_bytes = each(0, 100)
   expect run.screen_after("s\r").contains("Not saved")
@@ -144,9 +145,9 @@ test "a composition whose book was replaced or damaged is unsaved" {
   other.add("Look To", Frozen.of(composed(3, "2 1 2 1 2 1")))
   Fs.files["data/book.json"] = other.encode().into_bytes()
   expect run.screen_after(escape).contains("Leave these rows?")
-  expect run.screen_after("ns{clear_name}Look To\r").contains("That name is taken.")
+  expect run.screen_after("ns{clear_field}Look To\r").contains("That name is taken.")
 
-  run.press("{clear_name}Mine\r")
+  run.press("{clear_field}Mine\r")
   other.add("Mine", Frozen.of(composed(3, "1 2 1 2 1 2")))
   expect storage.load("data") == other
 
@@ -167,13 +168,13 @@ test "a composition that's opened from the menu is looked for in the file too" {
 
 test "a refused method stays in its dialog, which names the field and the fault" {
   (keys, problem) = each(
-    ("{clear_name}13", "Lead: The bells between places 1 and 3 don't pair up."),
-    ("{clear_name}41", "Lead: Places have to rise, but 1 follows 4."),
-    ("{clear_name}", "Lead: It can't be empty."),
-    ("{clear_name}3", "Lead: This would alter a plain lead that's in the composition."),
+    ("{clear_field}13", "Lead: The bells between places 1 and 3 don't pair up."),
+    ("{clear_field}41", "Lead: Places have to rise, but 1 follows 4."),
+    ("{clear_field}", "Lead: It can't be empty."),
+    ("{clear_field}3", "Lead: This would alter a plain lead that's in the composition."),
     (",1", "Lead: There can be only one comma."),
-    ("\t{clear_name}7", "Bob: There's no place 7."),
-    ("\t{clear_name}x", "Bob: x and - need an even number of bells."),
+    ("\t{clear_field}7", "Bob: There's no place 7."),
+    ("\t{clear_field}x", "Bob: x and - need an even number of bells."),
     ("\t,", "Bob: A comma needs a change on each side."),
     ("\t.", "Bob: A dot needs a change on each side."),
     ("{down}{down}45", "Single: The change 12345 swaps nothing."),
@@ -205,47 +206,17 @@ test "every challenge's brief and goals fit beside the chart" {
   }
 }
 
-table Press  | keys: Text {
-  swap_1     | "1\r"
-  swap_2     | "2\r"
-  swap_3     | "3\r"
-  swap_7     | "7"
-  space      | " "
-  cross      | "x\r"
-  enter      | "\r"
-  undo       | "\x7f"
-  put_back   | "r"
-  plain      | "P"
-  bob        | "B"
-  single     | "S"
-  method     | "m"
-  next_field | "\t"
-  fold       | "f"
-  fold_twice | "f\r"
-  unfold     | "v"
-  follow     | "b"
-  save       | "s\r"
-  go_up      | "\x1b[A"
-  go_down    | "\x1b[B"
-  go_right   | "\x1b[C"
-  go_left    | "\x1b[D"
-  go_to_top  | "\x1b[H"
-  cancel     | "\x1b"
-  leave      | "\x1by"
-  ask        | "?"
-}
-
 type Side = Int where 0 <= it <= 100
 
-test "no keys break a screen of any size" (presses: List<Press>, columns: Side, rows: Side) {
+test "no keys break a screen of any size" (inputs: List<Input>, columns: Side, rows: Side) {
   var run = Driver.new(App { folder: "data" }, (columns, rows))
-  for press in presses { run.press(press.keys) }
+  for input in inputs { run.press(input.keys) }
   expect storage.load("data") == run.app.book
 }
 
-test "no keys break a board" (presses: List<Press>, stage: Stage, rows: Side) {
+test "no keys break a board" (inputs: List<Input>, stage: Stage, rows: Side) {
   var run = on_board(Board.new(stage), (80, rows))
-  for press in presses { run.press(press.keys) }
+  for input in inputs { run.press(input.keys) }
   expect storage.load("data") == run.app.book
 }
 
@@ -262,14 +233,14 @@ fn screens(bursts: [Text]) -> List<Text> {
 fn with_ctrl_h(bursts: [Text]) -> List<Text> { bursts.map(keys => keys.replace(backspace, ctrl_h)) }
 
 test "Backspace's two bytes do the same on every screen" {
-  bursts = [each(Place.all).keys, backspace, backspace]
+  bursts = [each(ScreenKind.all).keys, backspace, backspace]
   expect screens(with_ctrl_h(bursts)) == screens(bursts)
 }
 
-type FewPresses = List<Press> where it.size <= 15
+type FewInputs = List<Input> where it.size <= 15
 
-test "Backspace's two bytes do the same after any keys" (place: Place, presses: FewPresses) {
-  bursts = [place.keys] + presses.map(press => press.keys) + [backspace]
+test "Backspace's two bytes do the same after any keys" (kind: ScreenKind, inputs: FewInputs) {
+  bursts = [kind.keys] + inputs.map(input => input.keys) + [backspace]
   expect screens(with_ctrl_h(bursts)) == screens(bursts)
 }
 
@@ -296,11 +267,15 @@ fn check_nothing_is_rung(keys: Str, downs: [SlowDown]) {
 
 test "↓ rings nothing on any screen, wherever its bytes are held up" {
   key = SlowDown { is_keypad: each(false, true), waits: (each(false, true), each(false, true)) }
-  check_nothing_is_rung(each(Place.all).keys, List.filled(each(1, 2), key))
+  check_nothing_is_rung(each(ScreenKind.all).keys, List.filled(each(1, 2), key))
 }
 
-test "↓ rings nothing after any keys" (place: Place, presses: List<Press>, downs: List<SlowDown>) {
-  check_nothing_is_rung(place.keys + presses.map(press => press.keys).join(""), downs)
+test "↓ rings nothing after any keys" (
+  kind: ScreenKind,
+  inputs: List<Input>,
+  downs: List<SlowDown>,
+) {
+  check_nothing_is_rung(kind.keys + inputs.map(input => input.keys).join(""), downs)
 }
 
 // z does nothing, so it stands for a key that has no effect.

@@ -1,42 +1,7 @@
+// A short way to write compositions in tests, and some that several tests use.
 import ./composition { Composition }
 import ./method { Call, MethodText }
 import ./row { Change, Gap, Stage }
-
-// What a terminal sends for these keys.
-pub const up = "\x1b[A"
-pub const down = "\x1b[B"
-pub const right = "\x1b[C"
-pub const left = "\x1b[D"
-pub const home = "\x1b[H"
-pub const end = "\x1b[F"
-pub const page_up = "\x1b[5~"
-pub const page_down = "\x1b[6~"
-pub const escape = "\x1b"
-pub const backspace = "\x7f"
-pub const ctrl_h = "\x08"      // Backspace, on some terminals
-pub const clear_name = "\x15"  // Ctrl-U
-
-// Each kind of screen, and the keys that reach it from the start. The board has four bells, which
-// is the fewest that have a bob.
-pub table Place | keys: Text {
-  menu          | ""
-  empty_board   | "{down}\r"
-  rows          | "{down}\r1\r2\r"
-  chosen_swap   | "{down}\r1\r2"
-  lead_waiting  | "{down}\rPP\x7f"
-  fold          | "{down}\rPP\x7ff"
-  home          | "{down}\rPPP"
-  method_dialog | "{down}\rPP\x7fm"
-  save_dialog   | "{down}\rPPPs"
-  exit_dialog   | "{down}\rPq"
-  help_dialog   | "{down}\rP?"
-}
-
-// Returns the line below a board's panels.
-pub fn status_line(screen: Str) -> Text {
-  lines = screen.lines()
-  copy lines[lines.size - 2].trim()
-}
 
 pub fn toggled(gaps: [Gap]) -> Change {
   var change = Change.empty()
