@@ -3,7 +3,7 @@ import system { FakeDisk }
 import unicode
 import extra/tui { Color, Run }
 import ./driver { free_ringing, on_board }
-import ./keyboard { backspace, down, escape, home, left, right, up }
+import ./keyboard { backspace, down, home, left, right, up }
 import ./method { MethodText }
 import ./words { composed, nested_folds }
 
@@ -126,36 +126,6 @@ test "v shows the rows that a fold hides, and the chart scrolls through them" {
 
 test "an edit scrolls back to the end" {
   expect free_ringing(6, "x\rxx\r".repeat(5) + "{home}1").shows("next")
-}
-
-test "a fold says what it would do before Enter" {
-  expect free_ringing(4, "x\r2\rf").shows("Rows 0-2 ×2: no row repeats, but not home at row 4.")
-  expect free_ringing(4, "x\r2\rf{right}{right}").shows("×4: no row repeats, and home at row 8.")
-  expect free_ringing(4, "x\r2\rf{right.repeat(9)}").shows("×5: The bells would be home before")
-  expect free_ringing(4, "x\r2\rf{right}{left}{left}").shows("×2:")
-}
-
-test "a false fold can't be entered, and Esc leaves everything as it was" {
-  keys = "x\r2\rf{down}\r"
-  expect free_ringing(4, keys).shows("On time 2, row 3 would repeat 2143 from row 1.")
-  expect free_ringing(4, "{keys}{escape}").screen() == free_ringing(4, "x\r2\r").screen()
-}
-
-test "the start of a passage steps over blocks, and stops at the ends" {
-  keys = "x\r2\rf\r1\r3\rf"
-  expect free_ringing(4, "{keys}{down}").shows("Rows 4-6")
-  expect free_ringing(4, "{keys}{down}{down}{down}").shows("Rows 5-6")
-  expect free_ringing(4, "{keys}{down}{up}{up}").shows("Rows 0-6")
-}
-
-test "a fold's key hints fit, and give every key" {
-  expect free_ringing(4, "Pf").lines().last()
-    == "↑↓ first row  ←→ times  Enter fold  Esc cancel  PgUp PgDn Home End jump"
-}
-
-test "there's nothing to fold at the start or at home" {
-  expect free_ringing(4, "f").shows("Ring a passage first")
-  expect free_ringing(4, "1\r1\rf").shows("The bells are home")
 }
 
 test "a row's number isn't cut to another number when nine brackets leave it no room" {

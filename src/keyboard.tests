@@ -14,6 +14,11 @@ pub const backspace = "\x7f"
 pub const ctrl_h = "\x08"       // Backspace, on some terminals
 pub const clear_field = "\x15"  // Ctrl-U
 
+// Returns the keys that set a board's method.
+pub fn method_keys(lead: Str, bob: Str, single: Str) -> Text {
+  "m{clear_field}{lead}\t{clear_field}{bob}\t{clear_field}{single}\r"
+}
+
 // Each kind of screen, and the keys that reach it from the start. The board has four bells, which
 // is the fewest that have a bob.
 pub table ScreenKind | keys: Text {

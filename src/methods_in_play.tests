@@ -2,15 +2,9 @@
 // screen.
 import system { FakeDisk }
 import ./driver { Driver, first_saved, free_ringing, start, start_again }
-import ./keyboard {
-  backspace, clear_field, ctrl_h, down, end, escape, home, page_down, page_up, right,
-}
+import ./keyboard { backspace, clear_field, ctrl_h, down, escape, home, method_keys, right }
 
 with Fs, Disk, FileInfo, FileControl = FakeDisk.new()
-
-fn method_keys(lead: Str, bob: Str, single: Str) -> Text {
-  "m{clear_field}{lead}\t{clear_field}{bob}\t{clear_field}{single}\r"
-}
 
 const cambridge = "x36x14x12x36x14x56,12"
 
@@ -49,13 +43,6 @@ test "folded leads ring all 720 rows, and the calling has them all" {
   expect run.status_after("BPPPBBPPPPf\rBPPPBBPPPSf\r").contains("Home in 720 changes.")
   expect run.shows("720 changes, 240 by hand")
   expect run.calling() == "BPPPBBPPPPBPPPBBPPPPBPPPBBPPPS".repeat(2)
-}
-
-test "a fold's first row moves a lead at a time" {
-  var run = free_ringing(6)
-  expect run.status_after("PPf{down}") == "Rows 12-24 ×2: no row repeats, but not home at row 36."
-  expect run.status_after("{right}{right}\r").contains("Home in 60 changes.")
-  expect run.calling() == "PPPPP"
 }
 
 test "Grandsire is saved with its leads and its method, and undoes as before" {
@@ -142,13 +129,6 @@ test "a lead can't repeat one of its own rows" {
   run.press(method_keys("x16.14.14", "", ""))
   expect run.shows("P ✗ row 2")
   expect run.status_after("P") == "In this lead, row 4 would repeat 241635 from row 2."
-}
-
-test "a fold can't stop partway through a lead, though the lead itself can" {
-  var run = free_ringing(3)
-  run.press(method_keys("3.1.3.1", "", ""))
-  expect run.status_after("Pf") == "Rows 0-4 ×2: The bells would be home before time 2 is over."
-  expect run.status_after("{escape}P").contains("Home in 6 changes.") and run.calling() == "PP"
 }
 
 test "leads count as by hand in a challenge, and are saved beside an older composition" {
@@ -321,25 +301,4 @@ test "Backspace works where it sends Ctrl-H" {
   expect run.shows("x16x16x16,1 ")
   run.press(escape)
   expect run.screen() == before
-}
-
-test "Home, End, Page Up and Page Down move a fold's first row" {
-  var run = free_ringing(6)
-  expect run.status_after("BPPPBBPPPPBPPPBBPPPPBPPPBBPPPSf{end}")
-    == "Rows 348-360 ×2: On time 2, row 372 would repeat 142563 from row 252."
-  expect run.status_after(page_up).starts_with("Rows 228-360 ")
-  expect run.status_after(home).starts_with("Rows 0-360 ")
-  expect run.status_after(page_down).starts_with("Rows 120-360 ")
-  expect run.status_after(page_down.repeat(2)).starts_with("Rows 348-360 ")
-  run.press("{home}\r")
-  expect run.shows("720 changes, 360 by hand")
-}
-
-test "a jump keeps a fold's count unless its first row moves, and never ends inside a block" {
-  var run = free_ringing(6)
-  four_times = "Rows 12-24 ×4: no row repeats, and home at row 60."
-  expect run.status_after("PPf{end}{right}{right}") == four_times
-  expect run.status_after(each(end, page_down)) == four_times
-  expect run.status_after(home) == "Rows 0-24 ×2: no row repeats, but not home at row 48."
-  expect run.status_after("{end}\rf{end}") == "Rows 12-36 ×2: no row repeats, and home at row 60."
 }

@@ -1,102 +1,21 @@
-// Types into the whole interface, and after every step compares the composition and the screen with
-// a model of the player.
+// Plays whole games with every kind of key, against the model of the player.
 import random
 import system { FakeDisk }
 import ./board { Board }
 import ./challenge { challenges }
 import ./composition { Composition }
-import ./driver { Driver, on_board }
-import ./method { Call }
-import ./model { model_of }
+import ./game { Actions, Game, other_presses }
 import ./moves {
   Gaps, Move, has_blocks_side_by_side, has_nested_blocks, has_repeated_lead, passage_start,
   seeded_moves,
 }
 import ./player { Field, Player, Press, Typed }
 import ./row { Stage }
-import ./screen { check_screen }
-import ./words { Word, gaps_swapped, nesting_changes, read_words, solution }
+import ./words { gaps_swapped, nesting_changes, read_words, solution }
 
 with Fs, Disk, FileInfo, FileControl = FakeDisk.new()
 
-data Game { run: Driver, player: Player }
-
-fn Game.new(board: Board, lines: Int = 24) -> Game {
-  Game { run: on_board(board, (80, lines)), player: Player.new(board.stage()) }
-}
-
-fn Game.board(self) -> Board { @run.app.board else panic("the board has closed") }
-
-fn Game.press(edit self, presses: [Press]) {
-  (before, history) = (@board(), copy @player.history)
-  for press in presses {
-    @run.press(@player.keys_for(press))
-    @player.press(press)
-  }
-
-  expect @run.app.dialog is none and not @run.app.has_quit and Fs.files.is_empty()
-  expect model_of(@board().composition.value) == @player.now()
-  if @player.history == history { expect @board().composition == before.composition }
-  if presses == [:put_back] and @player.history == history {
-    var unchanged = copy before
-    unchanged.complain(@board().complaint)
-    expect @board() == unchanged
-  }
-
-  check_screen(@run.frame, @player, @board().challenge?.goals else [])
-}
-
-// Tries to ring these swaps, and clears them if they're refused.
-fn Game.ring(edit self, gaps: [Int]) {
-  @press(gaps.map(gap => Press.swap(gap)))
-  @press([:enter])
-  if not @player.draft.is_empty() { @press([:backspace]) }
-}
-
-// Tries to fold from this row, and cancels if that's refused.
-fn Game.fold(edit self, start: Int, times: Int) {
-  @press([:fold])
-  if @player.chosen_fold is none { return }
-
-  steps = @player.now().passage_starts().find(start) else return @press([:escape])
-  @press(List.filled(steps, Press.down))
-  for _ in 2..times { @press([:right]) }
-  @press([:enter])
-  if @player.chosen_fold is not none { @press([:escape]) }
-}
-
-fn Game.play(edit self, words: [Word]) {
-  for word in words {
-    match word {
-      :change(gaps) => @ring(gaps)
-      :lead(call) => @press([:lead(call)])
-      :fold(start, times) => @fold(start, times)
-    }
-  }
-}
-
-fn Game.make(edit self, move: Move) {
-  match move {
-    :ring(gaps) => @ring(gaps.map(gap => gap % @player.now().stage()))
-    :lead(call) => @press([:lead(call)])
-    :fold(back, extra) => @fold(passage_start(@player.now().length(), back), 2 + extra)
-    :undo => @press([:backspace])
-  }
-}
-
-// Single keys seldom make a row or a fold, so whole moves are drawn too.
-type Action = press(Press) | make(Move)
-type Actions = List<Action> where it.size <= 30
 type Lines = Int where 24 <= it <= 50
-
-fn Game.act(edit self, actions: [Action]) {
-  for action in actions {
-    match action {
-      :press(press) => @press([press])
-      :make(move) => @make(move)
-    }
-  }
-}
 
 test "free ringing follows the keys" (stage: Stage, lines: Lines, actions: Actions) {
   var game = Game.new(Board.new(stage), lines)
@@ -127,20 +46,6 @@ test "every challenge can be solved with the keys, undone to the start and put b
   game.press([:put_back])
   expect challenge.is_solved_by(game.board().composition.value)
 }
-
-const other_presses: List<Press> = [
-  :unfold,
-  :follow,
-  :go_to_top,
-  :down,
-  :nearly_quit,
-  :page_up,
-  :go_to_end,
-  :read_help,
-  :up,
-  :nearly_save,
-  :left,
-]
 
 test "long compositions follow the keys, with others pressed between their moves" {
   var made = List<Composition>()
@@ -267,66 +172,4 @@ test "the chart is right at each depth of blocks, even where brackets crowd its 
   }
 
   expect game.player.now().blocks.size == 9
-}
-
-test "while a fold is being chosen, only Enter changes the composition" {
-  var game = Game.new(Board.new(5))
-  game.play(read_words("13 24 0x2 3 1"))
-  game.press([:backspace])
-  before = game.board().composition
-
-  game.press([:fold])
-  if each(false, true) { game.press([:down]) }  // This one would be refused.
-  for press in other_presses + [:swap(0), :swap_at_cursor, :swap_all, :backspace, :fold, :right] {
-    game.press([press])
-  }
-
-  game.press([:put_back])
-  game.press(Call.all.map(call => Press.lead(call)) + [Press.nearly_change_method])
-  game.press([:escape])
-  expect game.board().composition == before and game.board().folding is none
-}
-
-const fold_presses: List<Press> = [:go_to_top, :go_to_end, :page_up, :page_down, :up, :down, :right]
-
-test "a fold's first row follows the keys, over blocks and leads" {
-  stage = each(6..=8)
-  var rng = random.new(stage), game = Game.new(Board.new(stage)), whole_pages = 0
-  for move in seeded_moves(stage, stage, has_leads: true) {
-    game.make(move)
-    game.press([:fold])
-    if game.player.chosen_fold is none { continue }
-
-    if game.player.now().passage_starts().size > 11 { whole_pages += 1 }
-    for _ in 0..4 { game.press([fold_presses[rng.below(fold_presses.size)]]) }
-    game.press([:escape])
-  }
-
-  expect whole_pages >= 5
-}
-
-type Presses = List<Press> where it.size <= 8
-
-test "backing out of a fold or a dialog keeps the rows, blocks and chosen swaps" (
-  stage: Stage,
-  actions: Actions,
-  gaps: Gaps,
-  in_fold: Presses,
-) {
-  var game = Game.new(Board.new(stage))
-  game.play(read_words("1"))
-  game.act(actions + [Action.press(:escape)])
-  game.press(gaps.map(gap => Press.swap(gap % (stage - 1))))
-  before = game.board()
-
-  game.press([:nearly_save, :nearly_quit, :read_help, :nearly_change_method, :fold])
-  for press in in_fold {
-    is_made = press == :enter and game.player.preview() is not none
-    if game.player.chosen_fold is not none and not is_made { game.press([press]) }
-  }
-
-  game.press([:escape])
-  after = game.board()
-  expect after.composition == before.composition and after.folding is none
-  expect after.draft == before.draft and after.cursor == before.cursor
 }

@@ -2,7 +2,6 @@ import system { FakeDisk }
 import ./board { Board }
 import ./book { Book }
 import ./challenge { challenges }
-import ./chart { down_left, down_right }
 import ./driver { Driver, free_ringing, on_board, start, start_again }
 import ./keyboard { Input, ScreenKind, backspace, clear_field, ctrl_h, down, escape, left, right }
 import ./row { Stage }
@@ -40,22 +39,6 @@ test "leaving asks first if rows would be lost" {
   expect start("\r1\r{escape}").shows("Leave these rows?")
   expect start("\r1\r{escape}y").app.board is none and start("\r1\rqy").app.has_quit
   expect start("\r1\rq2\rn").screen() == start("\r1\r").screen()
-}
-
-test "Esc cancels a fold without leaving the board" {
-  expect start("\r1\rf{escape}").screen() == start("\r1\r").screen()
-}
-
-test "cancelling a fold gives back the chosen swaps, and making it drops them" {
-  var run = start("{down}\r13\r")
-  row = "2  4{down_left}{down_right}1  3  2413"
-  expect run.screen_after("2f{escape}").contains("next    {row}")
-  expect run.screen_after("\r").contains("2    {row}")
-  expect run.screen_after("1f").contains("Rows 0-2 ×2")
-
-  folded = run.screen_after("\r")
-  expect folded.contains("4 ╰  4  3  2  1") and folded.contains("next    4  3  2  1")
-  expect run.status_after("\r") == "Swap at least one pair, or the row would repeat."
 }
 
 fn saved_names() -> List<Text> { storage.load("data").entries.map(entry => copy entry.name) }
