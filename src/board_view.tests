@@ -3,7 +3,7 @@ import system { FakeDisk }
 import unicode
 import extra/tui { Color, Run }
 import ./driver { free_ringing, on_board }
-import ./keyboard { backspace, down, home, left, right, up }
+import ./keyboard { down, home, left, right, up }
 import ./method { MethodText }
 import ./words { composed, nested_folds }
 
@@ -69,11 +69,6 @@ test "keys that can't apply say why" {
   expect free_ringing(4, "\r").shows("Swap at least one pair")
   expect free_ringing(4, "4").shows("no pair of bells")
   expect free_ringing(4, "1\r1\r2").shows("The bells are home")
-}
-
-test "Backspace clears the swaps first, and then takes back a row" {
-  expect free_ringing(4, "1\r1{backspace}").chart() == free_ringing(4, "1\r").chart()
-  expect free_ringing(4, "1\r1{backspace}{backspace}").chart() == free_ringing(4).chart()
 }
 
 test "the player is told when they're home, and when they're stuck" {

@@ -1,4 +1,5 @@
 // Runs the whole interface with no terminal, for tests to type keys and read the screen.
+import system { FakeDisk }
 import extra/term_ui as ui
 import extra/tui { Frame }
 import ./app { App }
@@ -7,6 +8,8 @@ import ./chart { down_left, down_right }
 import ./keyboard { down, right }
 import ./storage
 import ./view
+
+with Fs, Disk, FileInfo, FileControl = FakeDisk.new()
 
 const usual_size = (80, 24)
 
@@ -35,6 +38,16 @@ pub fn free_ringing(bells: Int, keys: Str = "") -> Driver {
 
 pub fn on_board(board: Board, size: (Int, Int) = usual_size) -> Driver {
   Driver.new(App { folder: "data", board }, size)
+}
+
+// Starts with no book, sends these with a wait after each, and returns the screen after each.
+pub fn screens_after(bursts: [Text]) -> List<Text> {
+  Fs.files.clear()
+  var run = start()
+  bursts.map(bytes => {
+    run.send_burst(bytes)
+    run.screen()
+  })
 }
 
 fn Driver.draw(edit self) {

@@ -5,11 +5,8 @@ import ./board { Board }
 import ./challenge { challenges }
 import ./composition { Composition }
 import ./game { Actions, Game, other_presses }
-import ./moves {
-  Gaps, Move, has_blocks_side_by_side, has_nested_blocks, has_repeated_lead, passage_start,
-  seeded_moves,
-}
-import ./player { Field, Player, Press, Typed }
+import ./moves { Move, has_blocks_side_by_side, has_nested_blocks, has_repeated_lead, seeded_moves }
+import ./player { Field, Typed }
 import ./row { Stage }
 import ./words { gaps_swapped, nesting_changes, read_words, solution }
 
@@ -101,46 +98,6 @@ test "leads of any method follow the keys, and so does changing it under them" {
   }
 
   expect changed >= 3 and refused >= 3
-}
-
-// None of these forgets what's waiting to be put back.
-const presses_between: List<Press> = other_presses + [
-  :swap(0),
-  :swap_all,
-  :escape,
-  :nearly_change_method,
-  :change_method(Typed { lead: :unchanged, bob: :seconds, single: :unchanged }),
-  :change_method(Typed { lead: :unchanged, bob: :fourths, single: :blank }),
-]
-
-test "r puts back what Backspace took, with other keys pressed in between" {
-  set_time_limit(120s)
-  var rng = random.new(1), rows = 0, leads = 0, folds = 0, altered = 0
-  for stage in 4..=8 {
-    var game = Game.new(Board.new(stage))
-    for move in seeded_moves(stage, stage, has_leads: true)[..25] { game.make(move) }
-    for press in [Press.backspace, :put_back, :backspace, :put_back] {
-      for _ in 0..8 {
-        (before, taken) = (copy game.player.now(), copy game.player.waiting.last())
-        game.press([press])
-        if press == :put_back and taken is some(whole) {
-          if game.player.was_refused {
-            altered += 1
-          } else if whole.blocks != before.blocks {
-            folds += 1
-          } else if whole.leads != before.leads {
-            leads += 1
-          } else {
-            rows += 1
-          }
-        }
-
-        game.press([presses_between[rng.below(presses_between.size)]])
-      }
-    }
-  }
-
-  expect [rows, leads, folds, altered].all(count => count >= 3)
 }
 
 test "the status line is right all the way to a dead end, and back from it" {

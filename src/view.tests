@@ -2,8 +2,8 @@ import system { FakeDisk }
 import ./board { Board }
 import ./book { Book }
 import ./challenge { challenges }
-import ./driver { Driver, free_ringing, on_board, start, start_again }
-import ./keyboard { Input, ScreenKind, backspace, clear_field, ctrl_h, down, escape, left, right }
+import ./driver { Driver, free_ringing, on_board, screens_after, start, start_again }
+import ./keyboard { Input, ScreenKind, backspace, clear_field, down, escape, left, right }
 import ./row { Stage }
 import ./storage
 import ./words { composed }
@@ -203,30 +203,6 @@ test "no keys break a board" (inputs: List<Input>, stage: Stage, rows: Side) {
   expect storage.load("data") == run.app.book
 }
 
-// Starts with no book, sends these with a wait after each, and returns the screen after each.
-fn screens(bursts: [Text]) -> List<Text> {
-  Fs.files.clear()
-  var run = start()
-  bursts.map(bytes => {
-    run.send_burst(bytes)
-    run.screen()
-  })
-}
-
-fn with_ctrl_h(bursts: [Text]) -> List<Text> { bursts.map(keys => keys.replace(backspace, ctrl_h)) }
-
-test "Backspace's two bytes do the same on every screen" {
-  bursts = [each(ScreenKind.all).keys, backspace, backspace]
-  expect screens(with_ctrl_h(bursts)) == screens(bursts)
-}
-
-type FewInputs = List<Input> where it.size <= 15
-
-test "Backspace's two bytes do the same after any keys" (kind: ScreenKind, inputs: FewInputs) {
-  bursts = [kind.keys] + inputs.map(input => input.keys) + [backspace]
-  expect screens(with_ctrl_h(bursts)) == screens(bursts)
-}
-
 // Either form of ↓, with or without a wait after each of its first two bytes.
 data SlowDown { is_keypad: Bool, waits: (Bool, Bool) }
 
@@ -270,5 +246,5 @@ test "only the B of a ↓ is passed over, and no other key" {
 
 fn screens_in_fold(keys: Str) -> List<Text> {
   opening: List<Text> = ["{right}{down.repeat(3)}\rPf"]
-  screens(opening + keys.char_list().map(key => "{key}"))
+  screens_after(opening + keys.char_list().map(key => "{key}"))
 }

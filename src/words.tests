@@ -52,6 +52,9 @@ pub fn nested_folds(depth: Size) -> Text {
   "1\r" + nesting_changes[..depth].map(keys => "{keys}\rf\r").join("")
 }
 
+// The lead of Cambridge Surprise Minor.
+pub const cambridge = "x36x14x12x36x14x56,12"
+
 // Each challenge's solution, for `read_words`.
 pub table solution(title: Str) -> Str {
   "Look To"             => "1 2 1 2 1 2"
