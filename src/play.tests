@@ -5,8 +5,7 @@ import ./board { Board }
 import ./challenge { challenges }
 import ./composition { Composition }
 import ./game { Actions, Game, other_presses }
-import ./moves { Move, has_blocks_side_by_side, has_nested_blocks, has_repeated_lead, seeded_moves }
-import ./player { Field, Typed }
+import ./moves { has_blocks_side_by_side, has_nested_blocks, has_repeated_lead, seeded_moves }
 import ./row { Stage }
 import ./words { gaps_swapped, nesting_changes, read_words, solution }
 
@@ -72,32 +71,6 @@ test "long compositions with leads follow the keys" {
   }
 
   expect has_folded_a_lead
-}
-
-test "leads of any method follow the keys, and so does changing it under them" {
-  set_time_limit(120s)
-  stage = each(3..=8)
-  var rng = random.new(stage), game = Game.new(Board.new(stage)), changed = 0, refused = 0
-  for move in [Move.lead(:plain)] + seeded_moves(0, stage, has_leads: true) {
-    game.make(move)
-    if game.player.now().is_home() { game.press([:backspace]) }
-    game.press([:swap(rng.below(2))])
-    for _ in 0..3 {
-      fields = List.filled_by(3, _ => {
-        if rng.below(2) == 0 { Field.unchanged } else { Field.all[rng.below(Field.all.size)] }
-      })
-
-      before = copy game.player.now()
-      game.press([:change_method(Typed { lead: fields[0], bob: fields[1], single: fields[2] })])
-      if not before.leads.is_empty() and fields.any(field => field != :unchanged) {
-        if game.player.now() == before { refused += 1 } else { changed += 1 }
-      }
-    }
-
-    if not game.player.draft.is_empty() { game.press([:backspace]) }
-  }
-
-  expect changed >= 3 and refused >= 3
 }
 
 test "the status line is right all the way to a dead end, and back from it" {

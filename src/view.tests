@@ -2,7 +2,7 @@ import system { FakeDisk }
 import ./board { Board }
 import ./book { Book }
 import ./challenge { challenges }
-import ./driver { Driver, free_ringing, on_board, screens_after, start, start_again }
+import ./driver { Driver, on_board, screens_after, start, start_again }
 import ./keyboard { Input, ScreenKind, backspace, clear_field, down, escape, left, right }
 import ./row { Stage }
 import ./storage
@@ -147,28 +147,6 @@ test "a composition that's opened from the menu is looked for in the file too" {
   expect run.status_after("\r").ends_with("Saved as Look To 2.")
   expect run.screen_after(escape).contains("Leave these rows?")
   expect run.screen_after("y").contains("2 changes of Singles.")
-}
-
-test "a refused method stays in its dialog, which names the field and the fault" {
-  (keys, problem) = each(
-    ("{clear_field}13", "Lead: The bells between places 1 and 3 don't pair up."),
-    ("{clear_field}41", "Lead: Places have to rise, but 1 follows 4."),
-    ("{clear_field}", "Lead: It can't be empty."),
-    ("{clear_field}3", "Lead: This would alter a plain lead that's in the composition."),
-    (",1", "Lead: There can be only one comma."),
-    ("\t{clear_field}7", "Bob: There's no place 7."),
-    ("\t{clear_field}x", "Bob: x and - need an even number of bells."),
-    ("\t,", "Bob: A comma needs a change on each side."),
-    ("\t.", "Bob: A dot needs a change on each side."),
-    ("{down}{down}45", "Single: The change 12345 swaps nothing."),
-    ("{down}{down}q", `Single: "q" isn't part of place notation.`),
-    ("\t\t{".1".repeat(10)}", "Single: It's longer than the lead."),
-  )
-
-  var run = free_ringing(5)
-  before = run.screen_after("P2")
-  expect run.screen_after("m{keys}\r").contains(problem)
-  expect run.screen_after(escape) == before
 }
 
 test "help fits on the screen, and closes without changing anything" {

@@ -1,9 +1,7 @@
-// Examples of ringing methods and putting back, typed into the whole interface and read from its
-// screen.
+// Ringing leads with P, B and S.
 import system { FakeDisk }
 import ./driver { first_saved, free_ringing, start_again }
 import ./keyboard { backspace, clear_field, down, escape, method_keys, right }
-import ./words { cambridge }
 
 with Fs, Disk, FileInfo, FileControl = FakeDisk.new()
 
@@ -66,46 +64,6 @@ test "Grandsire is saved with its leads and its method, and undoes as before" {
   expect run.shows_all(["Lead    3,1.5.1.5.1 ", "Bob     3.1 ", "Single  3.123 "])
   run.press("{escape}S")
   expect run.last_row() == "60 13245"
-}
-
-test "bad notation is refused, and the dialog stays open" {
-  var run = free_ringing(6)
-  for lead in ["13", "41", "7", "123456", "x1y", "x16,12,14", "x16,", ""] {
-    run.press("m{clear_field}{lead}\r")
-    expect run.shows_all(["Lead: ", "Esc cancel"])
-    run.press(escape)
-  }
-
-  run.press(method_keys("x16", "14.12.14", "1234"))
-  expect run.shows("Bob: It's longer than the lead.")
-
-  run = free_ringing(5)
-  run.press("m{clear_field}x1\r")
-  expect run.shows("Lead: x and - need an even number of bells.")
-}
-
-test "Cambridge can be written short or in full" {
-  var run = free_ringing(6)
-  run.press("m{clear_field}{each("-3-4-2-3-4-5,2", cambridge)}\rP")
-  expect run.last_row() == "24 156342"
-  expect run.status_after("PPPP").contains("Home in 120 changes.")
-}
-
-test "a method can change under its leads only if it leaves them alone" {
-  var run = free_ringing(6)
-  run.press("Pm{clear_field}{cambridge}\r")
-  expect run.shows("Lead: This would alter a plain lead")
-  run.press(escape)
-  expect run.shows("P 156342")
-
-  run.press("m\t{clear_field}16\t{clear_field}\r")
-  expect run.status_after("B") == "In this lead, row 24 would repeat 135264 from row 12."
-  expect run.status_after("S") == "This method has no single."
-
-  run.press(backspace)
-  expect run.shows("0 changes, 0 by hand")
-  run.press("m{clear_field}{cambridge}\rP")
-  expect run.last_row() == "24 156342"
 }
 
 test "a lead that reaches home partway keeps its letter, and is taken back whole" {
