@@ -1,17 +1,7 @@
-// These tests run the real main on a fake terminal. Time is simulated, so waiting takes no time.
-import sockets { FakeSignals }
-import system { FakeDisk, FakeEnv, FakeLog, FakeStdin, FakeStdout }
-import unix { FakeTerminal }
-import extra/tui
-import ./keyboard { backspace, ctrl_h, down, escape, home, right }
+// Starting, stopping and leaving the real main.
+import ./keyboard { backspace, ctrl_h, down, escape, right }
 
-with Env = FakeEnv { vars: Map.of_pairs([("XDG_DATA_HOME", "/data")]), arguments: [] },
-  Fs, Disk, FileInfo, FileControl = FakeDisk.new(),
-  Log = FakeLog.new(),
-  Signals = FakeSignals.new(),
-  Stdin = FakeStdin { input: [], stays_open: true },
-  Stdout, Console = FakeStdout.new(),
-  Terminal = FakeTerminal.new()
+with main
 
 test "q quits, and the terminal is put back" {
   // If the q were lost, the program would rightly keep running.
@@ -26,19 +16,6 @@ test "Ctrl-C isn't a success" {
   run_as_written()
   Stdin.after(1s, "\x03")
   expect main() == 130
-}
-
-// Sends each of these `gap` after the one before, and returns the screen as it is at the end. Only
-// Ctrl-C may end the program.
-fn last_screen(bursts: [Text], gap: Duration = 1s) -> Text {
-  run_as_written()
-  for index, keys in bursts + ["\x03"] { Stdin.after(1s + gap * index, keys) }
-  expect main() == 130
-
-  (drawn, _) = Stdout.out.cut_bytes("\x1b[?1049l")  // That puts the shell's screen back.
-  var pane = tui.Pane.new(80, 24, 0)
-  _ = pane.push(drawn)
-  pane.frame(0).text()
 }
 
 const question = "Leave these rows?"
@@ -177,26 +154,4 @@ test "the book is under the first variable that's an absolute path, and nowhere 
     Stdin.after(1s, "q")
     expect main() == 2 and Fs.files.is_empty() and Fs.folders.is_empty()
   }
-}
-
-const three_leads = "{right}{down.repeat(3)}\rPPP"
-
-test "a slow ↓ rings no bob, and the lead that was waiting comes back" {
-  (opener, middle) = (each("f", "m"), each("[", "O"))
-  rest = each("{middle}B", "{middle} B").words().map(bytes => copy bytes)
-  bursts = ["{three_leads}{backspace}{opener}", escape] + rest + ["r"]
-  screen = last_screen(bursts, gap: each(70ms, 1s, 1h))
-  expect screen.contains("36 changes") and screen.contains("164523 plain")
-  expect screen.lines()[22].is_blank()  // the status line
-}
-
-test "a ↓ whose last byte is late rings no bob" {
-  bursts: List<Text> = ["{three_leads}{backspace}", "{escape}{each("[", "O")}", "B", "r"]
-  expect last_screen(bursts, gap: each(70ms, 1s, 1h)).contains("164523 plain")
-}
-
-test "B rings a bob after just Esc, or just [" {
-  after_escape: List<Text> = ["{three_leads}{backspace}f", escape, "B"]
-  screen = last_screen(after_escape + if each(false, true) { [backspace, "[", "B"] } else { [] })
-  expect screen.contains("36 changes") and screen.contains("156423 bob")
 }

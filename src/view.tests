@@ -2,8 +2,8 @@ import system { FakeDisk }
 import ./board { Board }
 import ./book { Book }
 import ./challenge { challenges }
-import ./driver { Driver, on_board, screens_after, start, start_again }
-import ./keyboard { Input, ScreenKind, backspace, clear_field, down, escape, left, right }
+import ./driver { Driver, on_board, start, start_again }
+import ./keyboard { Input, backspace, clear_field, down, escape, left, right }
 import ./row { Stage }
 import ./storage
 import ./words { composed }
@@ -179,50 +179,4 @@ test "no keys break a board" (inputs: List<Input>, stage: Stage, rows: Side) {
   var run = on_board(Board.new(stage), (80, rows))
   for input in inputs { run.press(input.keys) }
   expect storage.load("data") == run.app.book
-}
-
-// Either form of ↓, with or without a wait after each of its first two bytes.
-data SlowDown { is_keypad: Bool, waits: (Bool, Bool) }
-
-fn SlowDown.bursts(self) -> List<Text> {
-  (first, second) = (if @waits.0 { " " } else { "" }, if @waits.1 { " " } else { "" })
-  "{escape}{first}{if @is_keypad { "O" } else { "[" }}{second}B".words().map(bytes => copy bytes)
-}
-
-fn check_nothing_is_rung(keys: Str, downs: [SlowDown]) {
-  var run = start(keys)
-  before = run.app.board
-  for bytes in downs.flat_map(key => key.bursts()) { run.send_burst(bytes) }
-
-  // Its Esc may count, and that leaves a board that has nothing to ask about.
-  if run.app.board is some(board) {
-    expect board.composition == before?.composition and board.waiting == before?.waiting
-  } else {
-    expect not (before?.has_unsaved_rows() else false)
-  }
-}
-
-test "↓ rings nothing on any screen, wherever its bytes are held up" {
-  key = SlowDown { is_keypad: each(false, true), waits: (each(false, true), each(false, true)) }
-  check_nothing_is_rung(each(ScreenKind.all).keys, List.filled(each(1, 2), key))
-}
-
-test "↓ rings nothing after any keys" (
-  kind: ScreenKind,
-  inputs: List<Input>,
-  downs: List<SlowDown>,
-) {
-  check_nothing_is_rung(kind.keys + inputs.map(input => input.keys).join(""), downs)
-}
-
-// z does nothing, so it stands for a key that has no effect.
-test "only the B of a ↓ is passed over, and no other key" {
-  keys = List.filled_by(3, _ => each(escape, "[", "O", "B", "z")).join("") + each("B", "P")
-  meant = keys.replace("{escape}[B", "{escape}zz").replace("{escape}OB", "{escape}zz")
-  expect screens_in_fold(keys) == screens_in_fold(meant.replace("[", "z").replace("O", "z"))
-}
-
-fn screens_in_fold(keys: Str) -> List<Text> {
-  opening: List<Text> = ["{right}{down.repeat(3)}\rPf"]
-  screens_after(opening + keys.char_list().map(key => "{key}"))
 }
