@@ -14,6 +14,9 @@ pub const backspace = "\x7f"
 pub const ctrl_h = "\x08"       // Backspace, on some terminals
 pub const clear_field = "\x15"  // Ctrl-U
 
+// From the menu, these open Look To and solve it.
+pub const solve_first = "\r1\r2\r1\r2\r1\r2\r"
+
 // Returns the keys that set a board's method.
 pub fn method_keys(lead: Str, bob: Str, single: Str) -> Text {
   "m{clear_field}{lead}\t{clear_field}{bob}\t{clear_field}{single}\r"

@@ -1,7 +1,7 @@
 // Ringing leads with P, B and S.
 import system { FakeDisk }
 import ./driver { first_saved, free_ringing, start_again }
-import ./keyboard { backspace, clear_field, down, escape, method_keys, right }
+import ./keyboard { backspace, down, method_keys, right }
 
 with Fs, Disk, FileInfo, FileControl = FakeDisk.new()
 
@@ -40,30 +40,6 @@ test "folded leads ring all 720 rows, and the calling has them all" {
   expect run.status_after("BPPPBBPPPPf\rBPPPBBPPPSf\r").contains("Home in 720 changes.")
   expect run.shows("720 changes, 240 by hand")
   expect run.calling() == "BPPPBBPPPPBPPPBBPPPPBPPPBBPPPS".repeat(2)
-}
-
-test "Grandsire is saved with its leads and its method, and undoes as before" {
-  var run = free_ringing(5)
-  run.press(method_keys("3,1.5.1.5.1", "3.1", "3.123") + "PBPBPS")
-  expect run.rows()[1..7]
-    == ["10 12534", "20 13425", "30 13542", "40 14235", "50 14523", "60 13245"]
-  expect run.status_after("f\r").contains("Home in 120 changes.")
-
-  run.press("s{clear_field}Doubles\r")
-  before = run.screen()
-  run.press("q")
-  expect run.app.has_quit
-
-  run = first_saved()
-  expect run.screen() == before
-  run.press(backspace)
-  expect run.shows("60 changes")
-  run.press(backspace)
-  expect run.shows("50 changes") and run.last_row() == "50 14523"
-  run.press("m")
-  expect run.shows_all(["Lead    3,1.5.1.5.1 ", "Bob     3.1 ", "Single  3.123 "])
-  run.press("{escape}S")
-  expect run.last_row() == "60 13245"
 }
 
 test "a lead that reaches home partway keeps its letter, and is taken back whole" {

@@ -1,17 +1,148 @@
-// Saves and leaves a finished composition while something else changes the book's file, and
-// compares what the player is told with what the file has.
+// Saving with s, and what the player is told about it.
 import system { FakeDisk }
 import ./app { App }
 import ./board { Board }
 import ./book { Book }
 import ./challenge { Challenge }
 import ./composition { Composition }
-import ./driver { Driver, on_board }
-import ./keyboard { backspace, clear_field, escape }
+import ./driver { Driver, first_saved, free_ringing, on_board, start, start_again }
+import ./keyboard { backspace, clear_field, down, escape, method_keys, right, solve_first }
 import ./method { MethodText }
+import ./storage
 import ./words { composed }
 
 with Fs, Disk, FileInfo, FileControl = FakeDisk.new()
+
+fn saved_names() -> List<Text> { storage.load("data").entries.map(entry => copy entry.name) }
+
+test "a saved solution earns its tick, and leaving doesn't ask" {
+  expect start("{solve_first}s\r").shows("Saved as Look To.")
+  expect start("{solve_first}s{clear_field}Mine\r{escape}").shows("✓ Look To")
+  expect saved_names() == ["Look To", "Mine"]
+}
+
+test "a saved composition opens as it was, and can be changed and saved beside the first" {
+  var run = start("{solve_first}s\r")
+  before = run.screen()
+  run = start_again()
+  expect run.screen_after("{right}{right}").contains("✓ Solves Look To")
+  expect run.screen_after("\r") == before
+  expect run.screen_after("s").contains("It's already saved as Look To.")
+  expect run.screen_after("{backspace}2\rs\r").contains("Saved as Look To 2.")
+  expect saved_names() == ["Look To", "Look To 2"]
+}
+
+test "saving a composition that misses a goal says so, and leaving doesn't ask" {
+  var run = start()
+  missed = "Home in 2 changes, but a goal was missed."
+  expect run.status_after("\r1\r1\r") == "{missed} Backspace undoes."
+  expect run.status_after("s\r") == "{missed} Saved as Look To."
+  expect run.screen_after(escape).contains("○ Look To") and run.app.board is none
+}
+
+test "only a finished composition with a new name is saved" {
+  expect start("\r1\rs").shows("Only a composition that has come home")
+  expect start("{solve_first}s{clear_field} \r").shows("Give it a name.")
+  expect start("{solve_first}s{escape}").shows("Press s to save it.")
+  expect saved_names().is_empty()
+
+  _ = start("{solve_first}s{clear_field} quick fox 1 \r")
+  expect start("{solve_first}s{clear_field}quick fox 1\r").shows("That name is taken.")
+  expect saved_names() == ["quick fox 1"]
+}
+
+test "a save that fails says so, and can be tried again" {
+  var run = start()
+  Fs.free_bytes = 0
+  expect run.screen_after("{solve_first}s\r").contains("Not saved")
+  Fs.free_bytes = 1 << 20
+  expect run.screen_after("\r").contains("Saved as Look To.")
+}
+
+test "a full disk costs neither the saved compositions nor the one on the board" {
+  var run = start("\r1\r1\rs{clear_field}Short\r{escape}{solve_first}")
+  (book, board) = (run.app.book, run.app.board)
+  Fs.free_bytes = each(0, 100)
+  expect run.screen_after("s\r").contains("Not saved")
+  expect run.screen_after(escape).contains("Press s to save it.")
+  expect run.app.board == board and run.app.book == book and storage.load("data") == book
+
+  Fs.free_bytes = 1 << 20
+  run.press("s\r")
+  expect saved_names() == ["Short", "Look To"]
+}
+
+test "a book that was damaged during play isn't overwritten" {
+  damaged = each("shopping list", `{"compositions":[{"name":"A","bells":3,"steps":[]}]}`)
+  Fs.files["data/book.json"] = copy damaged.bytes
+  expect start("{solve_first}s\r").shows("the book is damaged")
+  expect Fs.files["data/book.json"] == damaged
+}
+
+test "a composition whose book was deleted is unsaved, and can be saved again" {
+  var run = start("{solve_first}s\r")
+  expect run.status_after("s") == "It's already saved as Look To."
+
+  _ = Fs.files.swap_remove("data/book.json")
+  expect run.screen_after("q").contains("Leave these rows?") and not run.app.has_quit
+  expect run.status_after("n") == "Solved! Home in 6 changes. Press s to save it."
+  expect run.status_after("s\r") == "Solved! Home in 6 changes. Saved as Look To."
+  expect saved_names() == ["Look To"]
+  expect not run.screen_after("q").contains("Leave these rows?") and run.app.has_quit
+}
+
+test "a composition whose book was replaced or damaged is unsaved" {
+  var run = start("{solve_first}s\r"), other = Book.new()
+  other.add("Look To", Frozen.of(composed(3, "2 1 2 1 2 1")))
+  Fs.files["data/book.json"] = other.encode().into_bytes()
+  expect run.screen_after(escape).contains("Leave these rows?")
+  expect run.screen_after("ns{clear_field}Look To\r").contains("That name is taken.")
+
+  run.press("{clear_field}Mine\r")
+  other.add("Mine", Frozen.of(composed(3, "1 2 1 2 1 2")))
+  expect storage.load("data") == other
+
+  Fs.files["data/book.json"] = copy "\{".bytes
+  expect run.screen_after("q").contains("Leave these rows?") and not run.app.has_quit
+  expect Fs.files["data/book.json"] == "\{"
+}
+
+test "a composition that's opened from the menu is looked for in the file too" {
+  var run = start("{solve_first}s\r{escape}{solve_first}s\r{escape}{right}{right}{down}")
+  var shorter = Book.new()
+  shorter.add("Short", Frozen.of(composed(3, "1 1")))
+  Fs.files["data/book.json"] = shorter.encode().into_bytes()
+  expect run.status_after("\r").ends_with("Saved as Look To 2.")
+  expect run.screen_after(escape).contains("Leave these rows?")
+  expect run.screen_after("y").contains("2 changes of Singles.")
+}
+
+test "Grandsire is saved with its leads and its method, and undoes as before" {
+  var run = free_ringing(5)
+  run.press(method_keys("3,1.5.1.5.1", "3.1", "3.123") + "PBPBPS")
+  expect run.rows()[1..7]
+    == ["10 12534", "20 13425", "30 13542", "40 14235", "50 14523", "60 13245"]
+  expect run.status_after("f\r").contains("Home in 120 changes.")
+
+  run.press("s{clear_field}Doubles\r")
+  before = run.screen()
+  run.press("q")
+  expect run.app.has_quit
+
+  run = first_saved()
+  expect run.screen() == before
+  run.press(backspace)
+  expect run.shows("60 changes")
+  run.press(backspace)
+  expect run.shows("50 changes") and run.last_row() == "50 14523"
+  run.press("m")
+  expect run.shows_all(["Lead    3,1.5.1.5.1 ", "Bob     3.1 ", "Single  3.123 "])
+  run.press("{escape}S")
+  expect run.last_row() == "60 13245"
+}
+
+// The rest save and leave a finished composition while something else changes the book's file, and
+// compare what the player is told with what the file has.
 
 const path = "data/book.json"
 
