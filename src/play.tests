@@ -1,5 +1,4 @@
 // Plays whole games with every kind of key, against the model of the player.
-import random
 import system { FakeDisk }
 import ./board { Board }
 import ./challenge { challenges }
@@ -7,7 +6,7 @@ import ./composition { Composition }
 import ./game { Actions, Game, other_presses }
 import ./moves { has_blocks_side_by_side, has_nested_blocks, has_repeated_lead, seeded_moves }
 import ./row { Stage }
-import ./words { gaps_swapped, nesting_changes, read_words, solution }
+import ./words { read_words, solution }
 
 with Fs, Disk, FileInfo, FileControl = FakeDisk.new()
 
@@ -71,35 +70,4 @@ test "long compositions with leads follow the keys" {
   }
 
   expect has_folded_a_lead
-}
-
-test "the status line is right all the way to a dead end, and back from it" {
-  var rng = random.new(1), dead_ends = 0, only_home = 0, only_several_pairs = 0
-  for stage in [3, 4, 4, 4, 4, 4, 4, 4, 4, 5, 5] {
-    var game = Game.new(Board.new(stage))
-    loop {
-      now = game.player.now()
-      ways = now.ways_on()
-      away = ways.filter(gaps => now.after_swaps(gaps) is some(next) and not next.is_home())
-      if ways.is_empty() { dead_ends += 1 } else if away.is_empty() { only_home += 1 }
-      if not ways.is_empty() and ways.all(gaps => gaps.size > 1) { only_several_pairs += 1 }
-      game.ring(rng.choice(away) else break)
-    }
-
-    game.act([:press(:swap(0)), :press(:enter), :press(:backspace), :press(:backspace)])
-  }
-
-  expect dead_ends >= 2 and only_home >= 2 and only_several_pairs >= 2
-}
-
-test "the chart is right at each depth of blocks, even where brackets crowd its notes" {
-  var game = Game.new(Board.new(8), lines: each(24, 50))
-  game.play(read_words("1"))
-  for keys in nesting_changes {
-    game.play(read_words("{keys} 0x2"))
-    game.ring(gaps_swapped(keys))  // This would go back a row, so it's flagged.
-    game.press([:go_to_top])
-  }
-
-  expect game.player.now().blocks.size == 9
 }

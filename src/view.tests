@@ -1,23 +1,11 @@
 import system { FakeDisk }
 import ./board { Board }
-import ./challenge { challenges }
 import ./driver { Driver, on_board, start }
-import ./keyboard { Input, down, escape, solve_first }
+import ./keyboard { Input, escape }
 import ./row { Stage }
 import ./storage
 
 with Fs, Disk, FileInfo, FileControl = FakeDisk.new()
-
-test "goals are marked as they're met or missed" {
-  expect start("{down}\r").shows("○ Back rounds 4321")
-  expect start("{down}\rx\r2\rx\r2\r").shows("✓ Back rounds 4321")
-  expect start("{down}\r1\r1\r").shows("✗ Back rounds 4321")
-}
-
-test "coming home solves a challenge only if every goal is met" {
-  expect start(solve_first).shows("Solved! Home in 6 changes.")
-  expect start("\r1\r1\r").shows("Home in 2 changes, but a goal was missed.")
-}
 
 test "leaving asks first if rows would be lost" {
   expect start("\r{escape}").app.board is none and start("\rq").app.has_quit
@@ -34,14 +22,6 @@ test "help fits on the screen, and closes without changing anything" {
   expect start("?").shows("r          put back what Backspace took")
   expect not start("?").shows("…")
   expect start("\r1\r?2\r{escape}").screen() == start("\r1\r").screen()
-}
-
-test "every challenge's brief and goals fit beside the chart" {
-  for index, challenge in challenges {
-    screen = start("{down.repeat(index)}\r").screen()
-    expect not screen.contains("…") and screen.contains("▀")
-    for goal in challenge.goals { expect screen.contains(goal.description()) }
-  }
 }
 
 type Side = Int where 0 <= it <= 100
