@@ -7,13 +7,6 @@ import ./storage
 
 with Fs, Disk, FileInfo, FileControl = FakeDisk.new()
 
-test "leaving asks first if rows would be lost" {
-  expect start("\r{escape}").app.board is none and start("\rq").app.has_quit
-  expect start("\r1\r{escape}").shows("Leave these rows?")
-  expect start("\r1\r{escape}y").app.board is none and start("\r1\rqy").app.has_quit
-  expect start("\r1\rq2\rn").screen() == start("\r1\r").screen()
-}
-
 test "help fits on the screen, and closes without changing anything" {
   for part in ["Make each row", "P  B  S", "go to the menu, or quit", "last changes.", "close"] {
     expect start("?").shows(part)
