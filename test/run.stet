@@ -1,8 +1,5 @@
 // Types into the built program, PROGRAM, on a terminal of its own, and checks what it draws.
-//
-// It plays a challenge, finds it again in a second run, finds a book from another working folder,
-// presses Alt-y over unsaved rows, edits the longest composition there can be, rings 5,040 changes
-// in leads, takes them back and puts them back, and then adds to large books.
+// main lists its stories.
 import exec
 import io
 import net
@@ -10,6 +7,7 @@ import settings
 import system { Setting }
 import tasks
 import extra/tui
+import ./keys { backspace, clear_field, down, end, escape, home, page_down, page_up, right }
 import ./tour { keys_in_sixes }
 
 // Plays the program's output on `screen`, which is a terminal emulator, until that shows `text`.
@@ -116,56 +114,13 @@ fn write_book(steps: [Text], copies: Size = 1, method: Str? = none) {
   io.save("data/changes/book.json", `{"compositions":[` + entries.join(",") + "]}")
 }
 
-// The start, a save, and s or Esc on a saved composition all read the whole book, and have to do
-// that before `wait_for` gives up.
-fn add_to_large_book(steps: [Text], copies: Size, length: Str, method: Str? = none) {
-  write_book(steps, copies, method)
+fn solve_and_start_again() {
   play([
-    ("\r1\r2\rf\x1b[C\rs\r", "Saved as Look To."),
-    ("\x1b", "✓ Look To"),
-    ("\x1b[C\x1b[C\r", "Home in {length} changes."),
-    ("s", "It's already saved as All."),
+    ("\r1", "213"),
+    ("\r2\rf{right}\r", "Solved! Home in 6 changes."),
+    ("s\r", "Saved as Look To."),
   ])
-}
-
-// Five of these ring every row of seven bells, in Plain Bob.
-const peal_part = "SPPPPPBPPPPBPPPPPBPPSPPBPPPPPBPPPPPBPPSBPPSPPSBPPBPSPPSPSPBSSPPSSPSBPSPB"
-
-fn ring_a_peal() {
-  play([
-    ("\x1b[C\x1b[B\x1b[B\x1b[B\x1b[B\r", "P 1352746"),
-    (peal_part.repeat(5), "Home in 5,040 changes."),
-    ("\x7f", "B home"),
-    ("P", "In this lead, row 5040 would repeat"),
-    ("f\x1b[B", "Rows 14-5026"),
-    ("\x1b", "next"),
-    ("m\x15x\r", "Lead: x and - need an even number of bells."),
-    ("\x157.1.7.1.7.1.7,12\rv", " 5025 "),
-    ("B", "Home in 5,040 changes."),
-    ("s\r", "Saved as Triples."),
-    ("\x7f".repeat(360), " 0 changes"),
-    ("r", "14 changes"),
-    ("r".repeat(358), "5,026 changes"),
-    ("r", "Home in 5,040 changes. Saved as Triples."),
-  ])
-}
-
-// One lead has all 40,320 rows, so the side panel looks that far ahead for each kind of lead.
-fn ring_the_longest_lead() {
-  lead = plain_changes(8).map(places_for).join(".")
-  method = "\{\"lead\":\"{lead}\",\"bob\":\"18\",\"single\":\"x\"}"
-  write_book([`{"lead":"plain"}`], method: method)
-  play([
-    ("\x1b[C\x1b[C\r", "Home in 40,320 changes."),
-    ("\x7f", "P home"),
-    ("r", "40,320 changes,"),
-    ("", "Saved as All."),
-    ("\x7f", "P home"),
-    ("B", "In this lead, row 40320 would repeat"),
-    ("m", "Esc cancel"),
-    ("\rP", "Home in 40,320 changes."),
-    ("s\r", "Saved as All 2."),
-  ])
+  play([("", "✓ Look To")])
 }
 
 fn save_and_look_from_elsewhere() {
@@ -178,57 +133,112 @@ fn save_and_look_from_elsewhere() {
   io.make_folders("home")
   io.make_folders("first")
   io.make_folders("second")
-  play_in("first", variables, [("\x1b[C\x1b[B\rPPPs\r", "Saved as Minimus.")])
-  play_in("second", variables, [("\x1b[C\x1b[C", "24 changes of Minimus.")])
+  play_in("first", variables, [("{right}{down}\rPPPs\r", "Saved as Minimus.")])
+  play_in("second", variables, [("{right}{right}", "24 changes of Minimus.")])
   if not io.exists("home/.local/share/changes/book.json") { panic("the book isn't under HOME") }
   if io.list_names("first") + io.list_names("second") != [] { panic("it made a stray file") }
 }
 
-fn main() {
-  play([
-    ("\r1", "213"),
-    ("\r2\rf\x1b[C\r", "Solved! Home in 6 changes."),
-    ("s\r", "Saved as Look To."),
-  ])
-  play([("", "✓ Look To")])
-  save_and_look_from_elsewhere()
-
-  // Alt-y mustn't be read as Esc and then y. The swap after it shows that the board is still open.
+// Alt-y mustn't be read as Esc and then y. The swap after it shows that the board is still open.
+fn press_alt_y_over_unsaved_rows() {
   play([
     ("\r1\r", "1 change, 1 by hand"),
-    ("\x1by", "1 change, 1 by hand"),
+    ("{escape}y", "1 change, 1 by hand"),
     ("2", "231"),
-    ("\x7f\x7f", "0 changes"),
+    ("{backspace}{backspace}", "0 changes"),
   ])
+}
 
+fn edit_the_longest_composition() {
   write_book(plain_changes(8).map(swap_step))
   play([
-    ("\x1b[C\x1b[C", "40,320 changes of Major."),
+    ("{right}{right}", "40,320 changes of Major."),
     ("\r", "Home in 40,320 changes."),
-    ("\x1b[H", "    1    1  2"),
-    ("\x7f".repeat(20), "40,300 changes"),
+    (home, "    1    1  2"),
+    (backspace.repeat(20), "40,300 changes"),
     ("r".repeat(20), "40,320 changes,"),  // The old status line may not have been drawn over yet.
     ("", "Saved as All."),
-    ("\x7f", "40,319 changes"),
+    (backspace, "40,319 changes"),
     ("2", "  ✗ row"),  // The two spaces tell the chart's warning from the side panel's.
     ("f", "Rows 0-40319 ×2: On time 2, row 40320 would repeat"),
-    ("\x1b[B", "Rows 1-40319"),
-    ("\x1b[F", "Rows 40318-40319"),
-    ("\x1b[5~", "Rows 40308-40319"),
-    ("\x1b[H", "Rows 0-40319"),
-    ("\x1b[6~", "Rows 10-40319"),
-    ("\x1b", "next"),
+    (down, "Rows 1-40319"),
+    (end, "Rows 40318-40319"),
+    (page_up, "Rows 40308-40319"),
+    (home, "Rows 0-40319"),
+    (page_down, "Rows 10-40319"),
+    (escape, "next"),
     ("1\r", "Home in 40,320 changes."),
     ("s\r", "Saved as All 2."),
   ])
+}
 
-  ring_a_peal()
-  ring_the_longest_lead()
+// Five of these ring every row of seven bells, in Plain Bob.
+const peal_part = "SPPPPPBPPPPBPPPPPBPPSPPBPPPPPBPPPPPBPPSBPPSPPSBPPBPSPPSPSPBSSPPSSPSBPSPB"
 
+fn ring_a_peal() {
+  play([
+    ("{right}{down.repeat(4)}\r", "P 1352746"),
+    (peal_part.repeat(5), "Home in 5,040 changes."),
+    (backspace, "B home"),
+    ("P", "In this lead, row 5040 would repeat"),
+    ("f{down}", "Rows 14-5026"),
+    (escape, "next"),
+    ("m{clear_field}x\r", "Lead: x and - need an even number of bells."),
+    ("{clear_field}7.1.7.1.7.1.7,12\rv", " 5025 "),
+    ("B", "Home in 5,040 changes."),
+    ("s\r", "Saved as Triples."),
+    (backspace.repeat(360), " 0 changes"),
+    ("r", "14 changes"),
+    ("r".repeat(358), "5,026 changes"),
+    ("r", "Home in 5,040 changes. Saved as Triples."),
+  ])
+}
+
+// One lead has all 40,320 rows, so the side panel looks that far ahead for each kind of lead.
+fn ring_the_longest_lead() {
+  lead = plain_changes(8).map(places_for).join(".")
+  method = "\{\"lead\":\"{lead}\",\"bob\":\"18\",\"single\":\"x\"}"
+  write_book([`{"lead":"plain"}`], method: method)
+  play([
+    ("{right}{right}\r", "Home in 40,320 changes."),
+    (backspace, "P home"),
+    ("r", "40,320 changes,"),
+    ("", "Saved as All."),
+    (backspace, "P home"),
+    ("B", "In this lead, row 40320 would repeat"),
+    ("m", "Esc cancel"),
+    ("\rP", "Home in 40,320 changes."),
+    ("s\r", "Saved as All 2."),
+  ])
+}
+
+// The start, a save, and s or Esc on a saved composition all read the whole book, and have to do
+// that before `wait_for` gives up.
+fn add_to_large_book(steps: [Text], copies: Size, length: Str, method: Str? = none) {
+  write_book(steps, copies, method)
+  play([
+    ("\r1\r2\rf{right}\rs\r", "Saved as Look To."),
+    (escape, "✓ Look To"),
+    ("{right}{right}\r", "Home in {length} changes."),
+    ("s", "It's already saved as All."),
+  ])
+}
+
+fn add_to_large_books() {
   many_folds = folded_steps(keys_in_sixes(), swap_step)
   if many_folds.count(step => step.contains("fold")) < 5000 { panic("it has too few folds") }
   add_to_large_book(many_folds, 5, "40,320")
   add_to_large_book(folded_steps(keys_in_sixes(), short_lead_step), 5, "40,320", short_method)
   add_to_large_book(plain_changes(8).map(swap_step), 5, "40,320")
   add_to_large_book(folded_steps([1, 2, 1, 2, 1, 2], swap_step), 5000, "6")
+}
+
+fn main() {
+  solve_and_start_again()
+  save_and_look_from_elsewhere()
+  press_alt_y_over_unsaved_rows()
+  edit_the_longest_composition()
+  ring_a_peal()
+  ring_the_longest_lead()
+  add_to_large_books()
 }
