@@ -3,7 +3,7 @@ import system { FakeDisk }
 import extra/tui { Color, Run }
 import ./driver { free_ringing, on_board }
 import ./game { Game }
-import ./keyboard { down, home, right, up }
+import ./keyboard { down, end, home, page_down, page_up, right, up }
 import ./method { MethodText }
 import ./words { composed, gaps_swapped, nested_folds, nesting_changes, read_words }
 
@@ -74,6 +74,24 @@ test "v shows the rows that a fold hides, and the chart scrolls through them" {
   expect free_ringing(4, "{plain_bob}v").shows("1243")
   expect free_ringing(4, "{plain_bob}v{home}").chart().starts_with("    0 ")
   expect free_ringing(4, "{plain_bob}v{home}{up}{up}{down}").chart().starts_with("    1 ")
+}
+
+test "a page is as many rows as are in view, which is one more at home" {
+  var run = free_ringing(6, "PPPPv")
+  for (keys, top_row) in [
+    ("", 40),
+    (page_up, 31),
+    (page_up, 22),
+    (page_down, 31),
+    (home, 0),
+    (page_down, 9),
+    (end, 40),
+    ("P", 51),
+    (page_up, 41),
+  ] {
+    run.press(keys)
+    expect run.rows()[0].starts_with("{top_row} ")
+  }
 }
 
 test "an edit scrolls back to the end" {

@@ -41,6 +41,19 @@ test "Esc cancels a fold without leaving the board" {
   expect start("\r1\rf{escape}").screen() == start("\r1\r").screen()
 }
 
+test "in a fold, s and m do nothing, and Esc closes only the dialog that's over it" {
+  var run = free_ringing(6, "PPf{end}{right}{right}")
+  chosen = run.screen()
+  expect run.status() == "Rows 12-24 ×4: no row repeats, and home at row 60."
+  expect run.screen_after("s") == chosen and run.screen_after("m") == chosen
+  for (key, title) in [("q", "Leave these rows?"), ("?", "How to ring")] {
+    expect run.screen_after(key).contains(title)
+    expect run.screen_after(escape) == chosen
+  }
+
+  expect run.screen_after("\r").contains("60 changes, 24 by hand")
+}
+
 test "cancelling a fold gives back the chosen swaps, and making it drops them" {
   var run = start("{down}\r13\r")
   row = "2  4{down_left}{down_right}1  3  2413"

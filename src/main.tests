@@ -66,6 +66,16 @@ test "a book with a bad method or lead is named, and left alone" {
   expect Log.lines.any(line => line.ends_with(`"A" isn't valid. ` + reason))
 }
 
+test "a book with leads but no method is named, and left alone" {
+  run_as_written()
+  Stdin.after(1s, "q")
+  book = `{"compositions":[{"name":"A","bells":3,"steps":[{"lead":"plain"}]}]}`
+  Fs.files["/data/changes/book.json"] = copy book.bytes
+  expect main() == 1 and Fs.files["/data/changes/book.json"] == book
+  ending = `book.json: "A" isn't valid. It has leads, but no method.`
+  expect Log.lines.any(line => line.ends_with(ending))
+}
+
 test "a file that isn't a book is left alone" {
   run_as_written()
   contents = each("", "shopping list", `{"compositions":[],"from_a_later_version":1}`)

@@ -18,3 +18,13 @@ test "free ringing can be on any number of bells" {
 test "a saved composition that misses a goal earns no tick" {
   expect start("\r1\r1\rs\r{escape}").shows("○ Look To")
 }
+
+test "the menu keeps its selection while compositions are rung and saved" {
+  var run = start("{right}{down}")
+  for name in ["Minimus", "Minimus 2", "Minimus 3"] {
+    expect run.status_after("\rPPPs\r").ends_with("Saved as {name}.")
+    expect run.screen_after(escape).contains("4 bells have 24 different rows.")
+  }
+
+  expect run.screen_after(down.repeat(4)).contains("8 bells have 40,320 different rows.")
+}

@@ -4,7 +4,7 @@ import system { FakeDisk }
 import ./board { Board }
 import ./driver { Driver, first_saved, free_ringing, start }
 import ./game { Game, other_presses }
-import ./keyboard { backspace, clear_field, down, escape, home, method_keys, right }
+import ./keyboard { backspace, clear_field, down, end, escape, home, method_keys, right }
 import ./moves { seeded_moves }
 import ./player { Press, Typed }
 import ./words { cambridge }
@@ -24,6 +24,14 @@ test "r puts leads back in order, and then keeps the chosen swaps" {
   expect run.last_row() == "60 152436" and run.calling() == "BPPPP"
   expect run.status_after("2r") == nothing_waiting
   expect run.shows("60 changes") and run.rows().has("next 125436")
+}
+
+test "a Backspace that finds nothing to take adds nothing to what's waiting" {
+  var run = free_ringing(6)
+  expect run.status_after("{backspace.repeat(2)}r") == nothing_waiting
+  expect run.screen_after("P{backspace.repeat(3)}r").contains("12 changes, 12 by hand")
+  expect run.status_after("r") == nothing_waiting
+  expect run.status_after("{backspace}r") == "" and run.shows("12 changes, 12 by hand")
 }
 
 test "r puts back rows and then their fold, in a challenge" {
@@ -126,6 +134,26 @@ test "a saved composition counts as saved again once all of it is back" {
 
   run.press("q")
   expect run.app.has_quit and Fs.files == files
+}
+
+test "rows, leads and folds are put back in the steps that they're saved in" {
+  var run = free_ringing(5, "13\r24\rf{right}{right}\r13\r3\rPf{end}\rBf{right}\r")
+  expect run.shows("120 changes, 24 by hand")
+
+  run.press("s{clear_field}Doubles\r")
+  steps = `"steps":[{"swap":[1,3]},{"swap":[2,4]},{"fold":{"from_row":0,"times":4}},`
+    + `{"swap":[1,3]},{"swap":[3]},{"lead":"plain"},{"fold":{"from_row":10,"times":2}},`
+    + `{"lead":"bob"},{"fold":{"from_row":0,"times":3}}]`
+  expect Fs.files["data/book.json"].contains(steps)
+
+  run = first_saved()
+  opened = run.screen()
+  expect run.screen_after(backspace.repeat(9)).contains(" 0 changes")
+  for length in [1, 2, 8, 9, 10, 20, 30, 40, 120] {
+    expect run.screen_after("r").contains("│ {length} change")
+  }
+
+  expect run.screen() == opened and run.status().ends_with("Saved as Doubles.")
 }
 
 test "a saved composition that solves a challenge opens beside it, with no calling" {

@@ -79,6 +79,20 @@ test "a book that was damaged during play isn't overwritten" {
   expect Fs.files["data/book.json"] == damaged
 }
 
+test "a save that finds the book damaged stays open, and says how" {
+  var run = free_ringing(4, "PPP")
+  damaged = `{"compositions":[{"name":"A","bells":3,"steps":[{"lead":"plain"}]}]}`
+  Fs.files["data/book.json"] = copy damaged.bytes
+  run.press("s\r")
+  expect run.shows_all([
+    "Save as",
+    `Not saved, as the book is damaged: "A" isn't`,
+    "valid. It has leads, but no method.",
+  ])
+
+  expect Fs.files["data/book.json"] == damaged
+}
+
 test "a composition whose book was deleted is unsaved, and can be saved again" {
   var run = start("{solve_first}s\r")
   expect run.status_after("s") == "It's already saved as Look To."
