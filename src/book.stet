@@ -111,25 +111,28 @@ fn method_to_save(composition: Composition) -> MethodText? {
 fn steps_of(composition: Composition) -> List<Step> {
   claim are_steps_of(result, composition)
 
-  changes = composition.touch.changes
   var steps = List<Step>(), length = 0, blocks = 0
-  while length < changes.size {
+  while length < composition.touch.length() {
     invariant reached(steps, composition) == Position { length, blocks }
-    invariant 0 <= length <= changes.size and 0 <= blocks <= composition.blocks.size
+    invariant 0 <= length <= composition.touch.length() and 0 <= blocks <= composition.blocks.size
     invariant not composition.is_inside_lead(length)
     invariant every block in composition.blocks[blocks..] { length <= block.passage_end }
 
-    if composition.blocks.get(blocks) is some(block) and block.passage_end == length {
-      steps.push(:fold(SavedFold { from_row: block.start, times: block.times() }))
-      length = block.end
-      blocks += 1
-    } else if composition.in_lead[length] is some(first) {
-      proof lead_runs_on_from(composition, length)
-      steps.push(:lead(first.call))
-      length = min(length + composition.method.length(), changes.size)
-    } else {
-      steps.push(swap_step(changes[length]))
-      length += 1
+    match composition.step_after(length, blocks) {
+      :fold(block) => {
+        steps.push(:fold(SavedFold { from_row: block.start, times: block.times() }))
+        length = block.end
+        blocks += 1
+      }
+      :lead(call, end) => {
+        proof lead_runs_on_from(composition, length)
+        steps.push(:lead(call))
+        length = end
+      }
+      :row(change) => {
+        steps.push(swap_step(change))
+        length += 1
+      }
     }
   }
 

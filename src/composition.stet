@@ -1,6 +1,6 @@
 // A composition is a touch, together with the passages in it that were folded into blocks, and the
 // leads of a method that it has.
-part leads, put_back, proofs/composition
+part leads, steps, put_back, proofs/composition
 
 import ./method { BadMethod, Call, Method, MethodText }
 import ./row { Change, Row, Stage }

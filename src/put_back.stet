@@ -36,41 +36,44 @@ pub fn Composition.put_back(edit self, whole: Composition) fails PutBackRefusal 
   length = @touch.length()
   if length == whole.touch.length() { fail PutBackRefusal.nothing_waiting }
 
-  if whole.blocks.get(@blocks.size) is some(block) and block.passage_end == length {
-    prove has_repeat(whole.touch, @touch, block.start, block.times())
-      and not cuts_a_block(@blocks, block.start)
-      and not @is_inside_lead(block.start)
-    @fold(block.start, block.times()) catch _ {
-      prove false  // `whole` has this very block, so it can't be refused.
-      panic("this fold was made before")
+  match whole.step_after(length, @blocks.size) {
+    :fold(block) => {
+      prove has_repeat(whole.touch, @touch, block.start, block.times())
+        and not cuts_a_block(@blocks, block.start)
+        and not @is_inside_lead(block.start)
+      @fold(block.start, block.times()) catch _ {
+        prove false  // `whole` has this very block, so it can't be refused.
+        panic("this fold was made before")
+      }
+
+      proof repeats_agree(self, whole, before.blocks.size)
     }
+    :lead(call, end) => {
+      proof lead_runs_on_from(whole, length)
+      if not @has_same_next_lead(whole, call, end) { fail PutBackRefusal.lead_altered(call) }
 
-    proof repeats_agree(self, whole, before.blocks.size)
-  } else if whole.in_lead[length] is some(first) {
-    proof lead_runs_on_from(whole, length)
-    if not @has_same_next_lead(whole, first.call) { fail PutBackRefusal.lead_altered(first.call) }
+      prove has_lead_next(whole.touch, self, call)
+      @ring_lead(call) catch _ {
+        prove false  // `whole` has these very rows, so they can't be refused.
+        panic("this lead was rung before")
+      }
 
-    prove has_lead_next(whole.touch, self, first.call)
-    @ring_lead(first.call) catch _ {
-      prove false  // `whole` has these very rows, so they can't be refused.
-      panic("this lead was rung before")
+      proof home_is_the_end(@touch, whole.touch)
+      prove @touch.length() == end
     }
-
-    proof home_is_the_end(@touch, whole.touch)
-    prove @touch.length() == min(length + whole.method.length(), whole.touch.length())
-  } else {
-    proof can_continue(@touch, whole.touch)
-    @ring(whole.touch.changes[length]) catch _ {
-      prove false  // `whole` has this very row, so it can't be refused.
-      panic("this row was rung before")
+    :row(change) => {
+      proof can_continue(@touch, whole.touch)
+      @ring(change) catch _ {
+        prove false  // `whole` has this very row, so it can't be refused.
+        panic("this row was rung before")
+      }
     }
   }
 }
 
-// Returns whether this call would ring just the lead that `whole` has next. If that came home, it
-// doesn't matter how the method's lead would go on.
-fn Composition.has_same_next_lead(self, whole: Composition, call: Call) -> Bool {
-  end = min(@touch.length() + whole.method.length(), whole.touch.length())
+// Returns whether this call would ring just the lead that `whole` has from here to row `end`. If
+// that came home, it doesn't matter how the method's lead would go on.
+fn Composition.has_same_next_lead(self, whole: Composition, call: Call, end: Size) -> Bool {
   taken = whole.touch.changes[@touch.length()..end]
   lead = @method.changes(call)
   came_home = whole.touch.rows[end] == whole.touch.rows[0]
