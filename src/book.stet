@@ -243,9 +243,16 @@ fn take_step(edit composition: Composition, step: Step) fails Fault {
   spec before = old composition
 
   claim every original: Composition {
-    if is_start_of(before, original)
-        and position_after(position_of(before), step, original) is some(next) {
-      succeeds and is_start_of(composition, original) and position_of(composition) == next
+    if is_next_step(before, step, original) {
+      succeeds
+        and is_start_of(composition, original)
+        and position_after(position_of(before), step, original) == position_of(composition)
+    }
+  } by {
+    if succeeds and step is :fold(_) { repeats_agree(composition, original, before.blocks.size) }
+    if succeeds and step is :lead(_) {
+      lead_runs_on_from(original, before.touch.changes.size)
+      home_is_the_end(composition.touch, original.touch)
     }
   }
 
@@ -254,62 +261,17 @@ fn take_step(edit composition: Composition, step: Step) fails Fault {
       and position_after(position_of(before), step, composition) == position_of(composition)
   }
 
+  proof next_step_keeps_the_rules(before, step)
   match step {
     :swap(keys) => {
-      prove every original: Composition {
-        if is_start_of(before, original)
-            and position_after(position_of(before), step, original) is not none {
-          before.touch.allows(original.touch.changes[before.touch.changes.size])
-            and original.touch.changes[before.touch.changes.size].has_gaps(keys.map(key => key - 1))
-        }
-      } by {
-        can_continue(before.touch, original.touch)
-      }
-
       change = Change.of(keys.map(key => key - 1)) else fail Fault.bell_in_two_swaps
       composition.ring(change) catch reason { fail Fault.bad_change(reason) }
     }
     :fold(fold) => {
-      // The original has this very block, which shows that the fold keeps the rules.
-      prove every original: Composition {
-        if is_start_of(before, original)
-            and position_after(position_of(before), step, original) is not none {
-          has_repeat(original.touch, before.touch, fold.from_row, fold.times)
-            and not cuts_a_block(before.blocks, fold.from_row)
-            and not before.is_inside_lead(fold.from_row)
-        }
-      }
-
       composition.fold(fold.from_row, fold.times) catch reason { fail Fault.bad_fold(reason) }
-      prove every original: Composition {
-        if is_start_of(before, original)
-            and position_after(position_of(before), step, original) is not none {
-          composition.in_lead.is_prefix_of(original.in_lead)
-        }
-      } by {
-        repeats_agree(composition, original, before.blocks.size)
-      }
     }
     :lead(call) => {
-      // The original has this very lead, which shows that it keeps the rules.
-      prove every original: Composition {
-        if is_start_of(before, original)
-            and position_after(position_of(before), step, original) is not none {
-          before.method.has(call) and has_lead_next(original.touch, before, call)
-        }
-      } by {
-        lead_runs_on_from(original, before.touch.changes.size)
-      }
-
       composition.ring_lead(call) catch reason { fail Fault.bad_lead(reason) }
-      prove every original: Composition {
-        if is_start_of(before, original)
-            and position_after(position_of(before), step, original) is some(next) {
-          composition.in_lead.is_prefix_of(original.in_lead) and position_of(composition) == next
-        }
-      } by {
-        home_is_the_end(composition.touch, original.touch)
-      }
     }
   }
 }

@@ -76,12 +76,43 @@ pub spec fn Book.is_written_in(self, bytes: [u8]) -> Bool {
   }
 }
 
+// Says that `original` has all that `partial` has, in the same order, under the same method.
+// `is_on_way_to`, which is for putting back, differs in two ways. It allows another method, since
+// the player can change that while steps wait. And it says that the rest of the original is whole
+// steps, which here follows from `reached`.
 spec fn is_start_of(partial: Composition, original: Composition) -> Bool {
   partial.touch.stage == original.touch.stage
     and partial.touch.changes.is_prefix_of(original.touch.changes)
     and partial.blocks.is_prefix_of(original.blocks)
     and partial.in_lead.is_prefix_of(original.in_lead)
     and partial.method == original.method
+}
+
+spec fn is_next_step(partial: Composition, step: Step, original: Composition) -> Bool {
+  is_start_of(partial, original)
+    and position_after(position_of(partial), step, original) is not none
+}
+
+// The original has this very row, block or lead, so the step meets the claim that says when
+// `ring`, `fold` or `ring_lead` is accepted.
+proof fn next_step_keeps_the_rules(partial: Composition, step: Step) {
+  claim every original: Composition {
+    if is_next_step(partial, step, original) {
+      match step {
+        :swap(keys) => {
+          change = original.touch.changes[partial.touch.changes.size]
+          partial.touch.allows(change) and change.has_gaps(keys.map(key => key - 1))
+        }
+        :fold(fold) => has_repeat(original.touch, partial.touch, fold.from_row, fold.times)
+          and not cuts_a_block(partial.blocks, fold.from_row)
+          and not partial.is_inside_lead(fold.from_row)
+        :lead(call) => partial.method.has(call) and has_lead_next(original.touch, partial, call)
+      }
+    }
+  } by {
+    if step is :swap(_) { can_continue(partial.touch, original.touch) }
+    if step is :lead(_) { lead_runs_on_from(original, partial.touch.changes.size) }
+  }
 }
 
 proof fn reaches_on_the_way(steps: [Step], composition: Composition, count: Int) {
