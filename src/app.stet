@@ -39,22 +39,23 @@ pub data App {
 // composition is unsaved, and a save will say why.
 fn App.recheck_saved(edit self) {
   edit board = @board else return
-  name = board.saved_as.take() else return
+  name = board.saved_as() else return
+  board.set_saved_as(none)
   @book = storage.load(@folder) catch _ { return }
-  if @book.has(name, board.composition.value) { board.saved_as = name }
+  if @book.has(name, board.composition().value) { board.set_saved_as(name) }
 }
 
 // Asks first if rows would be lost.
 pub fn App.request_exit(edit self, exit: Exit) {
   // **Nothing is dropped unasked.** It asks, or else it has just found the rows in the file.
-  claim if old @board is some(board) and board.composition.touch.length() > 0 {
+  claim if old @board is some(board) and board.composition().touch.length() > 0 {
     (@dialog == :confirm_exit(exit)
-        and @board?.composition == board.composition
+        and @board?.composition() == board.composition()
         and @has_quit == old @has_quit)
       or any storage.load(folder) returned book {
         folder == @folder
-          and board.saved_as is some(name)
-          and book.has(name, board.composition.value)
+          and board.saved_as() is some(name)
+          and book.has(name, board.composition().value)
       }
   }
 
@@ -78,7 +79,7 @@ pub fn App.begin_save(edit self) {
   @recheck_saved()
   edit board = @board else return
   if not board.is_home() { return board.complain(explain_add(:not_finished)) }
-  if board.saved_as is some(name) { return board.complain("It's already saved as {name}.") }
+  if board.saved_as() is some(name) { return board.complain("It's already saved as {name}.") }
 
   @dialog = :save(SaveForm { name: @book.unused_name(board.title) })
 }
@@ -88,7 +89,7 @@ pub fn App.finish_save(edit self) {
   edit board = @board else return
   if edit @dialog is some(:save(form)) {
     name = Name.of(copy unicode.trim(form.name)) else return form.refuse("Give it a name.")
-    @book = storage.save(@folder, name, board.composition) catch e {
+    @book = storage.save(@folder, name, board.composition()) catch e {
       return form.refuse(match e {
         AddRefusal(reason) => explain_add(reason)
         io.Error(problem) => "Not saved: {problem}"
@@ -97,7 +98,7 @@ pub fn App.finish_save(edit self) {
       })
     }
 
-    board.saved_as = name
+    board.set_saved_as(name)
     @dialog = none
   }
 }
@@ -108,7 +109,7 @@ pub fn App.begin_method(edit self) {
   edit board = @board else return
   if board.is_home() { return board.complain(explain(:already_home)) }
 
-  @dialog = :method(MethodForm { text: board.composition.method.text })
+  @dialog = :method(MethodForm { text: board.composition().method.text })
 }
 
 // If the method is refused, the dialog stays open and says why.

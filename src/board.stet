@@ -3,26 +3,15 @@ import ./book { Entry }
 import ./challenge { Challenge, solved_by }
 import ./composition { Composition }
 import ./folding { Folding }
+import ./history { History }
 import ./messages { explain, explain_fold, explain_lead, explain_put_back }
 import ./method { BadMethod, Call, MethodText }
 import ./row { Bell, Change, Gap, Stage, stage_name }
 
-// What Backspace has taken, and r can put back.
-pub data Waiting {
-  // The composition before Backspace began on it.
-  whole: Frozen<Composition>,
-  // The names that it was saved under, by its method. Nothing else in it can change while it waits.
-  names: Map<MethodText, Text> = Map(),
-}
-
 pub type Board {
   pub title: Text,
   pub challenge: Challenge? = none,
-  // The interface copies its state for each key, and a composition can have 40,320 rows.
-  pub readonly composition: Frozen<Composition>,
-  // The name that the composition has in the book, until it's changed.
-  pub saved_as: Text? = none,
-  pub readonly waiting: Waiting? = none,
+  pub readonly history: History,
   // The swaps that have been chosen for the next row. They wait while a fold is being chosen.
   pub draft: Change = Change.empty(),
   pub cursor: Gap = 0,
@@ -36,13 +25,11 @@ pub type Board {
   // Says why the last key did nothing.
   pub complaint: Text = "",
 }
-  // **Nothing stale.** What's waiting always goes on from the composition as it is.
-  claim if @waiting is some(waiting) { @composition.is_on_way_to(waiting.whole.value) }
 
 pub fn Board.new(stage: Stage) -> Board { Board.of(Frozen.of(Composition.new(stage))) }
 
 pub fn Board.of(composition: Frozen<Composition>) -> Board {
-  Board { title: stage_name(composition.touch.stage), composition }
+  Board { title: stage_name(composition.touch.stage), history: History.new(composition) }
 }
 
 pub fn Board.for_challenge(challenge: Challenge) -> Board {
@@ -50,25 +37,28 @@ pub fn Board.for_challenge(challenge: Challenge) -> Board {
 }
 
 pub fn Board.for_entry(entry: Entry) -> Board {
-  Board {
-    title: entry.name,
-    challenge: solved_by(entry.composition.value).last(),
-    composition: entry.composition,
-    saved_as: entry.name,
-  }
+  var history = History.new(entry.composition)
+  history.set_saved_as(entry.name)
+  Board { title: entry.name, challenge: solved_by(entry.composition.value).last(), history }
 }
+
+pub fn Board.composition(self) -> read Frozen<Composition> { @history.composition }
+
+pub fn Board.saved_as(self) -> Text? { @history.saved_as() }
+
+pub fn Board.set_saved_as(edit self, name: Text?) { @history.set_saved_as(name) }
 
 pub fn Board.has_unsaved_rows(self) -> Bool {
-  @composition.touch.length() > 0 and @saved_as is none
+  @composition().touch.length() > 0 and @saved_as() is none
 }
 
-pub fn Board.stage(self) -> Stage { @composition.touch.stage }
+pub fn Board.stage(self) -> Stage { @composition().touch.stage }
 
-pub fn Board.is_home(self) -> Bool { @composition.touch.is_home() }
+pub fn Board.is_home(self) -> Bool { @composition().touch.is_home() }
 
 // While a fold is being chosen, the screen shows what it would make.
 pub fn Board.shown(self) -> Frozen<Composition> {
-  if @folding?.outcome is some(:folded(folded)) { folded } else { @composition }
+  if @folding?.outcome is some(:folded(folded)) { folded } else { @composition() }
 }
 
 pub fn Board.move_cursor(edit self, step: Int) {
@@ -100,105 +90,78 @@ pub fn Board.swap_all(edit self) {
   @set_draft(if @draft == from_front { Change.every_pair(@stage(), 1) } else { from_front })
 }
 
-pub fn Board.ring(edit self) {
-  draft = @draft
-  @composition.edit_value(composition => composition.ring(draft)) catch reason {
-    return @complain(explain(reason))
-  }
-
-  @waiting = none
+// Every new row, lead or fold ends here. It forgets what was waiting, and drops the chosen swaps.
+fn Board.go_on_to(edit self, next: Frozen<Composition>) {
+  @history = History.new(next)
   @set_draft(Change.empty())
+}
+
+pub fn Board.ring(edit self) {
+  var next = copy @composition().value
+  next.ring(@draft) catch reason { return @complain(explain(reason)) }
+  @go_on_to(Frozen.of(next))
 }
 
 pub fn Board.ring_lead(edit self, call: Call) {
-  @composition.edit_value(composition => composition.ring_lead(call)) catch reason {
-    return @complain(explain_lead(reason))
-  }
-
-  @waiting = none
-  @set_draft(Change.empty())
+  var next = copy @composition().value
+  next.ring_lead(call) catch reason { return @complain(explain_lead(reason)) }
+  @go_on_to(Frozen.of(next))
 }
 
 pub fn Board.set_method(edit self, text: MethodText) fails BadMethod {
-  claim @waiting == old @waiting
+  claim @history.whole == old @history.whole
 
-  @composition.edit_value(composition => composition.set_method(text))
+  @history.set_method(text)
 }
 
 // Clears the chosen swaps if there are any, and otherwise takes back a row, a lead or a fold.
 pub fn Board.undo(edit self) {
-  claim if (old @draft).is_empty() {
-    @waiting?.whole == ((old @waiting)?.whole else old @composition)
-  } else {
-    @waiting == old @waiting and @composition == old @composition
-  }
+  claim @history.whole == old @history.whole
+  claim if not (old @draft).is_empty() { @history == old @history }
 
-  if @draft.is_empty() {
-    var waiting = @waiting.take() else Waiting { whole: @composition }
-    if @saved_as.take() is some(name) { waiting.names[@composition.method.text] = name }
-    @waiting = waiting
-    @composition.edit_value(composition => composition.undo())
-  }
-
+  if @draft.is_empty() { @history.undo() }
   @set_draft(Change.empty())
 }
 
 // Puts back the row, lead or fold that `undo` last took.
 pub fn Board.put_back(edit self) {
   spec before = old self
+  spec whole = before.history.whole
+  spec length = before.composition().touch.length()
 
-  claim @waiting?.whole == before.waiting?.whole
-    and @composition.method == before.composition.method
+  claim @history.whole == whole and @composition().method == before.composition().method
 
-  // Only a change of method can keep something waiting.
-  claim if before.waiting?.whole is some(whole) and whole.method == @composition.method {
-    before.composition.touch.length() < @composition.touch.length()
-      or before.composition.touch.length() == whole.touch.length()
-  }
+  // Only a change of method can keep something waiting, and only a lead that it alters.
+  claim length < @composition().touch.length()
+    or length == whole.touch.length()
+    or (whole.in_lead[length] is some(first)
+      and not whole.method.has_same_lead(@composition().method, first.call))
 
   // **Nothing else.** If nothing comes back, only the complaint changes.
-  claim if @composition.touch.length() == before.composition.touch.length() {
+  claim if @composition().touch.length() == length {
     self == Board { ..before, complaint: @complaint }
   } else {
     @draft.is_empty()
-      and self == Board {
-        ..before,
-        composition: @composition,
-        saved_as: @saved_as,
-        waiting: @waiting,
-        draft: @draft,
-        scrolled_back: 0,
-      }
+      and self == Board { ..before, history: @history, draft: @draft, scrolled_back: 0 }
   }
 
-  edit waiting = @waiting else return @complain(explain_put_back(:nothing_waiting))
-  @composition.edit_value(composition => composition.put_back(waiting.whole.value)) catch reason {
-    return @complain(explain_put_back(reason))
-  }
-
-  // A saved composition ends at home, so by then all of it is back.
-  if @composition.touch.is_home() {
-    @saved_as = waiting.names.swap_remove(@composition.method.text)
-  }
-
+  @history.put_back() catch reason { return @complain(explain_put_back(reason)) }
   @set_draft(Change.empty())
 }
 
 pub fn Board.begin_fold(edit self) {
   if @is_home() { return @complain(explain(:already_home)) }
-  if @composition.touch.length() == 0 { return @complain(explain_fold(:no_passage)) }
+  if @composition().touch.length() == 0 { return @complain(explain_fold(:no_passage)) }
 
   @scrolled_back = 0
-  @folding = Folding.new(@composition.value)
+  @folding = Folding.new(@composition().value)
 }
 
 // A fold that's refused stays on the screen, to be corrected.
 pub fn Board.finish_fold(edit self) {
   if @folding?.outcome is some(:folded(folded)) {
-    @composition = folded
-    @waiting = none
+    @go_on_to(folded)
     @folding = none
-    @set_draft(Change.empty())
   }
 }
 

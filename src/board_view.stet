@@ -130,18 +130,18 @@ fn calling(letters: Str) {
 fn changes(count: Size) -> Text { count.with_noun("change", "changes") }
 
 fn home_status(board: Board) -> (Text, Style) {
-  home = "Home in {changes(board.composition.touch.length())}"
-  saved = board.saved_as.map(name => "Saved as {name}.")
+  home = "Home in {changes(board.composition().touch.length())}"
+  saved = board.saved_as().map(name => "Saved as {name}.")
   saving = saved else "Press s to save it."
   challenge = board.challenge else return ("That's all! {home}. {saving}", good)
-  if challenge.is_solved_by(board.composition.value) { return ("Solved! {home}. {saving}", good) }
+  if challenge.is_solved_by(board.composition().value) { return ("Solved! {home}. {saving}", good) }
   ("{home}, but a goal was missed. {saved else "Backspace undoes."}", bad)
 }
 
 fn status(board: Board) -> (Text, Style) {
   if not board.complaint.is_empty() { return (board.complaint, bad) }
 
-  touch = board.composition.touch
+  touch = board.composition().touch
   if board.folding is some(folding) {
     passage = "Rows {folding.start}-{touch.length()} ×{folding.times}:"
     return match folding.outcome {
@@ -193,7 +193,7 @@ fn scrolling_keys(edit board: Board, lines: Size) {
 }
 
 fn folding_keys(edit board: Board) {
-  composition = board.composition
+  composition = copy board.composition()
   if edit board.folding is some(folding) {
     if ui.is_pressed(:up) { folding.move_start(composition.value, -1) }
     if ui.is_pressed(:down) { folding.move_start(composition.value, 1) }

@@ -235,7 +235,7 @@ fn draw_row(edit frame: Frame, pen: Pen, line: Int, composition: Composition, nu
 
 // Draws the row that Enter would ring, and warns if it's a repeat.
 fn draw_draft(edit frame: Frame, pen: Pen, line: Int, board: Board) {
-  touch = board.composition.touch
+  touch = board.composition().touch
   next = touch.last_row().after(board.draft)
   pen.trails(edit frame, line, touch.last_row(), board.draft)
   frame.put(0, line, " next", strong)

@@ -114,7 +114,7 @@ test "while a fold is being chosen, only Enter changes the composition" {
   var game = Game.new(Board.new(5))
   game.play(read_words("13 24 0x2 3 1"))
   game.press([:backspace])
-  before = game.board().composition
+  before = game.board().composition()
 
   game.press([:fold])
   if each(false, true) { game.press([:down]) }  // This one would be refused.
@@ -125,7 +125,7 @@ test "while a fold is being chosen, only Enter changes the composition" {
   game.press([:put_back])
   game.press(Call.all.map(call => Press.lead(call)) + [Press.nearly_change_method])
   game.press([:escape])
-  expect game.board().composition == before and game.board().folding is none
+  expect game.board().composition() == before and game.board().folding is none
 }
 
 const fold_presses: List<Press> = [:go_to_top, :go_to_end, :page_up, :page_down, :up, :down, :right]
@@ -168,6 +168,6 @@ test "backing out of a fold or a dialog keeps the rows, blocks and chosen swaps"
 
   game.press([:escape])
   after = game.board()
-  expect after.composition == before.composition and after.folding is none
+  expect after.composition() == before.composition() and after.folding is none
   expect after.draft == before.draft and after.cursor == before.cursor
 }

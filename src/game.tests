@@ -27,8 +27,8 @@ pub fn Game.press(edit self, presses: [Press]) {
   }
 
   expect @run.app.dialog is none and not @run.app.has_quit and Fs.files.is_empty()
-  expect model_of(@board().composition.value) == @player.now()
-  if @player.history == history { expect @board().composition == before.composition }
+  expect model_of(@board().composition().value) == @player.now()
+  if @player.history == history { expect @board().composition() == before.composition() }
   if presses == [:put_back] and @player.history == history {
     var unchanged = copy before
     unchanged.complain(@board().complaint)

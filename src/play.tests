@@ -33,13 +33,13 @@ test "every challenge can be solved with the keys, undone to the start and put b
   challenge = challenges[each(0..challenges.size)]
   var game = Game.new(Board.for_challenge(challenge))
   game.play(read_words(solution(challenge.title)))
-  expect challenge.is_solved_by(game.board().composition.value)
+  expect challenge.is_solved_by(game.board().composition().value)
 
   game.act([:make(:ring([0])), :make(:fold(2, 0)), :press(:nearly_save), :press(:escape)])
   while game.player.history.size > 1 { game.press([:backspace]) }
   while not game.player.waiting.is_empty() { game.press([:put_back]) }
   game.press([:put_back])
-  expect challenge.is_solved_by(game.board().composition.value)
+  expect challenge.is_solved_by(game.board().composition().value)
 }
 
 test "long compositions follow the keys, with others pressed between their moves" {
@@ -51,7 +51,7 @@ test "long compositions follow the keys, with others pressed between their moves
       game.press([other_presses[index % other_presses.size]])
     }
 
-    made.push(game.board().composition.value)
+    made.push(game.board().composition().value)
   }
 
   expect made.count(has_nested_blocks) >= 2 and made.count(has_blocks_side_by_side) >= 2
@@ -65,7 +65,7 @@ test "long compositions with leads follow the keys" {
     for index, move in seeded_moves(seed, stage, has_leads: true) {
       game.make(move)
       game.press([other_presses[index % other_presses.size]])
-      if has_repeated_lead(game.board().composition.value) { has_folded_a_lead = true }
+      if has_repeated_lead(game.board().composition().value) { has_folded_a_lead = true }
     }
   }
 

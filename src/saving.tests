@@ -200,7 +200,7 @@ data Desk {
 fn Desk.new(piece: Piece, verdict: Verdict = :free_ringing) -> Desk {
   var board = Board.of(piece.composition())
   if verdict != :free_ringing {
-    length = board.composition.touch.length() + if verdict == :missed { 1 } else { 0 }
+    length = board.composition().touch.length() + if verdict == :missed { 1 } else { 0 }
     board.challenge = Challenge {
       title: "T",
       stage: piece.stage,
@@ -307,7 +307,7 @@ fn Desk.save(edit self, title: Title) {
 fn Desk.undo_and_put_back(edit self, steps: Steps) {
   files = copy Fs.files
   @run.press(backspace.repeat(steps))
-  expect @run.app.board?.saved_as is none
+  expect @run.app.board?.saved_as() is none
   @run.press("r".repeat(steps) + "v")  // The v clears any complaint about a spare r.
   expect Fs.files == files
 }
@@ -337,7 +337,7 @@ fn Desk.act(edit self, actions: [Action]) {
     }
 
     expect @run.status() == @expected_status()
-    expect @run.app.board?.composition == @piece.composition()
+    expect @run.app.board?.composition() == @piece.composition()
   }
 }
 

@@ -20,7 +20,7 @@ fn check_nothing_is_rung(keys: Str, downs: [SlowDown]) {
 
   // Its Esc may count, and that leaves a board that has nothing to ask about.
   if run.app.board is some(board) {
-    expect board.composition == before?.composition and board.waiting == before?.waiting
+    expect board.history == before?.history
   } else {
     expect not (before?.has_unsaved_rows() else false)
   }

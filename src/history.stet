@@ -1,0 +1,48 @@
+// A board's composition, with what Backspace has taken from it and the name that it's saved under.
+// A new row, lead or fold starts a new History, which forgets both.
+import ./composition { Composition, PutBackRefusal }
+import ./method { BadMethod, MethodText }
+
+// The compositions are frozen because the interface copies its state for each key, and one can have
+// 40,320 rows.
+pub type History {
+  pub readonly composition: Frozen<Composition>,
+  // The composition before Backspace began on it. The steps that only this has are waiting for r.
+  pub readonly whole: Frozen<Composition>,
+  // The names that `whole` is saved under, by method. The player can take a step back, change the
+  // method and put the step back. That's a different composition to the book, and can be saved too.
+  names: Map<MethodText, Text> = Map(),
+}
+  // **Nothing stale.** What's waiting always goes on from the composition as it is.
+  claim @composition.is_on_way_to(@whole.value)
+
+// Nothing is waiting, and it isn't saved.
+pub fn History.new(composition: Frozen<Composition>) -> History {
+  History { composition, whole: composition }
+}
+
+// Returns the name that the composition has in the book. A saved composition ends at home, so it
+// has no name while any of it is waiting.
+pub fn History.saved_as(self) -> Text? {
+  if @composition.touch.is_home() { @names.get(@composition.method.text) } else { none }
+}
+
+pub fn History.set_saved_as(edit self, name: Text?) {
+  require @composition.touch.is_home()
+
+  method = @composition.method.text
+  if name is some(text) { @names[method] = text } else { _ = @names.swap_remove(method) }
+}
+
+pub fn History.set_method(edit self, text: MethodText) fails BadMethod {
+  claim @whole == old @whole and @names == old @names
+
+  @composition.edit_value(composition => composition.set_method(text))
+}
+
+pub fn History.undo(edit self) { @composition.edit_value(composition => composition.undo()) }
+
+pub fn History.put_back(edit self) fails PutBackRefusal {
+  whole = @whole
+  @composition.edit_value(composition => composition.put_back(whole.value))
+}
