@@ -33,7 +33,7 @@ fn check_widths(board: Board, keys: Str, lines: Int) {
     screen = run.lines()
 
     // This leaves out the row's number, and the side panel. A note only comes after the last bell.
-    chart_line = screen[1].char_list()[..max(columns - side_columns, 0)]
+    chart_line = screen[1].char_list()[..max(columns - side_panel.columns, 0)]
     digits = chart_line[min(7, chart_line.size)..].count(char => char.is_digit())
     is_hidden = digits < board.stage()
     expect (screen[lines - 1] == unicode.truncate(enlarge, columns)) == is_hidden

@@ -1,6 +1,5 @@
 import random
 import system { FakeDisk }
-import ./board { Board }
 import ./driver { free_ringing, start }
 import ./game { Game }
 import ./keyboard { solve_first }
