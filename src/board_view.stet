@@ -1,33 +1,22 @@
-// The screen on which rows are rung, and its keys.
+// Lays out the screen on which rows are rung.
 import extra/term_ui as ui
-import extra/tui { Key }
 import ./board { Board }
+import ./board_keys { scrolling_keys }
 import ./chart
-import ./method { Call }
-import ./row { max_bells }
 import ./side_panel
 import ./status
 import ./styles { bad, muted }
 
 const too_narrow = "Enlarge the window to 80 by 24."
 
-// In a fold, Page Up and Page Down do as much as this many presses of ↑ or ↓.
-const starts_per_page = 10
-
 pub fn show(edit board: Board) {
-  // A complaint is about one key, so it lasts until the next.
-  ui.intercept_keys(_ => {
-    board.complaint.clear()
-    false
-  })
-
   var fits_every_bell = false
   ui.row(height: :fill, () => {
     ui.panel(copy board.title, width: :fill, border_style: muted, () => {
       ui.with_size((columns, lines) => {
         fits_every_bell = chart.fits_every_bell(board, columns, lines)
         ui.canvas((edit frame) => chart.draw(edit frame, board))
-        if board.folding is none { scrolling_keys(edit board, lines) }
+        scrolling_keys(edit board, lines)
       })
     })
 
@@ -41,68 +30,4 @@ pub fn show(edit board: Board) {
     // This covers the key hints, or the panels in a window so short that they push the hints off.
     ui.overlay(:bottom_left, width: :fill, () => ui.label(too_narrow, style: bad))
   }
-
-  if ui.is_pressed(:char('v')) { board.shows_every_row = not board.shows_every_row }
-  if ui.is_pressed(:char('b')) { board.follow_next_bell() }
-  if board.folding is none { ringing_keys(edit board) } else { folding_keys(edit board) }
-}
-
-fn scrolling_keys(edit board: Board, lines: Size) {
-  page = chart.rows_in_view(board, lines)
-  furthest = chart.max_scroll(board, lines)
-  steps: List<(Key, Int)> = [
-    (:up, 1),
-    (:down, -1),
-    (:page_up, page),
-    (:page_down, -page),
-    (:home, furthest),
-    (:end, -furthest),
-  ]
-
-  for (key, rows) in steps {
-    if ui.is_pressed(key) {
-      board.scrolled_back = (min(board.scrolled_back, furthest) + rows).clamp(0, furthest)
-    }
-  }
-}
-
-fn folding_keys(edit board: Board) {
-  composition = copy board.composition()
-  if edit board.folding is some(folding) {
-    if ui.is_pressed(:up) { folding.move_start(composition.value, -1) }
-    if ui.is_pressed(:down) { folding.move_start(composition.value, 1) }
-    if ui.is_pressed(:page_up) { folding.move_start(composition.value, -starts_per_page) }
-    if ui.is_pressed(:page_down) { folding.move_start(composition.value, starts_per_page) }
-    if ui.is_pressed(:home) { folding.move_to_first_start(composition.value) }
-    if ui.is_pressed(:end) { folding.move_to_last_start(composition.value) }
-    if ui.is_pressed(:left) { folding.repeat_less(composition.value) }
-    if ui.is_pressed(:right) { folding.repeat_more(composition.value) }
-  }
-
-  if ui.is_pressed(:enter) { board.finish_fold() }
-  if ui.is_pressed(:escape) { board.folding = none }
-}
-
-fn ringing_keys(edit board: Board) {
-  for gap in 0..max_bells - 1 {
-    if ui.is_pressed(:char(Char(u8('1' + gap)))) { board.toggle(gap) }
-  }
-
-  for call in Call.all {
-    if ui.is_pressed(:char(call.letter)) { board.ring_lead(call) }
-  }
-
-  if ui.is_pressed(:left) { board.move_cursor(-1) }
-  if ui.is_pressed(:right) { board.move_cursor(1) }
-  if ui.is_pressed(:char(' ')) { board.toggle(board.cursor) }
-  if ui.is_pressed(:char('x')) { board.swap_all() }
-  if ui.is_pressed(:enter) { board.ring() }
-  if is_backspace_pressed() { board.undo() }
-  if ui.is_pressed(:char('r')) { board.put_back() }
-  if ui.is_pressed(:char('f')) { board.begin_fold() }
-}
-
-// Some terminals send Backspace as Ctrl-H.
-fn is_backspace_pressed() -> Bool {
-  ui.is_pressed(:backspace) or ui.is_pressed(:char('h'), mods: :ctrl)
 }

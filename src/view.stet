@@ -1,6 +1,7 @@
 // Chooses what the screen shows, and has the dialogs.
 import extra/term_ui as ui
 import ./app { App, Exit }
+import ./board_keys
 import ./board_view
 import ./help
 import ./menu_view
@@ -13,11 +14,7 @@ pub fn show(edit app: App) {
 
   if edit app.board is some(board) {
     board_view.show(edit board)
-    if board.folding is none {
-      if ui.is_pressed(:escape) { app.request_exit(:to_menu) }
-      if ui.is_pressed(:char('s')) { app.begin_save() }
-      if ui.is_pressed(:char('m')) { app.begin_method() }
-    }
+    board_keys.handle(edit app)
   } else {
     menu_view.show(edit app)
   }
