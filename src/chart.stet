@@ -115,7 +115,11 @@ pub fn rows_in_view(board: Board, lines: Size) -> Size {
 }
 
 pub fn max_scroll(board: Board, lines: Size) -> Size {
-  max(listed_rows(board).size - rows_in_view(board, lines), 0)
+  rows_out_of_view(listed_rows(board), board, lines)
+}
+
+fn rows_out_of_view(listed: [Size], board: Board, lines: Size) -> Size {
+  max(listed.size - rows_in_view(board, lines), 0)
 }
 
 // What's in view: the numbers of the rows, the brackets beside them and where the bells go.
@@ -123,7 +127,7 @@ data Layout { visible: List<Size>, brackets: List<List<Bracket>>, pen: Pen, draf
 
 fn Layout.new(board: Board, lines: Size) -> Layout {
   listed = listed_rows(board)
-  var first = max(listed.size - rows_in_view(board, lines) - board.scrolled_back, 0)
+  var first = max(rows_out_of_view(listed, board, lines) - board.scrolled_back, 0)
   if board.folding is some(folding) {
     first = min(first, listed.partition_point(number => number < folding.start))
   }
