@@ -12,7 +12,7 @@ test "a challenge only asks for rows that have names, and for bells that it has"
   for challenge in challenges {
     for goal in challenge.goals {
       if goal is :rings(row) { expect tunes.name_of(row) is not none }
-      if goal.novice() is some(bell) { expect bell <= challenge.stage }
+      if goal is :keeps_to(bell, _, _) | :hunts(bell) { expect bell <= challenge.stage }
     }
   }
 }

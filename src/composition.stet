@@ -266,7 +266,7 @@ pub spec fn Composition.is_same_as(self, other: Composition) -> Bool {
     and @method == other.method
 }
 
-// Counts the changes that the player made one at a time, and not by a fold.
+// Counts the changes that the player rang, as rows or in leads, and not those that a fold repeats.
 pub fn Composition.changes_by_hand(self) -> Int {
   claim never panics
   claim result == count_by_hand(@blocks, @touch.changes.size)

@@ -102,14 +102,6 @@ pub fn are_all_met(goals: [Goal], composition: Composition) -> Bool {
   composition.touch.is_home() and goals.all(goal => goal.progress(composition) == :met)
 }
 
-// Returns the bell whose path this goal is about.
-pub fn Goal.novice(self) -> Bell? {
-  match self {
-    :keeps_to(novice, _, _) | :hunts(novice) => novice
-    :length(_) | :rings(_) | :by_hand_at_most(_) => none
-  }
-}
-
 pub fn Goal.description(self) -> Text {
   match self {
     :length(changes) => "Home in {changes} changes"

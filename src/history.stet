@@ -21,8 +21,8 @@ pub fn History.new(composition: Frozen<Composition>) -> History {
   History { composition, whole: composition }
 }
 
-// Returns the name that the composition has in the book. A saved composition ends at home, so it
-// has no name while any of it is waiting.
+// Returns the name that the composition has in the book. It has none while any of it is waiting,
+// and has it again once r brings it home.
 pub fn History.saved_as(self) -> Text? {
   if @composition.touch.is_home() { @names.get(@composition.method.text) } else { none }
 }

@@ -1,5 +1,5 @@
 // A touch is all the rows that have been rung, from the opening one on. This module is the only way
-// to add a row, whether it's made by hand, repeated by a fold or read from a file.
+// to add a row, whether it's made by hand, rung in a lead, repeated by a fold or read from a file.
 import ./row { Change, Row, Stage, no_bell_jumps }
 
 // `changes[n]` leads from `rows[n]` to the next row. `numbers` finds a row in `rows` without a
