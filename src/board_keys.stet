@@ -1,6 +1,5 @@
 // What each key does on a board. ? and q work on every screen, so they're in view.stet.
 import extra/term_ui as ui
-import extra/tui { Key }
 import ./app { App }
 import ./board { Board }
 import ./chart
@@ -75,19 +74,15 @@ pub fn scrolling_keys(edit board: Board, lines: Size) {
   if board.folding is not none { return }
 
   page = chart.rows_in_view(board, lines)
-  furthest = chart.max_scroll(board, lines)
-  steps: List<(Key, Int)> = [
-    (:up, 1),
-    (:down, -1),
-    (:page_up, page),
-    (:page_down, -page),
-    (:home, furthest),
-    (:end, -furthest),
-  ]
+  if ui.is_pressed(:up) { scroll_back(edit board, lines, 1) }
+  if ui.is_pressed(:down) { scroll_back(edit board, lines, -1) }
+  if ui.is_pressed(:page_up) { scroll_back(edit board, lines, page) }
+  if ui.is_pressed(:page_down) { scroll_back(edit board, lines, -page) }
+  if ui.is_pressed(:home) { board.scrolled_back = chart.max_scroll(board, lines) }
+  if ui.is_pressed(:end) { board.scrolled_back = 0 }
+}
 
-  for (key, rows) in steps {
-    if ui.is_pressed(key) {
-      board.scrolled_back = (min(board.scrolled_back, furthest) + rows).clamp(0, furthest)
-    }
-  }
+fn scroll_back(edit board: Board, lines: Size, rows: Int) {
+  furthest = chart.max_scroll(board, lines)
+  board.scrolled_back = (min(board.scrolled_back, furthest) + rows).clamp(0, furthest)
 }
