@@ -24,7 +24,6 @@
 
 ## Other rules
 Rows:
-- The opening row is row 0, and a length counts changes, so all six rows of three bells are 6 changes.
 - Every change swaps at least one pair, so the shortest composition has two changes.
 - Choosing a swap drops any chosen swap that shares a bell with it. Ringing a lead or making a fold
   drops them all, and accepting a method drops none.
@@ -49,10 +48,10 @@ Methods:
   do that, since a block is whole passages (rule 5), so that fold is refused.
 
 Putting back:
-- What's waiting for r doesn't limit a change of method, and neither Backspace nor r changes the
-  method. r refuses a lead that the method no longer has, says why, and keeps it and all that follows
-  it waiting. A lead that came home only has to be the same as far as home. With nothing waiting,
-  even at home, r says "There's nothing to put back."
+- What's waiting for r doesn't limit a change of method, and Backspace never changes the method.
+  When r refuses a lead that the method no longer has, it says why, and that lead and all that
+  follows it keep waiting. A lead that came home only has to be the same as far as home. With nothing
+  waiting, even at home, r says "There's nothing to put back."
 
 Challenges:
 - There are two kinds of simple path. The novice's bell keeps to a few neighboring places, or it

@@ -1,69 +1,74 @@
 # Ringing the Changes
 
-A bell tower puzzle for the terminal. Swap neighboring bells to make each row, and get home to the
-opening row without ringing any other twice. Every bell leaves a trail in its own color.
+This is a bell tower puzzle for the terminal. Church bells are rung in a different order each time,
+and a heavy bell can move only one place from one order to the next. You swap neighboring bells to
+make each new order, and try to get back to the first without ringing any other twice. Every bell
+leaves a trail in its own color.
 
-        0    1  2  3  4  1234
-          ╭   \/    \/
-        1 │  2/\1  4/\3  2143
-          │  │   \/   │
-        2 │  2  4/\1  3  2413
-          │  ┄┄┄┄┄┄┄┄┄┄  ×4 in all
-        8 ╰  1  2  3  4  1234
+Twelve challenges ask for pleasing orders, an exact length or a simple path for a novice. You can
+also ring freely on three to eight bells, and save what you compose.
 
-Twelve challenges ask for pleasing rows such as Queens, an exact length or a simple path for a
-novice. You can also ring freely on three to eight bells, and ring a method a lead at a time on any
-board.
-
-## Playing
-It needs a color terminal of at least 80 by 24. If a board is too narrow for every bell of a row,
-its last line says "Enlarge the window to 80 by 24." in place of the key hints. The keys still work.
+## Running it
+You need the Stet toolchain, and a color terminal of at least 80 by 24. From this folder, run:
 
     stet build
     tmp/main
 
-| Key | What it does |
-|-|-|
-| 1 to 7, or ← → and Space | Swaps a pair for the next row. Several pairs can swap at once |
-| x | Swaps every pair. Pressed again, it leaves the first bell still |
-| Enter | Rings the row |
-| P, B, S | Rings a plain, bob or single lead of the method. These are capitals |
-| m | Sets the method. Tab or ↑ ↓ move between its fields, Enter accepts and Esc cancels |
-| Backspace or Ctrl-H | Clears the swaps, or takes back a row, a whole lead or a fold |
-| r | Puts back the row, lead or fold that Backspace last took, and then the one before |
-| f | Folds the latest rows into a block. ↑ ↓ choose its first row, and ← → how many times it's rung. Esc cancels |
-| Home, End, Page Up, Page Down, in a fold | Moves its first row to row 0, to the last row that ↓ could reach, or as far as ten presses of ↑ or ↓ |
-| v | Shows or hides the rows inside leads and those that blocks repeat |
-| b | Follows one bell's trail, and then the next |
-| ↑ ↓, Page Up, Page Down, Home, End | Scrolls, except while a fold is being chosen |
-| s | Saves a finished composition. A saved solution ticks its challenge |
-| ?, Esc, q | Shows help, goes to the menu, quits. Esc and q ask first if the rows aren't saved |
-| Ctrl-C | Quits at once, even if the rows aren't saved |
+The program opens at its menu, where ↑ ↓ choose, ← → turn the page and Enter opens a board. Press ?
+for help, or q to quit.
 
-To make the block above, open Upside Down and press `x` Enter `2` Enter `f` → → Enter.
+## Your first challenge
+One order of the bells is a *row*, and the swaps that lead to the next row are a *change*. The
+opening row, row 0, has the bells in order, and you're *home* when you ring it again. All that you
+ring on the way is a *composition*, and its length is its number of changes.
 
-What Backspace takes waits for r until you ring a row or a lead, make a fold or leave the board. It's
-never saved. If you change the method so that a waiting lead would be different, r won't put that
-lead back until the method has it again. A saved composition counts as saved again once all of it
-is back, with the method typed as it was saved.
+1. At the menu, press Enter to open Look To. It asks for all six rows of three bells.
+2. Press `1` to swap the first pair, and Enter to ring that row. Then press `2`. The chart shows the
+   row that Enter would ring next:
 
-On a slow link, a key that the terminal sends as Esc and more bytes can arrive in pieces. If the
-rest comes more than 50 ms after the Esc, that counts as Esc, so ↓ may cancel a fold or a dialog, or
-act as Esc does on a board. But ↓ never rings a lead: a B that follows Esc and [, or Esc and O, with
-no other key between, is ignored however late each comes. Only ↓ is guarded. Other keys' late bytes
-count as typed, so another slow key, such as F1, can ring a lead, and a slow Page Up can choose swap
-5. A key that's typed within 50 ms of Esc is read as Alt with that key, so neither counts by itself.
+           0    1  2  3  123
+                 ╲╱   │
+           1    2╱╲1  3  213
+                │   ╲╱
+        next    2  3╱╲1  231
+        swap     1↔ 2↔
 
-Compositions are saved in changes/book.json, under `$XDG_DATA_HOME`, `$LOCALAPPDATA` or
-`$HOME/.local/share`. The program uses the first of those variables that's an absolute path, and
-passes over any other, such as `data` or an unexpanded `~/.local/share`, as if it weren't set. If
-none is left, it says so and exits with 2. It never reads or moves a book in a place that it passed
-over. The folder changes/ may be a link, but if book.json is a link out of it, the program won't
-start.
+3. Press Enter, and then `1` Enter `2` Enter `1` Enter `2` Enter. The status line, which is below the
+   chart, says "Solved! Home in 6 changes. Press s to save it."
+4. Press `s` and Enter to save it, and Esc to go back to the menu. Look To now has a tick.
+
+You can *fold* the latest rows into a *block* that repeats their changes, and its rows have to be
+new too. To try that, press ↓ and Enter to open Upside Down. Ring two changes with `x` Enter `2`
+Enter, and fold them with `f` → → Enter. That rings them four times in all, and solves it:
+
+        0    1  2  3  4  1234
+          ╭   ╲╱    ╲╱
+        1 │  2╱╲1  4╱╲3  2143
+          │  │   ╲╱   │
+        2 │  2  4╱╲1  3  2413
+          │  ┄┄┄┄┄┄┄┄┄┄  ×4 in all
+        8 ╰  1  2  3  4  1234
+
+Press `s`, Enter and Esc to save that too and go back to the menu.
 
 ## Methods
-A method has a Lead, which is a run of changes, and two calls, Bob and Single. A call replaces as
-many of the lead's last changes as it has, and may be blank. A new board starts with:
+Ringers learn a pattern, which they call a *method*, so that they needn't remember every row. A
+method has a *lead*, which is a run of changes that's rung again and again. It also has two *calls*,
+the *bob* and the *single*, which vary a lead so as to reach other rows. A call replaces as many of
+the lead's last changes as it has, and a lead with no call is *plain*. On any board, the capitals P,
+B and S ring a plain, bob or single lead.
+
+To ring all 720 rows of six bells, start at the menu's first page. Press → for Free ringing, ↓ three
+times for Minor, and Enter. Then type `BPPPBBPPPP` `f` Enter `BPPPBBPPPS` `f` Enter. The status line
+says "That's all! Home in 720 changes. Press s to save it."
+
+A lead that would repeat a row is refused whole. The chart shows only a lead's last row, marked
+plain, bob or single, until you press v. In free ringing, the side panel shows where each kind of
+lead would end, as in "P 135264", "B home", or "S ✗ row 12" for the row that it would repeat. Below
+that is the calling, which has a letter for each lead and a dot for each other change. If it's too
+long, it shows "…" and its end.
+
+Press m to set a method of your own, in which either call may be blank. A new board starts with:
 
 | Bells | Lead | Bob | Single |
 |-|-|-|-|
@@ -85,13 +90,49 @@ All three are written in place notation.
 Anything else is refused, as is an empty lead, a change that swaps nothing, a call longer than the
 lead, and a method that would alter a lead that's in the composition.
 
-A lead that would repeat a row is refused whole. The chart shows only a lead's last row, marked
-plain, bob or single, until you press v. In free ringing, the side panel shows where each kind of
-lead would end, as in "P 135264", "B home", or "S ✗ row 12" for the row that it would repeat. Below
-that is the calling, which has a letter for each lead and a dot for each other change. If it's too
-long, it shows "…" and its end.
+## The keys on a board
+| Key | What it does |
+|-|-|
+| 1 to 7, or ← → and Space | Swaps a pair for the next row. Several pairs can swap at once |
+| x | Swaps every pair. Pressed again, it leaves the first bell still |
+| Enter | Rings the row |
+| P, B, S | Rings a plain, bob or single lead of the method. These are capitals |
+| m | Sets the method. Tab or ↑ ↓ move between its fields, Enter accepts and Esc cancels |
+| Backspace or Ctrl-H | Clears the swaps, or takes back a row, a whole lead or a fold |
+| r | Puts back the row, lead or fold that Backspace last took, and then the one before |
+| f | Folds the latest rows into a block. ↑ ↓ choose its first row, and ← → how many times it's rung. Esc cancels |
+| Home, End, Page Up, Page Down, in a fold | Moves its first row to row 0, to the last row that ↓ could reach, or as far as ten presses of ↑ or ↓ |
+| v | Shows or hides the rows inside leads and those that blocks repeat |
+| b | Follows one bell's trail, and then the next |
+| ↑ ↓, Page Up, Page Down, Home, End | Scrolls, except while a fold is being chosen |
+| s | Saves a finished composition. A saved solution ticks its challenge |
+| ?, Esc, q | Shows help, goes to the menu, quits. Esc and q ask first if the rows aren't saved |
+| Ctrl-C | Quits at once, even if the rows aren't saved |
 
-To ring all 720 rows of six bells, type `BPPPBBPPPP` `f` Enter `BPPPBBPPPS` `f` Enter.
+What Backspace takes waits for r until you ring a row or a lead, make a fold or leave the board. It's
+never saved, and Esc and q don't ask about it. If you change the method so that a waiting lead would
+be different, r won't put that lead back until the method has it again. A saved composition counts
+as saved again once all of it is back, with the method typed as it was saved.
+
+## Where compositions are saved
+The *book* is the file that has your saved compositions. It's changes/book.json, under
+`$XDG_DATA_HOME`, `$LOCALAPPDATA` or `$HOME/.local/share`. The program uses the first of those
+variables that's an absolute path, and passes over any other, such as `data` or an unexpanded
+`~/.local/share`, as if it weren't set. If none is left, it says so and exits with 2. It never reads
+or moves a book in a place that it passed over. The folder changes/ may be a link, but if book.json
+is a link out of it, the program won't start.
+
+## Small windows and slow links
+If a board is too narrow for every bell of a row, its last line says "Enlarge the window to 80 by
+24." in place of the key hints. The keys still work.
+
+On a slow link, a key that the terminal sends as Esc and more bytes can arrive in pieces. If the
+rest comes more than 50 ms after the Esc, that counts as Esc, so ↓ may cancel a fold or a dialog, or
+act as Esc does on a board. But ↓ never rings a lead: a B that follows Esc and [, or Esc and O, with
+no other key between, is ignored however late each comes. Only ↓ is guarded. Other keys' late bytes
+count as typed, so another slow key, such as F1, can ring a lead, and a slow Page Up can choose
+swap 5. A key that's typed within 50 ms of Esc is read as Alt with that key, so neither counts by
+itself.
 
 ## What's proved
 These rules hold for every composition, whether its rows were made by hand, by a lead, by a fold or
@@ -147,6 +188,7 @@ Saving and leaving:
   obeyed, is only tested. Ctrl-C never asks, and rows that are waiting to be put back don't count.
 
 ## What's only tested
+Tests try each of these on many inputs, but no proof covers them.
 - That every challenge can be solved, by a solution that's typed in with the keys. The goals that
   each one sets, and the names of rows, are only checked against those solutions and a few examples.
 - That place notation is read as described above, and that anything else is refused. Every set of
@@ -182,19 +224,38 @@ Saving and leaving:
   with thousands of folds, leads or compositions.
 
 ## Where things are
-| Files in src/ | What they have |
+`stet prove` proves the claims, and `stet test --scripts` runs the tests. SPEC.md is the brief, and
+NOTES.md has the rules that must always hold and the smaller ones that aren't given here.
+
+| Code in src/ (.stet) | What it has |
 |-|-|
 | row, touch, composition | The rules: rows and swaps, no repeats, and folds |
 | notation, method, leads | Place notation, a method's lead and calls, and the leads in a composition |
-| put_back | Making again what undo took |
+| steps, put_back | Taking a composition apart into its steps, and making again what undo took |
 | tunes, goal, challenge | Named rows, what can be asked for, and the challenges |
 | book, storage | Saved compositions, and their file |
-| app, board, folding, messages | The state of the interface, and what the player can do to it |
-| view, menu_view, board_view, help | The screens and their keys |
+| app, board, folding | The state of the interface, and what the player can do to it |
+| history | A board's composition, what's waiting for r, and its saved name |
+| main, view, menu_view, help | Starting up, choosing the screen, the dialogs, the menu and the help |
+| board_view, board_keys | A board's layout, and its keys |
+| chart, side_panel, ribbon, styles | The trails, the panel beside them, its plait, and their colors |
+| status, messages | The wording of the status line, the key hints and refusals |
 | slow_arrow | Telling the B of a slow ↓ from the key for a bob |
-| chart, ribbon, styles | The trails, the plait and their colors |
 | proofs/ | Lemmas, the rules about undo, putting back and exact leads, and what the saved steps mean |
-| model, player (.tests) | Plain versions of the rules and the keys, for tests to compare with |
-| play, screen, moves (.tests) | Typing at a board, reading its screen back, and moves to try |
-| methods_in_play (.tests) | Examples of ringing, changing and saving methods with the keys, and of r |
-| saving (.tests) | Saving and leaving while something else changes the file |
+
+A module's tests are beside it, so folding.tests has all the tests of a fold's keys. The other test
+files are about a subject that spans modules, or are shared by the tests.
+
+| Tests in src/ (.tests) | What they have |
+|-|-|
+| ringing_rows, ringing_leads, method_dialog | Ringing rows and leads, and setting a method |
+| backspace, putting_back | Backspace, with either of its bytes, and r |
+| saving, leaving | Saving, even while something else changes the file, and Esc and q |
+| play | Whole games, compared with the model of the player |
+| readme | The examples above |
+| driver, keyboard | Typing keys and reading the screen, and the keys to type |
+| words, moves | Compositions written as words, and moves to draw |
+| model, player | Plain versions of the rules and the keys, for tests to compare with |
+| game, screen | Comparing a board and its screen with those models |
+
+src/main.fakes runs the real main on a fake terminal, and test/run.stet types into the built program.
