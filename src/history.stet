@@ -20,6 +20,8 @@ pub type History {
 
 // Nothing is waiting, and it isn't saved.
 pub fn History.new(composition: Frozen<Composition>) -> History {
+  claim result.composition == composition and result.whole == composition
+
   History { composition, whole: composition }
 }
 
