@@ -249,6 +249,7 @@ fn take_step(edit composition: Composition, step: Step) fails Fault {
         and position_after(position_of(before), step, original) == position_of(composition)
     }
   } by {
+    // A fold has the original's leads in its repeats, and a lead ends where the original's does.
     if succeeds and step is :fold(_) { repeats_agree(composition, original, before.blocks.size) }
     if succeeds and step is :lead(_) {
       lead_runs_on_from(original, before.touch.changes.size)

@@ -56,6 +56,7 @@ pub fn put_back_reverses_undo(
     )
   }
 
+  // A lead that's taken back from its end is the one that's put back from its start.
   proof lead_runs_up_to(whole.in_lead, whole.method.length(), before.touch.length() - 1)
   proof lead_runs_on_from(whole, now.touch.length())
   prove after.touch.length() == before.touch.length() and after.blocks.size == before.blocks.size
