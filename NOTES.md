@@ -14,7 +14,8 @@
 8. Whatever r puts back is exactly what Backspace took.
 9. A challenge is solved only when I'm home and have done all that it asks, and every challenge
    can be solved.
-10. Only a finished composition is saved. It comes back as I made it, and saving never loses another.
+10. Only a finished composition is saved. It comes back as I made it, and saving never loses
+    another.
 11. Only saving changes the book, and it never overwrites a damaged file.
 12. Where my book is kept never depends on the folder that I start in.
 13. Esc and q never drop my rows without asking, unless the book has them at that moment.
@@ -50,8 +51,8 @@ Methods:
 Putting back:
 - What's waiting for r doesn't limit a change of method, and Backspace never changes the method.
   When r refuses a lead that the method no longer has, it says why, and that lead and all that
-  follows it keep waiting. A lead that came home only has to be the same as far as home. With nothing
-  waiting, even at home, r says "There's nothing to put back."
+  follows it keep waiting. A lead that came home only has to be the same as far as home. With
+  nothing waiting, even at home, r says "There's nothing to put back."
 
 Challenges:
 - There are two kinds of simple path. The novice's bell keeps to a few neighboring places, or it
@@ -73,9 +74,9 @@ The book:
 - If the disk fails at the very end of a save, it says "Not saved" although the file may have the
   composition. Its name is then taken.
 - A book is damaged unless every step in it can be taken as written, though a step can list its
-  pairs in any order. A composition that breaks a rule damages it, as do a bad method, a bad lead and
-  leads with no method. The program then says so. At the start it exits with 1, and during play it
-  refuses the save.
+  pairs in any order. A composition that breaks a rule damages it, as do a bad method, a bad lead
+  and leads with no method. The program then says so. At the start it exits with 1, and during play
+  it refuses the save.
 
 The screen and the keys:
 - A lead's mark follows its last row's note. If there's no room there, it's above the row's number.

@@ -33,8 +33,8 @@ ring on the way is a *composition*, and its length is its number of changes.
         next    2  3╱╲1  231
         swap     1↔ 2↔
 
-3. Press Enter, and then `1` Enter `2` Enter `1` Enter `2` Enter. The status line, which is below the
-   chart, says "Solved! Home in 6 changes. Press s to save it."
+3. Press Enter, and then `1` Enter `2` Enter `1` Enter `2` Enter. The status line, which is below
+   the chart, says "Solved! Home in 6 changes. Press s to save it."
 4. Press `s` and Enter to save it, and Esc to go back to the menu. Look To now has a tick.
 
 You can *fold* the latest rows into a *block* that repeats their changes, and its rows have to be
@@ -109,10 +109,10 @@ lead, and a method that would alter a lead that's in the composition.
 | ?, Esc, q | Shows help, goes to the menu, quits. Esc and q ask first if the rows aren't saved |
 | Ctrl-C | Quits at once, even if the rows aren't saved |
 
-What Backspace takes waits for r until you ring a row or a lead, make a fold or leave the board. It's
-never saved, and Esc and q don't ask about it. If you change the method so that a waiting lead would
-be different, r won't put that lead back until the method has it again. A saved composition counts
-as saved again once all of it is back, with the method typed as it was saved.
+What Backspace takes waits for r until you ring a row or a lead, make a fold or leave the board.
+It's never saved, and Esc and q don't ask about it. If you change the method so that a waiting lead
+would be different, r won't put that lead back until the method has it again. A saved composition
+counts as saved again once all of it is back, with the method typed as it was saved.
 
 ## Where compositions are saved
 The *book* is the file that has your saved compositions. It's changes/book.json, under
@@ -188,7 +188,7 @@ Saving and leaving:
   obeyed, is only tested. Ctrl-C never asks, and rows that are waiting to be put back don't count.
 
 ## What's only tested
-Tests try each of these on many inputs, but no proof covers them.
+Tests check each of these, but no proof covers them.
 - That every challenge can be solved, by a solution that's typed in with the keys. The goals that
   each one sets, and the names of rows, are only checked against those solutions and a few examples.
 - That place notation is read as described above, and that anything else is refused. Every set of
@@ -198,8 +198,8 @@ Tests try each of these on many inputs, but no proof covers them.
   cancelled fold, or a dialog that's refused or cancelled, leaves the composition and the chosen
   swaps alone. Drawn keys on three to eight bells are compared with a plain model.
 - That r puts back one step at a time, and which keys forget what's waiting, against the same model.
-  That a composition counts as saved again once it's back, and that a lead that came home is put back
-  under a method that differs only after that, by examples.
+  That a composition counts as saved again once it's back, and that a lead that came home is put
+  back under a method that differs only after that, by examples.
 - That Backspace does the same with either of its bytes, and that ↓ rings nothing wherever its bytes
   are held up, on every kind of screen and after drawn keys. That any other B rings, on every short
   run of the keys involved.
@@ -258,4 +258,5 @@ files are about a subject that spans modules, or are shared by the tests.
 | model, player | Plain versions of the rules and the keys, for tests to compare with |
 | game, screen | Comparing a board and its screen with those models |
 
-src/main.fakes runs the real main on a fake terminal, and test/run.stet types into the built program.
+src/main.fakes runs the real main on a fake terminal, and test/run.stet types into the built
+program.

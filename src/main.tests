@@ -1,5 +1,5 @@
 // How the real main starts and stops, and where it finds the book.
-import ./keyboard { down, home, right }
+import ./keyboard { down, right }
 
 with main
 
